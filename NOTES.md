@@ -1,0 +1,21 @@
+# Notes
+
+## Open questions about the spec
+- **What if the card gets to a stop before she does?** It waits there for her. She is on her way,
+  so that stop is still "her next stop". Sending it on would make it run away from her.
+- **Which is "her next stop" when she is several stops ahead?** The one after the stop where the card
+  missed her. That's the forwarding address she left, and the only leg with a mailing delay.
+- **What if the card lands in the very minute that she leaves?** She gets it. A stay includes its
+  first minute and its last.
+- **Whose calendar is the one calendar?** UTC's, since a local date runs backward at the date line.
+
+## Rules that must always hold
+1. Events appear in true time order, even across the date line, and none is left out.
+2. The card is delivered only when it and the traveler are in the same place.
+3. A card that misses her goes on to her next stop, and takes just the mailing delay to get there.
+4. There is one calendar. It never runs backward, and the whole picture shows the time that it shows.
+5. However brief a hop is, it gets at least a second on screen.
+6. Every route is the shortest arc over the globe.
+7. Nothing shows through the back of the globe.
+
+## Other rules that a user would notice
