@@ -1,0 +1,25 @@
+// What the writer tells us: where the card was posted, and where she was when.
+import ./clock { Delay, Instant, LocalTime }
+import ./places { Place }
+
+// Everything is worked out from `instant`. `local` is only for showing.
+pub data Time { instant: Instant, local: LocalTime }
+
+pub data Postcard { name: Text, place: Place, posted: Time }
+
+pub data Stop {
+  name: Text,
+  place: Place,
+  mail: Delay,  // How long mail takes to get here from the previous stop, or from the sender.
+  arrive: Time,
+  leave: Time?,  // This is none if she stays for good.
+}
+
+pub data Itinerary { title: Text, postcard: Postcard, stops: List<Stop> }
+  where stops.size > 0,
+    every stop in stops { not stop.is_left_before(stop.arrive.instant) },
+    every i in 1..stops.size { stops[i - 1].is_left_before(stops[i].arrive.instant) }
+
+pub fn Stop.is_left_before(self, instant: Instant) -> Bool {
+  @leave is some(leave) and leave.instant < instant
+}

@@ -1,0 +1,135 @@
+// Reads an itinerary file, which README.md describes.
+import ./clock
+import ./itinerary { Itinerary, Postcard, Stop, Time }
+import ./places { Place }
+
+// `line` is none if the mistake is in the file as a whole.
+pub data Mistake { line: Int?, message: Text }
+
+const default_title = "Postcard Chasing a Traveler"
+
+// A line of the file: a keyword, and the rest.
+data Line { number: Int, keyword: Text, value: Text }
+
+// A line that starts with title, postcard or stop, and the lines that belong to it.
+data Block { heading: Line, details: List<Line> }
+
+pub fn read_itinerary(text: Str) -> Itinerary {
+  var title: Text? = none, postcard: Postcard? = none, stops = List<Stop>()
+  for block in read_blocks(text) {
+    match block.heading.keyword {
+      "title" if title is none => {
+        block.allow_only([])
+        title = block.heading.value
+      }
+      "postcard" if postcard is none => postcard = read_postcard(block)
+      "stop" => stops.push(read_stop(block, stops.last()))
+      else => fail block.heading.mistake("there can be only one `{block.heading.keyword}`")
+    }
+  }
+
+  sent = postcard else fail Mistake { line: none, message: "there is no `postcard`" }
+  if stops.is_empty() { fail Mistake { line: none, message: "there is no `stop`" } }
+  Itinerary { title: title else default_title, postcard: sent, stops }
+}
+
+fn read_blocks(text: Str) -> List<Block> {
+  var blocks = List<Block>()
+  for index, written in text.trim_prefix("\u{feff}").lines() {
+    [keyword, ..] = written.words().list() else continue
+    if keyword.starts_with("#") { continue }
+    value = written.trim().trim_prefix(keyword).words().list().join(" ")
+    line = Line { number: index + 1, keyword, value }
+    if keyword is "title" | "postcard" | "stop" {
+      if value.is_empty() { fail line.mistake("`{keyword}` needs a name after it") }
+      blocks.push(Block { heading: line, details: [] })
+    } else {
+      edit block = blocks.last() else fail line.mistake("expected `title`, `postcard` or `stop`")
+      block.details.push(line)
+    }
+  }
+
+  blocks
+}
+
+fn read_postcard(block: Block) -> Postcard {
+  block.allow_only(["at", "posted"])
+  Postcard {
+    name: block.heading.value,
+    place: block.required("at").place(),
+    posted: block.required("posted").time(),
+  }
+}
+
+fn read_stop(block: Block, previous: Stop?) -> Stop {
+  block.allow_only(["at", "mail", "arrive", "leave"])
+  name = block.heading.value
+  place = block.required("at").place()
+  mail = block.required("mail").delay()
+  arrive_line = block.required("arrive")
+  arrive = arrive_line.time()
+  if previous is some(before) {
+    left = before.leave
+      else fail block.heading.mistake("she never leaves {before.name}: it needs a `leave` line")
+    if arrive.instant <= left.instant {
+      fail arrive_line.mistake(
+        "she must arrive after she leaves {before.name}, but {in_utc(left, arrive)}"
+      )
+    }
+  }
+
+  leave_line = block.optional("leave") else return Stop { name, place, mail, arrive, leave: none }
+  leave = leave_line.time()
+  if leave.instant < arrive.instant {
+    fail leave_line.mistake("she can't leave before she arrives, but {in_utc(leave, arrive)}")
+  }
+
+  Stop { name, place, mail, arrive, leave }
+}
+
+// Local times that look right can be out of order, so a message about order shows the true ones.
+fn in_utc(leave: Time, arrive: Time) -> Text {
+  "in UTC she leaves at {clock.utc_text(leave.instant)}"
+    + " and arrives at {clock.utc_text(arrive.instant)}"
+}
+
+fn Block.allow_only(self, keywords: [Str]) {
+  for index, line in @details {
+    if not keywords.any(keyword => keyword == line.keyword) {
+      fail line.mistake("a `{@heading.keyword}` has no `{line.keyword}` line")
+    }
+
+    if @details[..index].any(earlier => earlier.keyword == line.keyword) {
+      fail line.mistake("{@heading.value} already has its `{line.keyword}` line")
+    }
+  }
+}
+
+fn Block.optional(self, keyword: Str) -> Line? {
+  @details.first_where(line => line.keyword == keyword)
+}
+
+fn Block.required(self, keyword: Str) -> Line {
+  @optional(keyword) else fail @heading.mistake("{@heading.value} has no `{keyword}` line")
+}
+
+fn Line.place(self) -> Place {
+  places.parse_place(@value) else fail @mistake(
+    "expected a latitude from -90 to 90 and a longitude from -180 to 180, as in 38.72 -9.14"
+  )
+}
+
+fn Line.time(self) -> Time {
+  local = clock.parse_local_time(@value) else fail @mistake(
+    "expected a real date, a local time and its offset from UTC, as in 2027-03-01 14:05 +01:00"
+  )
+  instant = local.instant() else fail @mistake("in UTC that is outside the years 0 to 9999")
+  Time { instant, local }
+}
+
+fn Line.delay(self) -> clock.Delay {
+  clock.parse_delay(@value)
+    else fail @mistake("expected a delay from a minute to 10,000 years, as in 6d or 2d 4h 30m")
+}
+
+fn Line.mistake(self, message: Str) -> Mistake { Mistake { line: @number, message } }

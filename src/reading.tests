@@ -1,0 +1,64 @@
+import ./samples { date_line }
+
+// Returns what's wrong with the sample once `from` is changed to `to`.
+fn mistake_after(from: Str, to: Str) -> Text {
+  _ = read_itinerary(date_line.replace(from, to)) catch e { return "{e.line else 0}: {e.message}" }
+  "nothing"
+}
+
+test "an itinerary is read, with its times in UTC" {
+  trip = read_itinerary(date_line)
+  expect trip.title == "Two Tuesdays"
+  expect trip.postcard.name == "Sydney"
+  expect clock.utc_text(trip.postcard.posted.instant) == "2027-03-06 22:00"
+  expect trip.stops.map(stop => stop.name) == ["Auckland", "Honolulu"]
+  expect trip.stops[1].place == Place.of(21.31, -157.86)
+  expect trip.stops[1].mail == 5 * 86_400
+  expect clock.utc_text(trip.stops[1].arrive.instant) == "2027-03-10 05:45"
+}
+
+test "a file from Windows, with tabs, reads the same" {
+  expect read_itinerary("\u{feff}" + date_line.replace("\n", "\r\n").replace(" ", "\t"))
+    == read_itinerary(date_line)
+}
+
+test "the title and the last leave can be left out" {
+  expect read_itinerary(date_line.replace("title", "#")).title == default_title
+  expect read_itinerary(date_line.replace("leave  2027-03-20", "#")).stops[1].leave is none
+}
+
+test "times have to be in order in UTC, whatever the local clocks say" {
+  expect mistake_after("2027-03-09 19:45", "2027-03-09 11:01") == "nothing"
+  expect mistake_after("2027-03-09 19:45", "2027-03-09 11:00")
+    == "16: she must arrive after she leaves Auckland, but in UTC she leaves at 2027-03-09 21:00"
+      + " and arrives at 2027-03-09 21:00"
+  expect mistake_after("2027-03-20 08:00 -10:00", "2027-03-09 19:45 -10:00") == "nothing"
+  expect mistake_after("2027-03-20 08:00 -10:00", "2027-03-09 20:00 -09:00")
+    == "17: she can't leave before she arrives, but in UTC she leaves at 2027-03-10 05:00"
+      + " and arrives at 2027-03-10 05:45"
+}
+
+test "each mistake is reported with its line" {
+  expect mistake_after("title", "name") == "1: expected `title`, `postcard` or `stop`"
+  expect mistake_after("# The", "title") == "2: there can be only one `title`"
+  expect mistake_after("# The", "at") == "2: a `title` has no `at` line"
+  expect mistake_after("stop Auckland", "stop") == "7: `stop` needs a name after it"
+  expect mistake_after("stop Auckland", "postcard X") == "7: there can be only one `postcard`"
+  expect mistake_after("mail   4d", "") == "7: Auckland has no `mail` line"
+  expect mistake_after("mail   4d", "post 4d") == "9: a `stop` has no `post` line"
+  expect mistake_after("mail   4d", "at 1 2") == "9: Auckland already has its `at` line"
+  expect mistake_after("4d", "4").starts_with("9: expected a delay")
+  expect mistake_after("-36.85 174.76", "174.76 -36.85").starts_with("8: expected a latitude")
+  expect mistake_after("12:00 +13:00", "12:00").starts_with("10: expected a real date")
+  expect mistake_after("2027-03-07", "0000-01-01")
+    == "5: in UTC that is outside the years 0 to 9999"
+  expect mistake_after("leave  2027-03-10", "#")
+    == "13: she never leaves Auckland: it needs a `leave` line"
+}
+
+expect read_itinerary("") fails Mistake { line: none, message: "there is no `postcard`" }
+
+expect read_itinerary(date_line.cut_text("stop").0) fails Mistake {
+  line: none,
+  message: "there is no `stop`",
+}
