@@ -1,4 +1,11 @@
 // Itineraries that several modules' tests share.
+import ./clock
+import ./itinerary { Itinerary }
+import ./reading
+
+pub fn trip_of(text: Str) -> Itinerary {
+  reading.read_itinerary(text) catch e { panic("a sample has a mistake: {e.message}") }
+}
 
 // She lands in Honolulu on the day before she left Auckland, by the local calendars.
 pub const date_line = """
@@ -20,3 +27,45 @@ pub const date_line = """
     arrive 2027-03-09 19:45 -10:00
     leave  2027-03-20 08:00 -10:00
   """
+
+// Generated trips use a few awkward places and whole hours, so that returns and ties are common.
+pub table Town | at: Str        | offset: Int {
+  madrid       | "40.4 -3.7"    | 1
+  toledo       | "39.9 -4"      | 2
+  weber        | "-40.4 176.3"  | 13  // This is exactly opposite Madrid.
+  apia         | "-13.8 -171.8" | 14
+  pago_pago    | "-14.3 -170.7" | -11
+  quito        | "0 -78.5"      | -5
+  north_pole   | "90 0"         | 0
+}
+
+pub type Hours = Int where 0 <= it <= 6
+
+pub data Visit { town: Town, travel: Hours, stay: Hours, mail: Hours }
+
+pub data Plan { sender: Town, posted: Hours, first: Visit, later: List<Visit>, stays_on: Bool }
+
+// Hour 0 of every plan, which is 20:00 UTC on the last day of 2027.
+pub const plan_start = 1_830_283_200
+
+pub fn Plan.visits(self) -> List<Visit> { [@first] + @later }
+
+// Travel and mail take at least an hour, and mail is slower than she is.
+pub fn Plan.text(self) -> Text {
+  var text = "postcard {@sender.name}\nat {@sender.at}\nposted {@sender.local_time(@posted)}\n"
+  var hour = 0
+  for index, visit in @visits() {
+    hour += visit.travel + 1
+    text += "stop {visit.town.name}\nat {visit.town.at}\nmail {visit.mail * 2 + 1}h\n"
+    text += "arrive {visit.town.local_time(hour)}\n"
+    hour += visit.stay
+    if index < @later.size or not @stays_on { text += "leave {visit.town.local_time(hour)}\n" }
+  }
+
+  text
+}
+
+fn Town.local_time(self, hour: Int) -> Text {
+  sign = if @offset < 0 { "-" } else { "+" }
+  "{clock.utc_text(plan_start + (hour + @offset) * 3600)} {sign}{@offset.abs().zero_pad(2)}:00"
+}
