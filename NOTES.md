@@ -19,3 +19,11 @@
 7. Nothing shows through the back of the globe.
 
 ## Other rules that a user would notice
+- Two stops are the same place if their coordinates agree to a millionth of a degree. Names don't count.
+- If the card lands in a place that she has come back to, she gets it there. If she isn't back yet, it's
+  forwarded as usual.
+- The card can't be delivered while it's in the mail, even if she is in the town where it was posted.
+- Within one minute, she arrives first, then the card's events happen, and then she leaves.
+- Dates are Gregorian, in the years 0 to 9999. A card that would still be in the mail after that is
+  reported as a mistake.
+- `--out` can't name the itinerary, and a run that fails leaves the old file as it was.

@@ -85,3 +85,32 @@ pub fn hours_and_minutes(time_of_day: time.TimeOfDay) -> Text {
 pub fn utc_text(instant: Instant) -> Text {
   "{utc_date(instant)} {hours_and_minutes(utc_time_of_day(instant))}"
 }
+
+const weekday_names = ["Monday", "Tuesday", "Wednesday", "Thursday", "Friday", "Saturday", "Sunday"]
+
+pub fn weekday_name(date: time.Date) -> Str { weekday_names[date.weekday() - 1] }
+
+pub fn month_name(date: time.Date) -> Str { time.month_names[date.month - 1] }
+
+// Writes a date as "1 Mar".
+pub fn day_and_month(date: time.Date) -> Text { "{date.day} {month_name(date).first_bytes(3)}" }
+
+// Writes a local time as "Mon 1 Mar 14:05 (UTC+05:45)".
+pub fn local_text(local: LocalTime) -> Text {
+  sign = if local.offset < 0 { "-" } else { "+" }
+  minutes = local.offset.abs()
+  offset = "UTC{sign}{(minutes / 60).zero_pad(2)}:{(minutes % 60).zero_pad(2)}"
+  date = "{weekday_name(local.date).first_bytes(3)} {day_and_month(local.date)}"
+  "{date} {hours_and_minutes(local.time_of_day)} ({offset})"
+}
+
+// Writes a length of time exactly, as in "2 days 1 minute".
+pub fn span_text(seconds: Int) -> Text {
+  counts = [
+    (seconds / day, "day"),
+    (seconds % day / hour, "hour"),
+    (seconds % hour / minute, "minute"),
+  ]
+
+  counts.filter(((count, _)) => count > 0).map(((count, unit)) => count.with_noun(unit)).join(" ")
+}

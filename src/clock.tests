@@ -41,3 +41,9 @@ test "a delay needs units, and has to be more than nothing" {
   expect parse_delay(each("", "5", "d", "0m", "-1d", "1.5d", "1h 2d", "1d 1d", "3 days")) is none
   expect parse_delay(each("9999999d", "9223372036854775807d", "18446744073709551615m")) is none
 }
+
+expect parse_local_time("2027-03-01 14:05 -00:30").map(local => local_text(local))
+  == "Mon 1 Mar 14:05 (UTC-00:30)"
+
+expect span_text(2 * day + minute) == "2 days 1 minute"
+expect span_text(25 * hour) == "1 day 1 hour"

@@ -8,7 +8,7 @@ fn mistake_after(from: Str, to: Str) -> Text {
 
 test "an itinerary is read, with its times in UTC" {
   trip = read_itinerary(date_line)
-  expect trip.title == "Two Tuesdays"
+  expect trip.title == "Yesterday in Honolulu"
   expect trip.postcard.name == "Sydney"
   expect clock.utc_text(trip.postcard.posted.instant) == "2027-03-06 22:00"
   expect trip.stops.map(stop => stop.name) == ["Auckland", "Honolulu"]

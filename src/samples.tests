@@ -9,7 +9,7 @@ pub fn trip_of(text: Str) -> Itinerary {
 
 // She lands in Honolulu on the day before she left Auckland, by the local calendars.
 pub const date_line = """
-  title Two Tuesdays
+  title Yesterday in Honolulu
   # The card is a day too late for Auckland.
   postcard Sydney
     at     -33.87 151.21

@@ -1,0 +1,71 @@
+// The whole story of a trip, and the words that tell it.
+import printf
+import ./chase { Chase, follow_card }
+import ./clock { Instant }
+import ./events { Event, timeline }
+import ./itinerary { Itinerary, Time }
+
+pub type Story {
+  pub readonly trip: Itinerary,
+  pub readonly chase: Chase,
+  pub readonly events: List<Event>,
+}
+
+pub data Caption { headline: Text, detail: Text }
+
+pub fn Story.new(take trip: Itinerary) -> Story {
+  chase = follow_card(trip)
+  events = timeline(trip, chase)
+  Story { trip, chase, events }
+}
+
+// Returns a line for each event.
+pub fn Story.log(self) -> Text {
+  var log = ""
+  for event in @events {
+    caption = @caption(event)
+    words = printf.replace_control_chars("{caption.headline}: {caption.detail}")
+    log += "{clock.utc_text(event.at)} UTC  {words}\n"
+  }
+
+  log
+}
+
+pub fn Story.caption(self, event: Event) -> Caption {
+  stops = @trip.stops
+  postcard = @trip.postcard
+  (headline, detail) = match event.what {
+    :arrives(i) => ("She reaches {stops[i].name}", local_clock(stops[i].arrive))
+    :leaves(i) => {
+      leave = stops[i].leave else panic("she only leaves a stop that has a time for it")
+      ("She leaves {stops[i].name}", local_clock(leave))
+    }
+    :posted => ("The card is posted in {postcard.name}", local_clock(postcard.posted))
+    :forwarded(i) => (
+      "The card misses her in {stops[i].name}",
+      "{@lateness(i, event.at)}, on to {stops[i + 1].name}",
+    )
+    :waits(i) => (
+      "The card waits in {stops[i].name}",
+      "{clock.span_text(stops[i].arrive.instant - event.at)} early",
+    )
+    :delivered(i) => (
+      "She gets the card in {stops[i].name}",
+      "{clock.span_text(event.at - postcard.posted.instant)} after posting",
+    )
+    :unclaimed(i) =>
+      ("The card is unclaimed in {stops[i].name}", "{@lateness(i, event.at)}, with no next stop")
+  }
+
+  Caption { headline, detail }
+}
+
+fn local_clock(time: Time) -> Text { "local time {clock.local_text(time.local)}" }
+
+// Says how long ago she last left this place, which may have been on a later visit.
+fn Story.lateness(self, stop: Size, landed: Instant) -> Text {
+  place = @trip.stops[stop].place
+  visit = @trip.stops.last_where(visit => visit.place == place and visit.is_left_before(landed))
+  left = visit?.leave else panic("the card only misses her in a place that she has left")
+  "{clock.span_text(landed - left.instant)} late"
+}
