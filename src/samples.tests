@@ -2,6 +2,7 @@
 import ./clock
 import ./itinerary { Itinerary }
 import ./reading
+import ./sphere
 
 pub fn trip_of(text: Str) -> Itinerary {
   reading.read_itinerary(text) catch e { panic("a sample has a mistake: {e.message}") }
@@ -69,3 +70,7 @@ fn Town.local_time(self, hour: Int) -> Text {
   sign = if @offset < 0 { "-" } else { "+" }
   "{clock.utc_text(plan_start + (hour + @offset) * 3600)} {sign}{@offset.abs().zero_pad(2)}:00"
 }
+
+pub data Spot { north: Int, east: Int } where -90 <= north <= 90, -180 <= east <= 180
+
+pub fn Spot.point(self) -> sphere.Point { sphere.point(F64(@north), F64(@east)) }
