@@ -1,4 +1,5 @@
 // Places are whole numbers, so that "the same place" is an exact question.
+import ./sphere
 
 const degree = 1_000_000
 
@@ -15,6 +16,10 @@ pub fn Place.of(north: F64, east: F64) -> Place? {
   longitude = try (east * F64(degree)).round().to_int(-180 * degree, 180 * degree)
   if latitude.abs() == 90 * degree { return Place { latitude, longitude: 0 } }
   Place { latitude, longitude: if longitude == -180 * degree { 180 * degree } else { longitude } }
+}
+
+pub fn Place.point(self) -> sphere.Point {
+  sphere.point(F64(@latitude) / F64(degree), F64(@longitude) / F64(degree))
 }
 
 // Reads coordinates such as "38.72 -9.14" or "38.72, -9.14".

@@ -1,0 +1,95 @@
+// Where the traveler and the card are at any instant. Each moves along its arcs at a steady speed.
+import ./clock { Instant }
+import ./sphere { Arc, Point }
+import ./story { Story }
+
+pub data Waypoint { name: Text, point: Point, arrive: Instant, leave: Instant? }
+
+pub data Route { waypoints: List<Waypoint> }
+
+// Each number is the position of a waypoint. `heading_to(i)` is on the leg that ends there.
+pub type Whereabouts = not_started | resting(Size) | heading_to(Size) | gone
+
+fn her_route(story: Story) -> Route {
+  Route {
+    waypoints: story.trip.stops.map(stop => Waypoint {
+      name: stop.name,
+      point: stop.place.point(),
+      arrive: stop.arrive.instant,
+      leave: stop.leave?.instant,
+    }),
+  }
+}
+
+// The first waypoint is the sender's, and the route ends at the card's last landing.
+fn card_route(story: Story) -> Route {
+  postcard = story.trip.postcard
+  posted = postcard.posted.instant
+  var waypoints: List<Waypoint> = [
+    Waypoint { name: postcard.name, point: postcard.place.point(), arrive: posted, leave: posted },
+  ]
+
+  for i, landed in story.chase.landings {
+    stop = story.trip.stops[i]
+    leave: Instant? = if i + 1 < story.chase.landings.size { landed } else { none }
+    waypoints.push(Waypoint { name: stop.name, point: stop.place.point(), arrive: landed, leave })
+  }
+
+  Route { waypoints }
+}
+
+// Returns how many waypoints have been reached.
+pub fn Route.reached(self, now: Instant) -> Size {
+  @waypoints.partition_point(waypoint => waypoint.arrive <= now)
+}
+
+pub fn Route.whereabouts(self, now: Instant) -> Whereabouts {
+  claim if result is :resting(i) {
+    @waypoints[i].arrive <= now and if @waypoints[i].leave is some(leave) { now <= leave }
+  }
+
+  claim if result is :heading_to(i) {
+    @waypoints[i - 1].leave is some(leave) and leave < now < @waypoints[i].arrive
+  }
+
+  reached = @reached(now)
+  if reached == 0 { return :not_started }
+  has_left = @waypoints[reached - 1].leave is some(leave) and leave < now
+  if not has_left { return :resting(reached - 1) }
+  if reached < @waypoints.size { :heading_to(reached) } else { :gone }
+}
+
+// Returns the arc that ends at waypoint i.
+pub fn Route.leg(self, i: Size) -> Arc {
+  sphere.shortest_arc(@waypoints[i - 1].point, @waypoints[i].point)
+}
+
+// Returns how many degrees of the leg that ends at waypoint i have been covered.
+pub fn Route.degrees_covered(self, i: Size, now: Instant) -> F64 {
+  start = @waypoints[i - 1].leave else panic("a waypoint with another after it is left")
+  end = @waypoints[i].arrive
+  @leg(i).degrees * F64(now.clamp(start, end) - start) / F64(end - start)
+}
+
+// Before the route starts and after it ends, this is its nearer end.
+pub fn Route.position(self, now: Instant) -> Point {
+  match @whereabouts(now) {
+    :not_started => @waypoints[0].point
+    :resting(i) => @waypoints[i].point
+    :heading_to(i) => @leg(i).after(@degrees_covered(i, now))
+    :gone => @waypoints[@waypoints.size - 1].point
+  }
+}
+
+// Both routes. Once she has the card, it goes where she goes.
+pub data Routes { her: Route, card: Route, delivered: Instant? }
+
+pub fn Routes.new(story: Story) -> Routes {
+  Routes { her: her_route(story), card: card_route(story), delivered: story.chase.delivered }
+}
+
+pub fn Routes.has_card(self, now: Instant) -> Bool { @delivered is some(at) and at <= now }
+
+pub fn Routes.card_position(self, now: Instant) -> Point {
+  if @has_card(now) { @her.position(now) } else { @card.position(now) }
+}
