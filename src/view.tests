@@ -1,0 +1,91 @@
+import ./samples { Spot }
+
+fn view_over(spot: Spot) -> View { View.over(F64(spot.north), F64(spot.east)) }
+
+// Returns the point on the near side that is under this position.
+fn View.point_under(self, flat: Flat) -> Point {
+  height = max(1 - flat.length_squared(), 0.0).sqrt()
+  @right.scale(flat.x) + @down.scale(flat.y) + @center.scale(height)
+}
+
+// Counts the edges that a ray to the right crosses, as an SVG viewer does.
+fn is_filled(loops: [List<Flat>], flat: Flat) -> Bool {
+  var filled = false
+  for corners in loops {
+    for i, a in corners {
+      b = corners[(i + 1) % corners.size]
+      if (a.y > flat.y) != (b.y > flat.y) and flat.x < a.mix(b, (flat.y - a.y) / (b.y - a.y)).x {
+        filled = not filled
+      }
+    }
+  }
+
+  filled
+}
+
+test "north is up and east is to the right" {
+  view = View.over(20, 100)
+  expect view.locate(sphere.point(50, 100)) is some(flat) and (flat - vec2(0, -0.5)).length() < 1e-9
+  expect view.locate(sphere.point(0, 130)) is some(flat) and (flat.x - 0.5).abs() < 1e-9
+}
+
+test "a point is shown only if it's within a quarter turn of the center" (over: Spot, spot: Spot) {
+  distance = sphere.degrees_between(over.point(), spot.point())
+  if (distance - 90).abs() > 1e-6 {
+    expect (view_over(over).locate(spot.point()) is not none) == (distance < 90)
+  }
+}
+
+test "all of an arc's front is drawn, and none of its back" (over: Spot, a: Spot, b: Spot) {
+  view = view_over(over)
+  arc = sphere.shortest_arc(a.point(), b.point())
+  line = arc.points_until(arc.degrees)
+  drawn = view.clip_line(line).flat_map(part => part.map(flat => view.point_under(flat)))
+  for point in drawn {
+    by_way_of_it =
+      sphere.degrees_between(a.point(), point) + sphere.degrees_between(point, b.point())
+    expect by_way_of_it < arc.degrees + 1e-4
+  }
+
+  for point in line.filter(point => sphere.degrees_between(point, over.point()) < 89.9) {
+    expect drawn.any(shown => sphere.degrees_between(shown, point) < 1e-4)
+  }
+}
+
+test "a line that goes behind and comes back is cut at the rim, in two parts" {
+  parts = View.over(0, 0).clip_line([60.0, 120, 240, 300].map(east => sphere.point(0, east)))
+  expect parts.map(part => part.map(flat => flat.x.round_to(3))) == [[0.866, 1], [-1, -0.866]]
+}
+
+type Petals = Int where 0 <= it <= 5
+
+// A flower's edge is this many degrees from its middle. It's large enough to cover the very back
+// while several petals reach round to the front.
+fn flower_radius(petals: Petals, angle: F64) -> F64 { 55 + 30 * (F64(petals) * angle).cos() }
+
+test "an area fills just its own part of the front" (
+  over: Spot,
+  middle: Spot,
+  petals: Petals,
+  is_reversed: Bool,
+) {
+  above = view_over(middle)
+  points = List.filled_by(360, degrees => {
+    angle = F64(degrees).to_radians()
+    radius = flower_radius(petals, angle).to_radians().sin()
+    above.point_under(vec2(angle.cos(), angle.sin()).scale(radius))
+  })
+
+  // A second view has the flower mostly behind it.
+  view =
+    each(view_over(over), View.over(F64(-middle.north), F64(middle.east + 180 + over.east / 4)))
+  loops = view.clip_area(Outline(if is_reversed { points.reversed() } else { points }))
+  for ring in [0.1, 0.4, 0.7, 0.9, 0.99] {
+    for flat in along_rim(0.01, tau).chunks(8).map(part => part[0].scale(ring)) {
+      point = view.point_under(flat)
+      margin = flower_radius(petals, bearing(above.turn(point).xy()))
+        - sphere.degrees_between(point, middle.point())
+      if margin.abs() > 1 { expect is_filled(loops, flat) == (margin > 0) }
+    }
+  }
+}
