@@ -1,8 +1,9 @@
-// Itineraries that several modules' tests share.
+// Samples and helpers that several modules' tests share.
 import ./clock
 import ./itinerary { Itinerary }
 import ./reading
 import ./sphere
+import ./view { Flat }
 
 pub fn trip_of(text: Str) -> Itinerary {
   reading.read_itinerary(text) catch e { panic("a sample has a mistake: {e.message}") }
@@ -74,3 +75,18 @@ fn Town.local_time(self, hour: Int) -> Text {
 pub data Spot { north: Int, east: Int } where -90 <= north <= 90, -180 <= east <= 180
 
 pub fn Spot.point(self) -> sphere.Point { sphere.point(F64(@north), F64(@east)) }
+
+// Counts the edges that a ray to the right crosses, as an SVG viewer does.
+pub fn is_filled(loops: [List<Flat>], flat: Flat) -> Bool {
+  var filled = false
+  for corners in loops {
+    for i, a in corners {
+      b = corners[(i + 1) % corners.size]
+      if (a.y > flat.y) != (b.y > flat.y) and flat.x < a.mix(b, (flat.y - a.y) / (b.y - a.y)).x {
+        filled = not filled
+      }
+    }
+  }
+
+  filled
+}

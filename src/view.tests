@@ -1,4 +1,4 @@
-import ./samples { Spot }
+import ./samples { Spot, is_filled }
 
 fn view_over(spot: Spot) -> View { View.over(F64(spot.north), F64(spot.east)) }
 
@@ -6,21 +6,6 @@ fn view_over(spot: Spot) -> View { View.over(F64(spot.north), F64(spot.east)) }
 fn View.point_under(self, flat: Flat) -> Point {
   height = max(1 - flat.length_squared(), 0.0).sqrt()
   @right.scale(flat.x) + @down.scale(flat.y) + @center.scale(height)
-}
-
-// Counts the edges that a ray to the right crosses, as an SVG viewer does.
-fn is_filled(loops: [List<Flat>], flat: Flat) -> Bool {
-  var filled = false
-  for corners in loops {
-    for i, a in corners {
-      b = corners[(i + 1) % corners.size]
-      if (a.y > flat.y) != (b.y > flat.y) and flat.x < a.mix(b, (flat.y - a.y) / (b.y - a.y)).x {
-        filled = not filled
-      }
-    }
-  }
-
-  filled
 }
 
 test "north is up and east is to the right" {

@@ -1,0 +1,29 @@
+import ./samples { Spot, is_filled }
+import ./view { View }
+
+table Landmark      | north: F64 | east: F64 | is_land: Bool {
+  sahara            | 23         | 10        | true
+  mongolia          | 47         | 103       | true
+  kansas            | 38         | -98       | true
+  amazon            | -5         | -60       | true
+  outback           | -25        | 134       | true
+  south_pole        | -90        | 0         | true
+  north_pole        | 90         | 0         | false
+  opposite_sahara   | -23        | -170      | false
+  opposite_mongolia | -47        | -85       | false
+  opposite_kansas   | -38        | 82        | false
+  opposite_outback  | 25         | -46       | false
+  caspian           | 42         | 50.5      | false
+}
+
+test "from every side, land is land and no continent shows through the sea" (over: Spot) {
+  view = View.over(F64(over.north), F64(over.east))
+  loops = land().flat_map(outline => view.clip_area(outline))
+  for landmark in Landmark.all {
+    // At the very rim, everything is squeezed into less than a pixel.
+    if view.locate(sphere.point(landmark.north, landmark.east)) is some(flat)
+        and flat.length() < 0.998 {
+      expect is_filled(loops, flat) == landmark.is_land
+    }
+  }
+}
