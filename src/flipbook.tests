@@ -1,0 +1,47 @@
+test "a path is in whole steps, and is written again only when it changes" {
+  svg = Flipbook { frames: 4 }.lines("a", frame => {
+    if frame < 3 { [] } else { [[vec2(1.0, 2.0), vec2(0.5, 3.0), vec2(1.0, 2.0)]] }
+  })
+
+  expect svg.text()
+    == "<path class='a' transform='scale(0.25)' d='M4 8l-2 4 2-4'>"
+      + "<animate attributeName='d' dur='0.16s' repeatCount='indefinite' calcMode='discrete'"
+      + " keyTimes='0.000;0.750' values='M0 0;M4 8l-2 4 2-4'/></path>\n"
+}
+
+test "a sprite that never changes isn't animated" {
+  svg = Flipbook { frames: 9 }.sprites(_ => [Sprite { picture: "<a/>", at: vec2(1.26, 2.0) }])
+  expect svg.text() == "<g display='inline' transform='translate(1.3 2)'><a/></g>\n"
+}
+
+fn quoted_after(text: Str, label: Str) -> Str? { (try text.cut_text(label).1).cut('\'').0 }
+
+// Returns what a viewer would use for an attribute, halfway through a frame.
+fn value_in(group: Str, attribute: Str, progress: F64) -> Str? {
+  animation = try group.cut_text("attributeName='{attribute}'").1
+  times = (try quoted_after(animation, "keyTimes='")).split(';').list()
+  current = try times.find_last_where(time => time.to_float() is some(start) and start <= progress)
+  (try quoted_after(animation, "values='")).split(';').get(current)
+}
+
+type Few = Int where 0 <= it <= 2
+data Dot { kind: Few, x: Few }
+type Frames = List<List<Dot>> where it.size > 0
+
+test "played back, each frame has just its own sprites" (frames: Frames) {
+  svg = Flipbook { frames: frames.size }.sprites(frame => {
+    frames[frame].map(dot => Sprite { picture: "<a id='{dot.kind}'/>", at: vec2(F64(dot.x), 0) })
+  })
+
+  for frame, dots in frames {
+    progress = (F64(frame) + 0.5) / F64(frames.size)
+    shown = svg.text().lines().filter_map(group => {
+      display = try (value_in(group, "display", progress) else quoted_after(group, "display='"))
+      still = (try quoted_after(group, "translate(")).trim_suffix(")")
+      if display == "none" { return none }
+      "{try quoted_after(group, "id='")} at {value_in(group, "transform", progress) else still}"
+    })
+
+    expect shown.sorted() == dots.map(dot => "{dot.kind} at {dot.x} 0").sorted()
+  }
+}
