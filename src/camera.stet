@@ -42,7 +42,7 @@ pub fn aims(routes: Routes, instants: [Instant]) -> List<Aim> {
 // the card is moving, and otherwise her.
 fn target(routes: Routes, now: Instant) -> Point {
   her = routes.her.position(now)
-  card = routes.card_position(now)
+  card = routes.carrier(now).position(now)
   whereabouts = (routes.her.whereabouts(now), routes.card.whereabouts(now))
   match whereabouts {
     (_, :not_started) => her

@@ -2,19 +2,24 @@ import cli
 import io
 import system
 import ./chase { PastCalendar }
+import ./film
+import ./pacing { Seconds }
 import ./reading { Mistake }
+import ./scene { Scene }
 import ./story { Story }
 
-// Follows a journey, and the postcard that is forwarded after it.
+// Draws a journey, and the postcard that is forwarded after it, as an animated SVG.
 data Options {
   itinerary: cli.File?,  // the stops and mailing delays, or standard input if left out
   out: cli.File?,        // save to this file, and print nothing
+  seconds: Seconds?,     // make the film this long, and not as long as its story needs
+  log: Bool,             // list the events as text, in place of the film
 }
 
 Options is cli.Cli { itinerary as "ITINERARY", out as "-o --out FILE" }
 
 // The ways that a run can fail. Each one holds the message for the user.
-type Failure = bad_itinerary(Text) | read_failed(Text) | write_failed(Text)
+type Failure = bad_itinerary(Text) | too_short(Text) | read_failed(Text) | write_failed(Text)
 
 fn read_story(file: cli.File?) -> Story {
   bytes = io.reader_or_stdin(file?.path()).read_all() catch e { fail Failure.read_failed("{e}") }
@@ -28,6 +33,14 @@ fn read_story(file: cli.File?) -> Story {
   }
 }
 
+fn draw(take story: Story, seconds: Seconds?) -> Text {
+  scene = Scene(story, seconds) catch e {
+    fail Failure.too_short("this story needs at least {e.seconds_needed} seconds")
+  }
+
+  film.draw(scene)
+}
+
 fn would_replace_itinerary(options: Options) -> Bool {
   (some(itinerary), some(out)) = (options.itinerary, options.out) else return false
   io.is_same_file(itinerary.path(), out.path())
@@ -35,9 +48,10 @@ fn would_replace_itinerary(options: Options) -> Bool {
 
 fn run(options: Options) {
   story = read_story(options.itinerary)
+  output = if options.log { story.log() } else { draw(story, options.seconds) }
   {
     if would_replace_itinerary(options) { fail Failure.write_failed("--out is the itinerary") }
-    io.save_or_print(options.out?.path(), add => add(story.log()))
+    io.save_or_print(options.out?.path(), add => add(output))
   } catch io.Error(e) {
     fail Failure.write_failed("{e}")
   }
@@ -53,7 +67,7 @@ fn main() -> u8 {
   run(options) catch failure {
     return match failure {
       :bad_itinerary(message) => report_error(1, message)
-      :read_failed(message) => report_error(2, message)
+      :too_short(message) | :read_failed(message) => report_error(2, message)
       :write_failed(message) => report_error(3, message)
     }
   }

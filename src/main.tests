@@ -23,9 +23,19 @@ const date_line_log = """
 
 test "the log is printed or saved" with scenarios {
   with_tool(() => {
-    expect run_command("trip") == CommandResult { stdout: date_line_log }
-    expect run_command("-o log", input: date_line) == CommandResult {}
+    expect run_command("trip --log") == CommandResult { stdout: date_line_log }
+    expect run_command("--log -o log", input: date_line) == CommandResult {}
     expect read_file("log") == date_line_log
+  })
+}
+
+test "the film is printed or saved, and is as long as was asked" with scenarios {
+  with_tool(() => {
+    printed = run_command("trip --seconds 13")
+    expect printed.exit_code == 0 and printed.stdout.starts_with("<svg ")
+    expect printed.stdout.count("dur='13s'") == printed.stdout.count("<animate")
+    expect run_command("trip --seconds 13 -o film.svg") == CommandResult {}
+    expect read_file("film.svg") == printed.stdout
   })
 }
 
@@ -37,6 +47,7 @@ test "each failure has its message and its exit code" with scenarios {
     expect run_command("", input: "\nstop A") == refusal(1, "line 2: A has no `at` line")
     expect run_command("", input: date_line.replace("5d", "3000000d"))
       == refusal(1, "the card would still be in the mail after the year 9999")
+    expect run_command("trip --seconds 12") == refusal(2, "this story needs at least 13 seconds")
     expect run_command("x") == refusal(2, "\"x\": no such file or folder")
     expect run_command("trip -o no/out") == refusal(3, "\"no/out\": no such file or folder")
   })

@@ -90,6 +90,7 @@ pub fn Routes.new(story: Story) -> Routes {
 
 pub fn Routes.has_card(self, now: Instant) -> Bool { @delivered is some(at) and at <= now }
 
-pub fn Routes.card_position(self, now: Instant) -> Point {
-  if @has_card(now) { @her.position(now) } else { @card.position(now) }
+// Returns the route that the card is on.
+pub fn Routes.carrier(self, now: Instant) -> read Route {
+  if @has_card(now) { @her } else { @card }
 }

@@ -28,7 +28,10 @@ stop Lisbon
   arrive 2027-03-01 14:00 +00:00
 END
 
-expect_exit 0 "$PROGRAM" trip
+expect_exit 0 "$PROGRAM" trip -o film.svg
+expect_text film.svg '</svg>'
+
+expect_exit 0 "$PROGRAM" trip --log
 expect_text out '2027-03-06 09:00 UTC  She gets the card in Lisbon: 4 days after posting'
 
 expect_exit 2 "$PROGRAM" missing

@@ -1,0 +1,29 @@
+import ./samples { Plan, date_line, trip_of }
+import ./story { Story }
+
+fn scene_of(text: Str) -> Scene { Scene(Story(trip_of(text)), none) }
+
+test "a trail ends where its traveler is" (plan: Plan, some_frame: u16) {
+  scene = scene_of(plan.text())
+  frame = Int(some_frame) % scene.book.frames
+  route = each(scene.routes.her, scene.routes.card)
+  if trail(scene, route, frame).last() is some(leg) {
+    expect (leg[leg.size - 1] - route.position(scene.now(frame))).length() < 1e-9
+  }
+}
+
+test "she and the card are drawn only once they have set out, and meet at the delivery" {
+  scene = scene_of(date_line)
+  counts = [0, scene.reel.cues[1], scene.book.frames - 1].map(frame => {
+    (traveler(scene, frame).size, card(scene, frame).size)
+  })
+
+  expect counts == [(1, 0), (1, 1), (1, 1)]
+  expect card(scene, scene.reel.cues[5])[0].at == traveler(scene, scene.reel.cues[5])[0].at
+}
+
+test "a card on the far side of the world is hidden" {
+  scene = scene_of(date_line.replace("-33.87 151.21", "40.4 -3.7"))
+  expect card(scene, scene.reel.cues[1] + 20).size + traveler(scene, scene.reel.cues[1] + 20).size
+    == 1
+}
