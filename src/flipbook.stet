@@ -45,13 +45,26 @@ fn Flipbook.animate(self, attribute: Attribute, track: Track) -> Html {
 // a class's stroke widths and dashes are in quarters too.
 const quarters = 4.0
 
+// Some XML readers refuse an attribute of more than 10 MB, so a long film has a series of paths.
+const frames_per_path = 250
+
 // Draws the lines that `in_frame` returns for each frame.
 pub fn Flipbook.lines(self, class: Str, in_frame: fn(Int) -> List<List<Pixel>>) -> Html {
-  var track = Track {}
-  for frame in 0..@frames { track.set(frame, path_data(in_frame(frame))) }
-  animation = @animate(:shape, track)
-  "<path class='{class}' transform='scale({1 / quarters})' d='{track.last()}'>{animation}</path>\n"
+  var paths = List<Html>()
+  for start in 0..@frames by frames_per_path {
+    end = min(start + frames_per_path, @frames)
+    var track = Track {}
+    if start > 0 { track.set(0, empty_path) }
+    for frame in start..end { track.set(frame, path_data(in_frame(frame))) }
+    if end < @frames { track.set(end, empty_path) }
+    paths.push("<path d='{track.last()}'>{@animate(:shape, track)}</path>\n")
+  }
+
+  "<g class='{class}' transform='scale({1 / quarters})'>\n{paths}</g>\n"
 }
+
+// A list of values can't have an empty one.
+const empty_path = "M0 0"
 
 fn path_data(lines: [List<Pixel>]) -> Text {
   var path = ""
@@ -67,7 +80,7 @@ fn path_data(lines: [List<Pixel>]) -> Text {
     }
   }
 
-  if path.is_empty() { "M0 0" } else { path }  // A list of values can't have an empty one.
+  if path.is_empty() { empty_path } else { path }
 }
 
 fn in_quarters(length: F64) -> Int {

@@ -4,9 +4,9 @@ test "a path is in whole steps, and is written again only when it changes" {
   })
 
   expect svg.text()
-    == "<path class='a' transform='scale(0.25)' d='M4 8l-2 4 2-4'>"
+    == "<g class='a' transform='scale(0.25)'>\n<path d='M4 8l-2 4 2-4'>"
       + "<animate attributeName='d' dur='0.16s' repeatCount='indefinite' calcMode='discrete'"
-      + " keyTimes='0.000;0.750' values='M0 0;M4 8l-2 4 2-4'/></path>\n"
+      + " keyTimes='0.000;0.750' values='M0 0;M4 8l-2 4 2-4'/></path>\n</g>\n"
 }
 
 test "a sprite that never changes isn't animated" {
@@ -22,6 +22,13 @@ fn value_in(group: Str, attribute: Str, progress: F64) -> Str? {
   times = (try quoted_after(animation, "keyTimes='")).split(';').list()
   current = try times.find_last_where(time => time.to_float() is some(start) and start <= progress)
   (try quoted_after(animation, "values='")).split(';').get(current)
+}
+
+test "in a long film, one path draws each frame" {
+  svg = Flipbook { frames: 501 }.lines("a", frame => [[vec2(F64(frame), 1.0)]])
+  frame = each(0, 249, 250, 499, 500)
+  drawn = svg.text().lines().filter_map(path => value_in(path, "d", (F64(frame) + 0.5) / 501))
+  expect drawn.size == 3 and drawn.filter(path => path != "M0 0") == ["M{frame * 4} 4"]
 }
 
 type Few = Int where 0 <= it <= 2
