@@ -11,8 +11,9 @@ pub data Aim { north: F64, east: F64 }
 // How far the subject may be from the center, so that the other one fits in too.
 const max_lean = 48.0
 
-// Looking straight down on a pole, a small move would spin the whole picture.
-const max_tilt = 60.0
+// The globe tilts only part of the way. From straight above, an arc looks like a ruled line, and
+// near a pole a small move would spin the whole picture.
+const tilt_share = 2.0 / 3.0
 
 // Each aim is averaged with this many on either side, to take the jolt out of starts and stops.
 const smoothing_frames = 14
@@ -28,7 +29,7 @@ pub fn aims(routes: Routes, instants: [Instant]) -> List<Aim> {
     point = target(routes, now)
     var east = sphere.degrees_east(point)
     if targets.last() is some(before) { east += ((before.east - east) / 360).round() * 360 }
-    targets.push(Aim { north: sphere.degrees_north(point).clamp(-max_tilt, max_tilt), east })
+    targets.push(Aim { north: sphere.degrees_north(point) * tilt_share, east })
   }
 
   List.filled_by(targets.size, frame => {

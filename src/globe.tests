@@ -22,8 +22,8 @@ test "she and the card are drawn only once they have set out, and meet at the de
   expect card(scene, scene.reel.cues[5])[0].at == traveler(scene, scene.reel.cues[5])[0].at
 }
 
-test "a card on the far side of the world is hidden" {
-  scene = scene_of(date_line.replace("-33.87 151.21", "40.4 -3.7"))
-  expect card(scene, scene.reel.cues[1] + 20).size + traveler(scene, scene.reel.cues[1] + 20).size
-    == 1
+test "a card posted exactly opposite her can't be seen together with her" {
+  scene = scene_of(date_line.replace("-33.87 151.21", "36.85 -5.24"))
+  posted = scene.reel.cues[1]
+  expect card(scene, posted).size + traveler(scene, posted).size == 1
 }
