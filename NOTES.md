@@ -32,4 +32,5 @@
 - She isn't drawn before her first arrival or after her last departure, nor is the card before it's
   posted. Once she has the card, it travels with her, and the film goes on to the end of her trip.
 - The globe keeps both in view if it can. Otherwise it follows her, unless only the card is moving.
-- A trail shows its latest 16 legs.
+- A trail shows its latest 16 legs, and their towns. Where names would overlap, the latest towns
+  keep theirs.

@@ -13,6 +13,8 @@ pub type Happening =
   | delivered(Size)
   | unclaimed(Size)
 
+pub fn Happening.is_hers(self) -> Bool { self is :arrives(_) | :leaves(_) }
+
 pub data Event { at: Instant, what: Happening }
 
 // Within one minute, she arrives before the card does anything, and leaves afterward. So a delivery

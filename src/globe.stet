@@ -1,9 +1,11 @@
 // Draws the globe, with the two routes and the two travelers on it.
 import markup
 import vectors { vec2 }
+import ./clock { Instant }
 import ./earth { Earth }
 import ./flipbook { Pixel, Sprite }
-import ./routes { Route }
+import ./lettering
+import ./routes { Route, Waypoint }
 import ./scene { Scene }
 import ./sphere { Point }
 import ./view { Flat }
@@ -28,6 +30,9 @@ pub fn draw(scene: Scene) -> Html {
     disk("shade", radius),
     draw_lines(scene, "her-trail", frame => trail(scene, scene.routes.her, frame)),
     draw_lines(scene, "card-trail", frame => trail(scene, scene.routes.card, frame)),
+    scene.book.sprites(frame => ripple(scene, frame)),
+    scene.book.sprites(frame => dots(scene, frame)),
+    scene.book.sprites(frame => labels(scene, frame)),
     scene.book.sprites(frame => traveler(scene, frame)),
     scene.book.sprites(frame => card(scene, frame)),
   ])
@@ -49,10 +54,15 @@ fn draw_lines(scene: Scene, class: Str, in_frame: fn(Int) -> List<List<Point>>) 
   })
 }
 
+// Counts the waypoints that have been reached, and the one that is being headed for.
+fn waypoints_in_play(route: Route, now: Instant) -> Size {
+  if route.whereabouts(now) is :heading_to(i) { i + 1 } else { route.reached(now) }
+}
+
 // Returns the latest legs, as far as they have been traveled.
 fn trail(scene: Scene, route: Route, frame: Int) -> List<List<Point>> {
   now = scene.now(frame)
-  end = if route.whereabouts(now) is :heading_to(i) { i + 1 } else { route.reached(now) }
+  end = waypoints_in_play(route, now)
   var legs = List<List<Point>>()
   for i in max(end - trail_legs, 1)..end {
     legs.push(route.leg(i).points_until(route.degrees_covered(i, now)))
@@ -83,4 +93,77 @@ fn card(scene: Scene, frame: Int) -> List<Sprite> {
   }
 
   pinned(scene, frame, scene.routes.carrier(now).position(now), picture)
+}
+
+// Returns the places along the two trails, with the ones that matter now first.
+fn towns(scene: Scene, frame: Int) -> List<Waypoint> {
+  now = scene.now(frame)
+  var found = List<Waypoint>()
+  for age in 0..=trail_legs {
+    add_town(edit found, scene.routes.her, now, age)
+    add_town(edit found, scene.routes.card, now, age)
+  }
+
+  found
+}
+
+fn add_town(edit found: List<Waypoint>, route: Route, now: Instant, age: Int) {
+  town = route.waypoints.get(waypoints_in_play(route, now) - 1 - age) else return
+  if not found.any(other => other.point == town.point) { found.push(town) }
+}
+
+fn dots(scene: Scene, frame: Int) -> List<Sprite> {
+  towns(scene, frame).flat_map(town => pinned(scene, frame, town.point, "<use href='#town'/>"))
+}
+
+const label_size = 15.0
+const label_gap = 19.0  // This keeps a name clear of the card.
+const max_label_width = 220.0
+
+// The space that a name takes up.
+data Plot { left: F64, right: F64, y: F64 }
+
+fn Plot.overlaps(self, other: Plot) -> Bool {
+  @left < other.right and other.left < @right and (@y - other.y).abs() < label_size
+}
+
+// A name goes to the right of its town, or else to the left. If neither is free, it's left out.
+fn labels(scene: Scene, frame: Int) -> List<Sprite> {
+  var sprites = List<Sprite>(), taken = List<Plot>()
+  for town in towns(scene, frame) {
+    at = to_pixel(scene.views[frame].locate(town.point) else continue)
+    name = lettering.fit(town.name, label_size, max_label_width)
+    for is_right in [true, false] {
+      left = if is_right { at.x + label_gap } else { at.x - label_gap - name.width() }
+      plot = Plot { left, right: left + name.width(), y: at.y }
+      is_in_frame = plot.left > 16 and plot.right < center.x + radius + 60
+      if not is_in_frame or taken.any(other => other.overlaps(plot)) { continue }
+      taken.push(plot)
+      picture = if is_right {
+        name.at("town", label_gap, 5)
+      } else {
+        name.at("town end", -label_gap, 5)
+      }
+
+      sprites.push(Sprite { picture, at })
+      break
+    }
+  }
+
+  sprites
+}
+
+const ripple_frames = 20
+
+// A ring spreads from the place where the latest event happened.
+fn ripple(scene: Scene, frame: Int) -> List<Sprite> {
+  latest = Size.of(scene.events_told(frame) - 1) else return []
+  age = frame - scene.reel.cues[latest]
+  if age >= ripple_frames { return [] }
+  event = scene.story.events[latest]
+  route = if event.what.is_hers() { scene.routes.her } else { scene.routes.card }
+  class = if event.what.is_hers() { "ripple her" } else { "ripple card" }
+  opacity = F64(ripple_frames - age) / F64(ripple_frames)
+  ring: Html = "<circle class='{class}' r='{8 + 2 * age}' opacity='{opacity}'/>"
+  pinned(scene, frame, route.position(event.at), ring)
 }

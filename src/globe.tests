@@ -27,3 +27,29 @@ test "a card posted exactly opposite her can't be seen together with her" {
   posted = scene.reel.cues[1]
   expect card(scene, posted).size + traveler(scene, posted).size == 1
 }
+
+fn names_at_end(text: Str) -> List<Text> {
+  scene = scene_of(text)
+  labels(scene, scene.book.frames - 1)
+    .map(label => label.picture.text().cut('>').1 else "")
+    .map(rest => rest.trim_suffix("</text>"))
+}
+
+expect names_at_end(date_line) == ["Honolulu", "Auckland", "Sydney"]
+
+test "a town on the far side has no name" {
+  expect names_at_end(date_line.replace("-33.87 151.21", "-26.2 28")) == ["Honolulu", "Auckland"]
+}
+
+test "where names would overlap, the latest towns keep theirs" {
+  crowded =
+    date_line.replace("-33.87 151.21", "21.3 -157.8").replace("-36.85 174.76", "21.4 -157.7")
+  expect names_at_end(crowded) == ["Honolulu", "Auckland"]
+}
+
+test "an event sends out a ripple from where it happened" {
+  scene = scene_of(date_line)
+  missed = scene.reel.cues[4]
+  expect ripple(scene, missed)[0].at == card(scene, missed)[0].at
+  expect ripple(scene, each(0, missed - 1, missed + ripple_frames)).is_empty()
+}

@@ -25,3 +25,8 @@ pub fn Scene.new(take story: Story, seconds: Seconds?) -> Scene {
 }
 
 pub fn Scene.now(self, frame: Int) -> Instant { @reel.instants[frame] }
+
+// Returns how many of the story's events have happened by this frame.
+pub fn Scene.events_told(self, frame: Int) -> Size {
+  @reel.cues.partition_point(cue => cue <= frame)
+}

@@ -8,6 +8,12 @@ path { stroke-linejoin: round; stroke-linecap: round }
 .shade { fill: url(#shade); stroke: #2b3a4a; stroke-width: 2.5 }
 .her-trail { fill: none; stroke: #e2573e; stroke-width: 18 }
 .card-trail { fill: none; stroke: #1c4a94; stroke-width: 11; stroke-dasharray: 22 30 }
+.her { color: #c8402b }
+.card { color: #1c4a94 }
+.ripple { fill: none; stroke: currentColor; stroke-width: 2.5 }
+text { font-family: Georgia, 'Liberation Serif', serif; fill: #2b3a4a; text-rendering: geometricPrecision }
+.end { text-anchor: end }
+.town { font-weight: bold; stroke: #fffaf0; stroke-opacity: .85; stroke-width: 3.5; stroke-linejoin: round; paint-order: stroke }
 </style>
 <defs>
 <radialGradient id='shade' cx='.4' cy='.36' r='.68'>
@@ -19,6 +25,7 @@ path { stroke-linejoin: round; stroke-linecap: round }
 <rect width='20' height='72' fill='#c8402b'/>
 <rect x='36' width='20' height='72' fill='#1c4a94'/>
 </pattern>
+<circle id='town' r='4' fill='#fffaf0' stroke='#2b3a4a' stroke-width='2'/>
 <g id='traveler'>
 <path d='M0 0C-4-11-14-18-14-29a14 14 0 0 1 28 0C14-18 4-11 0 0z' fill='#c8402b' stroke='#fffaf0' stroke-width='1.5'/>
 <circle cy='-27.5' r='5.5' fill='#fffaf0'/>
