@@ -14,6 +14,16 @@ path { stroke-linejoin: round; stroke-linecap: round }
 text { font-family: Georgia, 'Liberation Serif', serif; fill: #2b3a4a; text-rendering: geometricPrecision }
 .end { text-anchor: end }
 .town { font-weight: bold; stroke: #fffaf0; stroke-opacity: .85; stroke-width: 3.5; stroke-linejoin: round; paint-order: stroke }
+.middle { text-anchor: middle }
+.title { font-style: italic }
+.note { font-size: 13px; fill: #77705f }
+.page { fill: #fffdf7; stroke: #d8ccb0 }
+.page-top { fill: #2b3a4a }
+.month { font-size: 18px; font-weight: bold; fill: #fffaf0 }
+.day { font-size: 15px }
+.today { fill: #f7d27a }
+.weekday { font-size: 20px }
+.clock { font-family: Menlo, Consolas, 'Liberation Mono', monospace; font-size: 44px }
 </style>
 <defs>
 <radialGradient id='shade' cx='.4' cy='.36' r='.68'>
