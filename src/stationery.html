@@ -24,6 +24,11 @@ text { font-family: Georgia, 'Liberation Serif', serif; fill: #2b3a4a; text-rend
 .today { fill: #f7d27a }
 .weekday { font-size: 20px }
 .clock { font-family: Menlo, Consolas, 'Liberation Mono', monospace; font-size: 44px }
+.newest { fill: #f3e6c2 }
+.headline { fill: currentColor }
+.detail { font-style: italic; fill: #5d5a50 }
+.postmark rect { fill: none; stroke: currentColor }
+.postmark text { fill: currentColor; font-weight: bold; text-anchor: middle }
 </style>
 <defs>
 <radialGradient id='shade' cx='.4' cy='.36' r='.68'>

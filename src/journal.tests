@@ -1,0 +1,22 @@
+import ./samples { date_line, trip_of }
+
+fn postmark_of(text: Str) -> Text { draw_postmark(Scene(Story(trip_of(text)), 13)).text() }
+
+test "the postmark appears at the delivery, and not before" {
+  svg = postmark_of(date_line)
+  expect ["DELIVERED", "Honolulu", "15 Mar 2027 · 1 forwarding<"].all(words => svg.contains(words))
+  expect svg.contains("keyTimes='0.00000;0.53846' values='none;inline'")  // That's 7 seconds of 13.
+}
+
+test "a card that never reaches her isn't marked as delivered" {
+  svg = postmark_of(date_line.replace("5d", "20d"))
+  expect svg.contains("UNCLAIMED") and not svg.contains("DELIVERED")
+}
+
+test "the latest entries read downward, with the newest highlighted" {
+  sprites = latest(List.filled_by(7, i => "<a id='{i}'/>"))
+  expect sprites[1..].map(sprite => copy sprite.picture.text())
+    == [2, 3, 4, 5, 6].map(i => "<a id='{i}'/>")
+  expect sprites[1..].map(sprite => sprite.at.y).is_sorted() and sprites[0].at == sprites[5].at
+  expect latest([]).is_empty()
+}
