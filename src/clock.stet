@@ -95,6 +95,9 @@ pub fn month_name(date: time.Date) -> Str { time.month_names[date.month - 1] }
 // Writes a date as "1 Mar".
 pub fn day_and_month(date: time.Date) -> Text { "{date.day} {month_name(date).first_bytes(3)}" }
 
+// Writes a date as "1 Mar 2027".
+pub fn date_text(date: time.Date) -> Text { "{day_and_month(date)} {date.year}" }
+
 // Writes a local time as "Mon 1 Mar 14:05 (UTC+05:45)".
 pub fn local_text(local: LocalTime) -> Text {
   sign = if local.offset < 0 { "-" } else { "+" }

@@ -4,6 +4,7 @@ import ./calendar
 import ./globe
 import ./journal
 import ./lettering
+import ./ruler
 import ./scene { Scene }
 
 // The styles, the drawings that sprites use, and the paper with its airmail border.
@@ -17,6 +18,7 @@ pub fn draw(scene: Scene) -> Text {
     globe.draw(scene),
     calendar.draw(scene),
     journal.draw(scene),
+    ruler.draw(scene),
   ]
   svg: Html = """
     <svg xmlns='http://www.w3.org/2000/svg' viewBox='0 0 1280 720' role='img'>

@@ -70,6 +70,6 @@ fn postmark(story: Story, ending: Event) -> Html {
     <rect x='-104' y='-50' width='208' height='100' rx='9' stroke-width='3'/>
     <rect x='-98' y='-44' width='196' height='88' rx='5'/>
     <text y='-13' font-size='27'>{verdict}</text>{town.at("", 0, 11)}
-    <text y='32' font-size='12'>{clock.day_and_month(date)} {date.year} · {forwarded}</text></g>
+    <text y='32' font-size='12'>{clock.date_text(date)} · {forwarded}</text></g>
     """
 }

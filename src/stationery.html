@@ -29,6 +29,10 @@ text { font-family: Georgia, 'Liberation Serif', serif; fill: #2b3a4a; text-rend
 .detail { font-style: italic; fill: #5d5a50 }
 .postmark rect { fill: none; stroke: currentColor }
 .postmark text { fill: currentColor; font-weight: bold; text-anchor: middle }
+.stay { fill: #e6d7ae; stroke: #cdbf9f; stroke-width: .6 }
+.away { fill: none; stroke: #cdbf9f; stroke-width: .6 }
+.hop { fill: #e2573e; stroke: #e2573e; stroke-width: .6 }
+.playhead { fill: none; stroke: #2b3a4a; stroke-width: 10 }
 </style>
 <defs>
 <radialGradient id='shade' cx='.4' cy='.36' r='.68'>
