@@ -93,7 +93,7 @@ pub fn weekday_name(date: time.Date) -> Str { weekday_names[date.weekday() - 1] 
 pub fn month_name(date: time.Date) -> Str { time.month_names[date.month - 1] }
 
 // Writes a date as "1 Mar".
-pub fn day_and_month(date: time.Date) -> Text { "{date.day} {month_name(date).first_bytes(3)}" }
+fn day_and_month(date: time.Date) -> Text { "{date.day} {month_name(date).first_bytes(3)}" }
 
 // Writes a date as "1 Mar 2027".
 pub fn date_text(date: time.Date) -> Text { "{day_and_month(date)} {date.year}" }

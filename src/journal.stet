@@ -34,14 +34,14 @@ fn latest(told: [Html]) -> List<Sprite> {
 fn entry(story: Story, event: Event) -> Html {
   caption = story.caption(event)
   owner = if event.what.is_hers() { "her" } else { "card" }
-  date = clock.day_and_month(clock.utc_date(event.at))
+  date = clock.date_text(clock.utc_date(event.at))
   time_of_day = clock.hours_and_minutes(clock.utc_time_of_day(event.at))
   """
-    <g class='entry {owner}'><rect x='80' y='7' width='3' height='34' fill='currentColor'/>
-    <text class='day end' x='70' y='21'>{date}</text>
-    <text class='note end' x='70' y='39'>{time_of_day} UTC</text>
-    {fit(caption.headline, 18, 430).at("headline", 93, 21)}
-    {fit(caption.detail, 14, 430).at("detail", 93, 39)}</g>
+    <g class='entry {owner}'><rect x='104' y='7' width='3' height='34' fill='currentColor'/>
+    <text class='day end' x='95' y='21'>{date}</text>
+    <text class='note end' x='95' y='39'>{time_of_day} UTC</text>
+    {fit(caption.headline, 18, 410).at("headline", 116, 21)}
+    {fit(caption.detail, 14, 410).at("detail", 116, 39)}</g>
     """
 }
 

@@ -20,3 +20,9 @@ test "the latest entries read downward, with the newest highlighted" {
   expect sprites[1..].map(sprite => sprite.at.y).is_sorted() and sprites[0].at == sprites[5].at
   expect latest([]).is_empty()
 }
+
+test "an entry has its true date, with the year, beside her local one" {
+  story = Story(trip_of(date_line))
+  landing = entry(story, story.events[3]).text()
+  expect [">10 Mar 2027<", ">05:45 UTC<", "Tue 9 Mar 19:45"].all(words => landing.contains(words))
+}
