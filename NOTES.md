@@ -34,3 +34,8 @@
 - The globe keeps both in view if it can. Otherwise it follows her, unless only the card is moving.
 - A trail shows its latest 16 legs, and their towns. Where names would overlap, the latest towns
   keep theirs.
+- The calendar stands still for 2 seconds before the first event and 5 after the last, and for at
+  least a second between two events in the same minute.
+- The globe doesn't zoom, so a hop of a few miles shows in the events and on the ruler, but hardly on
+  the map.
+- A name that's too long for its space is made smaller, and is never cut off.
