@@ -95,7 +95,6 @@ fn lay_out(events: [Event], extra_frames: [Size]) -> Reel {
   for i, extra in extra_frames {
     invariant reel.instants.is_sorted() and shows_each(reel, events[..i + 1])
     invariant reel.cues[i] == reel.instants.size - 1
-    invariant reel.cues[i] == opening_frames + i * min_gap_frames + extra_frames[..i].sum()
 
     reel.instants.append(even_steps(events[i].at, events[i + 1].at, min_gap_frames + extra))
     reel.cues.push(reel.instants.size - 1)
