@@ -1,7 +1,7 @@
 // Puts what happens to the traveler and to the card on one timeline.
 import ./chase { Chase }
 import ./clock { Instant }
-import ./itinerary { Itinerary }
+import ./itinerary { Itinerary, Stop }
 
 // Each number is the position of a stop.
 pub type Happening =
@@ -17,6 +17,39 @@ pub fn Happening.is_hers(self) -> Bool { self is :arrives(_) | :leaves(_) }
 
 pub data Event { at: Instant, what: Happening }
 
+// This really happens, at this stop and at this time.
+pub spec fn happens(event: Event, trip: Itinerary, chase: Chase) -> Bool {
+  last = chase.landings.size - 1
+  match event.what {
+    :arrives(_) | :leaves(_) => happens_to_her(event, trip.stops)
+    :posted => event.at == trip.postcard.posted.instant
+    :forwarded(i) => i < last and event.at == chase.landings[i]
+    :waits(i) =>
+      i == last and event.at == chase.landings[i] and chase.delivered is some(at) and at != event.at
+    :delivered(i) => i == last and chase.delivered == event.at
+    :unclaimed(i) => i == last and event.at == chase.landings[i] and chase.delivered is none
+  }
+}
+
+spec fn happens_to_her(event: Event, stops: [Stop]) -> Bool {
+  match event.what {
+    :arrives(i) => i < stops.size and event.at == stops[i].arrive.instant
+    :leaves(i) => i < stops.size and stops[i].leave is some(leave) and event.at == leave.instant
+    else => false
+  }
+}
+
+// All that happens is told just once, and nothing else is told.
+pub spec fn tells_the_truth(events: [Event], trip: Itinerary, chase: Chase) -> Bool {
+  every event: Event {
+    events.count_of(event) == once_if(happens(event, trip, chase))
+  }
+}
+
+spec fn once_if(condition: Bool) -> Int {
+  if condition { 1 } else { 0 }
+}
+
 // Within one minute, she arrives before the card does anything, and leaves afterward. So a delivery
 // is always told during her stay.
 table rank(what: Happening) -> Int {
@@ -27,7 +60,7 @@ table rank(what: Happening) -> Int {
 
 pub fn timeline(trip: Itinerary, chase: Chase) -> List<Event> {
   claim every i in 1..result.size { result[i - 1].at <= result[i].at }
-  claim is_permutation(result, her_events(trip) + card_events(trip, chase))
+  claim tells_the_truth(result, trip, chase)
 
   var events = her_events(trip) + card_events(trip, chase)
   events.sort_by_int(event => event.at * 3 + rank(event.what))
@@ -35,13 +68,16 @@ pub fn timeline(trip: Itinerary, chase: Chase) -> List<Event> {
 }
 
 fn her_events(trip: Itinerary) -> List<Event> {
-  claim every i, stop in trip.stops {
-    result.has(Event { at: stop.arrive.instant, what: :arrives(i) })
-      and if stop.leave is some(leave) { result.has(Event { at: leave.instant, what: :leaves(i) }) }
+  claim every event: Event {
+    result.count_of(event) == once_if(happens_to_her(event, trip.stops))
   }
 
   var events = List<Event>()
   for i, stop in trip.stops {
+    invariant every event: Event {
+      events.count_of(event) == once_if(happens_to_her(event, trip.stops[..i]))
+    }
+
     events.push(Event { at: stop.arrive.instant, what: :arrives(i) })
     if stop.leave is some(leave) { events.push(Event { at: leave.instant, what: :leaves(i) }) }
   }
@@ -50,23 +86,20 @@ fn her_events(trip: Itinerary) -> List<Event> {
 }
 
 fn card_events(trip: Itinerary, chase: Chase) -> List<Event> {
-  claim result.has(Event { at: trip.postcard.posted.instant, what: :posted })
-  claim every landed in chase.landings {
-    any event in result { event.at == landed }
-  }
-
-  claim if chase.delivered is some(at) {
-    result.has(Event { at, what: :delivered(chase.landings.size - 1) })
-  }
-
-  // No other delivery is ever told.
-  claim every event in result {
-    if event.what is :delivered(i) { i == chase.landings.size - 1 and chase.delivered == event.at }
+  claim every event: Event {
+    result.count_of(event) == once_if(not event.what.is_hers() and happens(event, trip, chase))
   }
 
   var events: List<Event> = [Event { at: trip.postcard.posted.instant, what: :posted }]
   last = chase.landings.size - 1
   for i in 0..last {
+    invariant every event: Event {
+      events.count_of(event) == once_if(
+        happens(event, trip, chase)
+          and (event.what is :posted or (event.what is :forwarded(stop) and stop < i))
+      )
+    }
+
     events.push(Event { at: chase.landings[i], what: :forwarded(i) })
   }
 
