@@ -11,11 +11,7 @@ pub data PastCalendar {}
 
 // She is at this place at this instant, on any of her visits to it.
 spec fn is_there(trip: Itinerary, place: Place, instant: Int) -> Bool {
-  any stop in trip.stops {
-    stop.place == place
-      and stop.arrive.instant <= instant
-      and if stop.leave is some(leave) { instant <= leave.instant }
-  }
+  any stop in trip.stops { stop.place == place and stop.includes(instant) }
 }
 
 // She has left stop i behind, and isn't back in that place.
@@ -34,30 +30,37 @@ spec fn follows_the_mail(trip: Itinerary, landings: [Instant]) -> Bool {
   }
 }
 
-pub fn follow_card(trip: Itinerary) -> Chase {
-  claim if succeeds { follows_the_mail(trip, result.landings) }
+// This is how the card has to chase her on this trip.
+pub spec fn is_chase_of(chase: Chase, trip: Itinerary) -> Bool {
+  follows_the_mail(trip, chase.landings)
+    and is_only_forwarded_if_missed(trip, chase.landings)
+    and ends_rightly(trip, chase)
+}
 
-  // It's forwarded only from stops where it missed her.
-  claim if succeeds {
-    every i in 0..result.landings.size - 1 { is_missed(trip, i, result.landings[i]) }
+spec fn is_only_forwarded_if_missed(trip: Itinerary, landings: [Instant]) -> Bool {
+  every i in 0..landings.size - 1 { is_missed(trip, i, landings[i]) }
+}
+
+// She gets the card as it lands, or else as she arrives, and never where she isn't. It's given up
+// only once it has missed her at every stop.
+spec fn ends_rightly(trip: Itinerary, chase: Chase) -> Bool {
+  last = chase.landings.size - 1
+  landed = chase.landings[last]
+  stop = trip.stops.get(last) else return false
+  if chase.delivered is some(instant) {
+    instant == max(landed, stop.arrive.instant) and is_there(trip, stop.place, instant)
+  } else {
+    last == trip.stops.size - 1 and is_missed(trip, last, landed)
   }
+}
+
+pub fn follow_card(trip: Itinerary) -> Chase {
+  claim if succeeds { is_chase_of(result, trip) }
 
   // It's never delivered before it lands, or where she isn't.
   claim if succeeds and result.delivered is some(instant) {
     last = result.landings.size - 1
     result.landings[last] <= instant and is_there(trip, trip.stops[last].place, instant)
-  }
-
-  // She gets it as it lands, or else as she arrives.
-  claim if succeeds and result.delivered is some(instant) {
-    last = result.landings.size - 1
-    instant == max(result.landings[last], trip.stops[last].arrive.instant)
-  }
-
-  // It's given up only once it has missed her at every stop.
-  claim if succeeds and result.delivered is none {
-    last = result.landings.size - 1
-    last == trip.stops.size - 1 and is_missed(trip, last, result.landings[last])
   }
 
   claim if fails {

@@ -50,8 +50,21 @@ spec fn once_if(condition: Bool) -> Int {
   if condition { 1 } else { 0 }
 }
 
-// Within one minute, she arrives before the card does anything, and leaves afterward. So a delivery
-// is always told during her stay.
+// Earlier events come first. Within one minute, she arrives before the card does anything, and
+// leaves afterward.
+pub spec fn is_in_order(events: [Event]) -> Bool {
+  every later in 0..events.size {
+    every earlier in 0..later { may_precede(events[earlier], events[later]) }
+  }
+}
+
+spec fn may_precede(a: Event, b: Event) -> Bool {
+  if a.at != b.at { return a.at < b.at }
+  (if b.what is :arrives(_) { a.what is :arrives(_) })
+    and if a.what is :leaves(_) { b.what is :leaves(_) }
+}
+
+// Breaks ties within one minute.
 table rank(what: Happening) -> Int {
   :arrives(_) => 0
   :leaves(_)  => 2
@@ -60,6 +73,7 @@ table rank(what: Happening) -> Int {
 
 pub fn timeline(trip: Itinerary, chase: Chase) -> List<Event> {
   claim every i in 1..result.size { result[i - 1].at <= result[i].at }
+  claim is_in_order(result)
   claim tells_the_truth(result, trip, chase)
 
   var events = her_events(trip) + card_events(trip, chase)

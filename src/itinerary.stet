@@ -23,3 +23,8 @@ pub data Itinerary { title: Text, postcard: Postcard, stops: List<Stop> }
 pub fn Stop.is_left_before(self, instant: Instant) -> Bool {
   @leave is some(leave) and leave.instant < instant
 }
+
+// She is here at this instant. A stay includes its first moment and its last.
+pub spec fn Stop.includes(self, instant: Int) -> Bool {
+  @arrive.instant <= instant and if @leave is some(leave) { instant <= leave.instant }
+}

@@ -1,8 +1,8 @@
 // The whole story of a trip, and the words that tell it.
 import printf
-import ./chase { Chase, follow_card }
+import ./chase { Chase, follow_card, is_chase_of }
 import ./clock { Instant }
-import ./events { Event, timeline }
+import ./events { Event, is_in_order, tells_the_truth, timeline }
 import ./itinerary { Itinerary, Time }
 
 pub type Story {
@@ -10,6 +10,9 @@ pub type Story {
   pub readonly chase: Chase,
   pub readonly events: List<Event>,
 }
+  claim is_chase_of(@chase, @trip)
+  claim tells_the_truth(@events, @trip, @chase)
+  claim is_in_order(@events)
 
 pub data Caption { headline: Text, detail: Text }
 
@@ -17,6 +20,35 @@ pub fn Story.new(take trip: Itinerary) -> Story {
   chase = follow_card(trip)
   events = timeline(trip, chase)
   Story { trip, chase, events }
+}
+
+// Someone who reads the events in order, and ignores their times, finds her in the place where the
+// card is delivered: she has been said to arrive there, and not yet to leave.
+pub proof fn delivery_is_told_during_her_stay(story: Story, position: Size, address: Size) {
+  require position < story.events.size, story.events[position].what == :delivered(address)
+
+  spec told = story.events[..position]
+  claim any i, stop in story.trip.stops {
+    stop.place == story.trip.stops[address].place
+      and told.any(event => event.what == :arrives(i))
+      and not told.any(event => event.what == :leaves(i))
+  }
+
+  // The stay is the one that the chase says she is on.
+  at = story.events[position].at
+  stops = story.trip.stops
+  prove story.events.count_of(story.events[position]) > 0
+  found = stops.find_where(stop => stop.place == stops[address].place and stop.includes(at))
+  prove found is not none
+  if found is some(i) {
+    arrival = Event { at: stops[i].arrive.instant, what: :arrives(i) }
+    prove story.events.count_of(arrival) == 1
+    prove story.events.has(arrival)
+    prove told.has(arrival)
+    prove every j in 0..position { story.events[j].what != :leaves(i) } by {
+      prove story.events.count_of(story.events[j]) > 0
+    }
+  }
 }
 
 // Returns a line for each event.
