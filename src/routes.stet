@@ -1,16 +1,58 @@
 // Where the traveler and the card are at any instant. Each moves along its arcs at a steady speed.
 import ./clock { Instant }
+import ./itinerary { Stop }
+import ./places { Place }
 import ./sphere { Arc, Point }
 import ./story { Story }
 
 pub data Waypoint { name: Text, point: Point, arrive: Instant, leave: Instant? }
 
-pub data Route { waypoints: List<Waypoint> }
+pub type Route { pub readonly waypoints: List<Waypoint> }
+  claim @waypoints.size > 0
+  // Each waypoint but the last is left, before any later one is reached.
+  claim every later in 0..@waypoints.size {
+    every earlier in 0..later { @waypoints[earlier].leads_to(@waypoints[later]) }
+  }
+
+spec fn Waypoint.leads_to(self, later: Waypoint) -> Bool {
+  @leave is some(leave) and @arrive <= leave < later.arrive
+}
+
+spec fn Waypoint.stands_for(self, name: Str, place: Place) -> Bool {
+  @name == name and identical(@point, place.point())
+}
+
+// It has each of her stops, from when she arrives until she leaves.
+spec fn Route.is_hers(self, stops: [Stop]) -> Bool {
+  @waypoints.size == stops.size and every i, waypoint in @waypoints {
+    waypoint.stands_for(stops[i].name, stops[i].place)
+      and waypoint.arrive == stops[i].arrive.instant
+      and waypoint.leave == stops[i].leave?.instant
+  }
+}
+
+// It has the posting and then each landing. The card leaves each at once, but stays at the last.
+spec fn Route.is_the_cards(self, story: Story) -> Bool {
+  postcard = story.trip.postcard
+  stops = story.trip.stops
+  landings = story.chase.landings
+  @waypoints.size == landings.size + 1
+    and @waypoints[0].stands_for(postcard.name, postcard.place)
+    and @waypoints[0].arrive == postcard.posted.instant
+    and @waypoints[landings.size].leave is none
+    and every i, landed in landings {
+      @waypoints[i].leave == @waypoints[i].arrive
+        and @waypoints[i + 1].stands_for(stops[i].name, stops[i].place)
+        and @waypoints[i + 1].arrive == landed
+    }
+}
 
 // Each number is the position of a waypoint. `heading_to(i)` is on the leg that ends there.
 pub type Whereabouts = not_started | resting(Size) | heading_to(Size) | gone
 
 fn her_route(story: Story) -> Route {
+  claim result.is_hers(story.trip.stops)
+
   Route {
     waypoints: story.trip.stops.map(stop => Waypoint {
       name: stop.name,
@@ -23,6 +65,8 @@ fn her_route(story: Story) -> Route {
 
 // The first waypoint is the sender's, and the route ends at the card's last landing.
 fn card_route(story: Story) -> Route {
+  claim result.is_the_cards(story)
+
   postcard = story.trip.postcard
   posted = postcard.posted.instant
   var waypoints: List<Waypoint> = [
@@ -40,16 +84,27 @@ fn card_route(story: Story) -> Route {
 
 // Returns how many waypoints have been reached.
 pub fn Route.reached(self, now: Instant) -> Size {
+  claim result <= @waypoints.size
+  claim every i, waypoint in @waypoints { (i < result) == (waypoint.arrive <= now) }
+
   @waypoints.partition_point(waypoint => waypoint.arrive <= now)
 }
 
 pub fn Route.whereabouts(self, now: Instant) -> Whereabouts {
-  claim if result is :resting(i) {
-    @waypoints[i].arrive <= now and if @waypoints[i].leave is some(leave) { now <= leave }
+  claim (result is :not_started) == (now < @waypoints[0].arrive)
+
+  claim every i: Size {
+    (result == :resting(i))
+      == (i < @waypoints.size
+        and @waypoints[i].arrive <= now
+        and if @waypoints[i].leave is some(leave) { now <= leave })
   }
 
-  claim if result is :heading_to(i) {
-    @waypoints[i - 1].leave is some(leave) and leave < now < @waypoints[i].arrive
+  claim every i: Size {
+    (result == :heading_to(i))
+      == (0 < i < @waypoints.size
+        and @waypoints[i - 1].leave is some(leave)
+        and leave < now < @waypoints[i].arrive)
   }
 
   reached = @reached(now)
@@ -84,7 +139,15 @@ pub fn Route.position(self, now: Instant) -> Point {
 // Both routes. Once she has the card, it goes where she goes.
 pub data Routes { her: Route, card: Route, delivered: Instant? }
 
+pub spec fn Routes.follow(self, story: Story) -> Bool {
+  @her.is_hers(story.trip.stops)
+    and @card.is_the_cards(story)
+    and @delivered == story.chase.delivered
+}
+
 pub fn Routes.new(story: Story) -> Routes {
+  claim result.follow(story)
+
   Routes { her: her_route(story), card: card_route(story), delivered: story.chase.delivered }
 }
 
