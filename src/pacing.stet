@@ -40,7 +40,7 @@ pub fn pace(events: [Event], routes: Routes, seconds: Seconds?) -> Reel {
 }
 
 // Each event has a frame that shows its exact time, and the next is at least a second later.
-spec fn shows_each(reel: Reel, events: [Event]) -> Bool {
+pub spec fn shows_each(reel: Reel, events: [Event]) -> Bool {
   reel.cues.size == events.size and every i in 0..events.size {
     reel.cues[i] < reel.instants.size
       and reel.instants[reel.cues[i]] == events[i].at

@@ -157,3 +157,47 @@ pub fn Routes.has_card(self, now: Instant) -> Bool { @delivered is some(at) and 
 pub fn Routes.carrier(self, now: Instant) -> read Route {
   if @has_card(now) { @her } else { @card }
 }
+
+// The point on the shortest arc that a steady journey has reached.
+spec fn on_the_way(from: Place, to: Place, start: Instant, end: Instant, now: Instant) -> Point {
+  arc = sphere.shortest_arc(from.point(), to.point())
+  arc.after(arc.degrees * F64(now - start) / F64(end - start))
+}
+
+pub proof fn she_is_where_the_itinerary_says(routes: Routes, story: Story, i: Size, now: Instant) {
+  require routes.follow(story), i < story.trip.stops.size
+
+  spec stops = story.trip.stops
+  spec here = routes.her.position(now)
+  spec arrives = stops[i].arrive.instant
+  claim if stops[i].includes(now) { identical(here, stops[i].place.point()) }
+  claim if i > 0 and stops[i - 1].leave is some(left) and left.instant < now < arrives {
+    identical(here, on_the_way(stops[i - 1].place, stops[i].place, left.instant, arrives, now))
+  }
+}
+
+pub proof fn the_card_is_where_the_chase_says(routes: Routes, story: Story, i: Size, now: Instant) {
+  require routes.follow(story), i < story.chase.landings.size
+
+  spec trip = story.trip
+  spec landings = story.chase.landings
+  spec here = routes.card.position(now)
+  spec from = if i == 0 { trip.postcard.place } else { trip.stops[i - 1].place }
+  spec sent = if i == 0 { trip.postcard.posted.instant } else { landings[i - 1] }
+  claim if now == sent { identical(here, from.point()) }
+  claim if sent < now < landings[i] {
+    identical(here, on_the_way(from, trip.stops[i].place, sent, landings[i], now))
+  }
+
+  claim if i == landings.size - 1 and landings[i] <= now {
+    identical(here, trip.stops[i].place.point())
+  }
+}
+
+// The card doesn't jump across the map as she gets it.
+pub proof fn they_meet_at_the_delivery(routes: Routes, story: Story, now: Instant) {
+  require routes.follow(story), story.chase.delivered == now
+
+  claim routes.her.whereabouts(now) is :resting(_) and routes.card.whereabouts(now) is :resting(_)
+  claim identical(routes.her.position(now), routes.card.position(now))
+}

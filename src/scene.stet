@@ -3,7 +3,7 @@
 import ./camera
 import ./clock { Instant }
 import ./flipbook { Flipbook }
-import ./pacing { Reel, Seconds }
+import ./pacing { Reel, Seconds, shows_each }
 import ./routes { Routes }
 import ./story { Story }
 import ./view { View }
@@ -15,8 +15,15 @@ pub type Scene {
   pub readonly views: List<View>,
   pub readonly book: Flipbook,
 }
+  claim @routes.follow(@story)
+  claim @reel.instants.is_sorted() and shows_each(@reel, @story.events)
+  claim @book.frames == @reel.instants.size == @views.size
 
 pub fn Scene.new(take story: Story, seconds: Seconds?) -> Scene {
+  claim if succeeds { identical(result.story, old story) }
+  claim if succeeds and seconds is some(length) { result.book.frames == length * 25 }
+  claim fails == (seconds is some(length) and length < (old story).events.size + 6)
+
   routes = Routes(story)
   reel = pacing.pace(story.events, routes, seconds)
   views = camera.aims(routes, reel.instants).map(aim => aim.view())
@@ -28,5 +35,16 @@ pub fn Scene.now(self, frame: Int) -> Instant { @reel.instants[frame] }
 
 // Returns how many of the story's events have happened by this frame.
 pub fn Scene.events_told(self, frame: Int) -> Size {
+  claim result <= @story.events.size
+  claim every i, cue in @reel.cues { (i < result) == (cue <= frame) }
+
+  // Nothing is told before the calendar reaches it, or is still untold once the calendar is past
+  // it.
+  claim if 0 <= frame < @book.frames {
+    every i, event in @story.events {
+      if i < result { event.at <= @now(frame) } else { @now(frame) <= event.at }
+    }
+  }
+
   @reel.cues.partition_point(cue => cue <= frame)
 }

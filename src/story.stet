@@ -17,6 +17,8 @@ pub type Story {
 pub data Caption { headline: Text, detail: Text }
 
 pub fn Story.new(take trip: Itinerary) -> Story {
+  claim if succeeds { result.trip == old trip }
+
   chase = follow_card(trip)
   events = timeline(trip, chase)
   Story { trip, chase, events }
