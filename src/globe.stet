@@ -71,6 +71,28 @@ fn trail(scene: Scene, route: Route, frame: Int) -> List<List<Point>> {
   legs
 }
 
+// In this frame the point is on the near side, and the sprite is on it.
+spec fn is_pinned(sprite: Sprite, scene: Scene, frame: Int, point: Point) -> Bool {
+  scene.views.get(frame) is some(view)
+    and view.faces(point)
+    and view.locate(point) is some(flat)
+    and identical(sprite.at, to_pixel(flat))
+}
+
+// There's one marker, where the route is at the frame's instant. But there's none if that's on the
+// far side, or the route hasn't started or is over.
+spec fn marks(sprites: [Sprite], scene: Scene, frame: Int, route: Route) -> Bool {
+  require 0 <= frame < scene.book.frames
+
+  now = scene.now(frame)
+  point = route.position(now)
+  if route.whereabouts(now) is :resting(_) | :heading_to(_) and scene.views[frame].faces(point) {
+    sprites.size == 1 and is_pinned(sprites[0], scene, frame, point)
+  } else {
+    sprites.is_empty()
+  }
+}
+
 // Returns the picture at this point, or nothing if the point is on the far side.
 fn pinned(scene: Scene, frame: Int, point: Point, take picture: Html) -> List<Sprite> {
   flat = scene.views[frame].locate(point) else return []
@@ -78,12 +100,22 @@ fn pinned(scene: Scene, frame: Int, point: Point, take picture: Html) -> List<Sp
 }
 
 fn traveler(scene: Scene, frame: Int) -> List<Sprite> {
+  require 0 <= frame < scene.book.frames
+  claim marks(result, scene, frame, scene.routes.her)
+
   now = scene.now(frame)
   if scene.routes.her.whereabouts(now) is :not_started | :gone { return [] }
   pinned(scene, frame, scene.routes.her.position(now), "<use href='#traveler'/>")
 }
 
 fn card(scene: Scene, frame: Int) -> List<Sprite> {
+  require 0 <= frame < scene.book.frames
+  claim if scene.story.chase.delivered is some(at) and at <= scene.now(frame) {
+    marks(result, scene, frame, scene.routes.her)
+  } else {
+    marks(result, scene, frame, scene.routes.card)
+  }
+
   now = scene.now(frame)
   if scene.routes.carrier(now).whereabouts(now) is :not_started | :gone { return [] }
   picture: Html = if scene.routes.has_card(now) {
@@ -97,6 +129,12 @@ fn card(scene: Scene, frame: Int) -> List<Sprite> {
 
 // Returns the places along the two trails, with the ones that matter now first.
 fn towns(scene: Scene, frame: Int) -> List<Waypoint> {
+  claim every town in result {
+    any waypoint in scene.routes.her.waypoints + scene.routes.card.waypoints {
+      identical(town, waypoint)
+    }
+  }
+
   now = scene.now(frame)
   var found = List<Waypoint>()
   for age in 0..=trail_legs {
@@ -112,7 +150,15 @@ fn add_town(edit found: List<Waypoint>, route: Route, now: Instant, age: Int) {
   if not found.any(other => other.point == town.point) { found.push(town) }
 }
 
+spec fn is_on_a_town(sprite: Sprite, scene: Scene, frame: Int) -> Bool {
+  any town in scene.routes.her.waypoints + scene.routes.card.waypoints {
+    is_pinned(sprite, scene, frame, town.point)
+  }
+}
+
 fn dots(scene: Scene, frame: Int) -> List<Sprite> {
+  claim every sprite in result { is_on_a_town(sprite, scene, frame) }
+
   towns(scene, frame).flat_map(town => pinned(scene, frame, town.point, "<use href='#town'/>"))
 }
 
@@ -129,6 +175,8 @@ fn Plot.overlaps(self, other: Plot) -> Bool {
 
 // A name goes to the right of its town, or else to the left. If neither is free, it's left out.
 fn labels(scene: Scene, frame: Int) -> List<Sprite> {
+  claim every sprite in result { is_on_a_town(sprite, scene, frame) }
+
   var sprites = List<Sprite>(), taken = List<Plot>()
   for town in towns(scene, frame) {
     at = to_pixel(scene.views[frame].locate(town.point) else continue)
@@ -157,6 +205,10 @@ const ripple_frames = 20
 
 // A ring spreads from the place where the latest event happened.
 fn ripple(scene: Scene, frame: Int) -> List<Sprite> {
+  claim every sprite in result {
+    any point: Point { is_pinned(sprite, scene, frame, point) }
+  }
+
   latest = Size.of(scene.events_told(frame) - 1) else return []
   age = frame - scene.reel.cues[latest]
   if age >= ripple_frames { return [] }
