@@ -1,3 +1,5 @@
+import ./viewer { quoted_after, value_in }
+
 test "a path is in whole steps, and is written again only when it changes" {
   svg = Flipbook { frames: 4 }.lines("a", frame => {
     if frame < 3 { [] } else { [[vec2(1.0, 2.0), vec2(0.5, 3.0), vec2(1.0, 2.0)]] }
@@ -12,16 +14,6 @@ test "a path is in whole steps, and is written again only when it changes" {
 test "a sprite that never changes isn't animated" {
   svg = Flipbook { frames: 9 }.sprites(_ => [Sprite { picture: "<a/>", at: vec2(1.26, 2.0) }])
   expect svg.text() == "<g display='inline' transform='translate(1.3 2)'><a/></g>\n"
-}
-
-fn quoted_after(text: Str, label: Str) -> Str? { (try text.cut_text(label).1).cut('\'').0 }
-
-// Returns what a viewer would use for an attribute, halfway through a frame.
-fn value_in(group: Str, attribute: Str, progress: F64) -> Str? {
-  animation = try group.cut_text("attributeName='{attribute}'").1
-  times = (try quoted_after(animation, "keyTimes='")).split(';').list()
-  current = try times.find_last_where(time => time.to_float() is some(start) and start <= progress)
-  (try quoted_after(animation, "values='")).split(';').get(current)
 }
 
 test "in a long film, one path draws each frame" {
