@@ -1,5 +1,6 @@
 // A plain model of the globe's picture. It uses the textbook's formulas for an orthographic map and
-// a great circle, in latitudes and longitudes, and none of the code in view.stet.
+// a great circle, in latitudes and longitudes, and none of the code in view.stet or earth.stet.
+import math { pi, tau }
 import vectors { vec2 }
 import ./flipbook { Pixel }
 import ./sphere { Point }
@@ -93,3 +94,34 @@ pub fn touches(strokes: [Stroke], pixel: Pixel) -> Bool {
     (stroke.start + step.scale(share.clamp(0, 1)) - pixel).length() < line_slack
   })
 }
+
+const coast_file: [u8] = embed "coasts.txt"
+
+// Returns the corners of each outline.
+pub fn coasts() -> List<List<Site>> {
+  coast_file.utf8_lossy().split_text("\n\n").list()[1..].map(outline => {
+    outline.words().filter_map(word => {
+      (east, north) = word.cut(',')
+      Site.from_degrees(try (try north).to_float(), try east.to_float())
+    })
+  })
+}
+
+// Counts the coasts on the way due north to the pole, which is at sea.
+pub fn is_land(outlines: [List<Site>], site: Site) -> Bool {
+  var crossed = 0
+  for corners in outlines {
+    for i, a in corners {
+      b = corners[(i + 1) % corners.size]
+      (past_a, past_b) = (east_of(a, site), east_of(b, site))
+      if (past_a > 0) == (past_b > 0) or (past_a - past_b).abs() > pi { continue }
+      slope =
+        (b.north.tan() * past_a.sin() - a.north.tan() * past_b.sin()) / (past_a - past_b).sin()
+      if slope.atan() > site.north { crossed += 1 }
+    }
+  }
+
+  crossed % 2 == 1
+}
+
+fn east_of(origin: Site, site: Site) -> F64 { (site.east - origin.east + pi).floor_mod(tau) - pi }

@@ -85,7 +85,7 @@ Banks: -120.6,71.6 -123.1,71 -125.8,72 -124.5,74.3 -117.5,74.2 -115.8,73.4
 
 Melville: -106,75.2 -112.5,74.5 -117.5,75.3 -115.4,76.5 -109,76.4
 
-Southampton: -85.7,65.7 -80.3,63.7 -85.5,63.1 -87,63.7
+Southampton: -85.4,65.2 -80.3,63.7 -85.5,63.1 -87,63.7
 
 Newfoundland: -55.6,51.5 -56.5,49.8 -53.5,49.2 -52.8,46.8 -56,47.4 -59.3,47.7 -57.5,50.5
 

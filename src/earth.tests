@@ -1,3 +1,4 @@
+import ./atlas
 import ./samples { Spot, is_filled }
 import ./view { View }
 
@@ -26,4 +27,40 @@ test "from every side, land is land and no continent shows through the sea" (ove
       expect is_filled(loops, flat) == landmark.is_land
     }
   }
+}
+
+fn sketch() -> List<List<Point>> {
+  atlas.coasts().map(corners => {
+    corners.map(site => sphere.point(site.north.to_degrees(), site.east.to_degrees()))
+  })
+}
+
+// `clip_area` takes this and the next for granted.
+test "each outline fits inside a hemisphere" {
+  for corners in sketch() {
+    var middle = corners[0]
+    for corner in corners[1..] { middle += corner }
+    expect corners.all(corner => corner.dot(middle) > 0)
+  }
+}
+
+data Edge { start: Point, end: Point }
+
+// The other edge is nearby, and its ends are on opposite sides of this one's great circle.
+fn Edge.divides(self, other: Edge) -> Bool {
+  axis = @start.cross(@end)
+  @start.dot(other.start) > 0 and axis.dot(other.start) * axis.dot(other.end) < -1e-15
+}
+
+test "no coast crosses itself or another" {
+  edges = sketch().flat_map(corners => {
+    List.filled_by(corners.size, i => Edge {
+      start: corners[i],
+      end: corners[(i + 1) % corners.size],
+    })
+  })
+
+  crossing = edges.filter(edge => edges.any(other => edge.divides(other) and other.divides(edge)))
+  expect crossing.map(edge => (sphere.degrees_east(edge.start), sphere.degrees_north(edge.start)))
+    == []
 }

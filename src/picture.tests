@@ -1,10 +1,11 @@
 // Plays the globe's SVG, and compares it with an atlas and with the story.
 import vectors { vec2 }
-import ./atlas { Atlas, Site }
+import ./atlas { Atlas, Site, coasts, is_land, strokes_of, touches }
 import ./camera
+import ./earth { Earth }
 import ./globe
 import ./places { Place }
-import ./samples { Plan, Town, Visit, date_line, trip_of }
+import ./samples { Plan, date_line, is_filled, trip_of }
 import ./scene { Scene }
 import ./sphere
 import ./story { Story }
@@ -136,5 +137,90 @@ test "that holds at each event, and in the frames on either side of it" {
   film = Film(date_line.replace("4d", "3d").replace("5d", each("1h", "5d", "20d")))
   for cue in film.scene.reel.cues {
     for frame in cue - 1..=cue + 1 { film.check_journeys(frame) }
+  }
+}
+
+// She zigzags twice round the world, and nearly to each pole, with the card a day behind.
+fn grand_tour() -> Text {
+  var text = "postcard Home\nat 0 0\nposted 2027-01-01 00:00 +00:00\n"
+  for day in 1..=20 {
+    date = "2027-01-{day.zero_pad(2)}"
+    text += "stop Town {day}\nat {day * 37 % 171 - 85} {day * 41 % 360 - 180}\nmail 1d\n"
+    text += "arrive {date} 06:00 +00:00\nleave {date} 18:00 +00:00\n"
+  }
+
+  text
+}
+
+test "on a long trip, each trail has just its latest 16 legs and their towns" {
+  set_time_limit(120s)
+  film = Film(grand_tour())
+  for cue in film.scene.reel.cues.last_items(18) { film.check_journeys(cue + 9) }
+}
+
+test "a ripple spreads from the place of each event, in its owner's color" {
+  film = Film(date_line.replace("4d", "3d").replace("5d", each("1h", "20d")))
+  trip = film.scene.story.trip
+  for i, event in film.scene.story.events {
+    (owner, place) = match event.what {
+      :arrives(stop) | :leaves(stop) => ("her", trip.stops[stop].place)
+      :posted => ("card", trip.postcard.place)
+      :forwarded(stop) | :waits(stop) | :delivered(stop) | :unclaimed(stop) =>
+        ("card", trip.stops[stop].place)
+    }
+
+    frame = film.scene.reel.cues[i] + 12
+    ripples = film.still(frame).positions("'ripple {owner}'")
+    expect film.atlas(frame).flaw_in_markers(ripples, [Site.under(place.point())]) is none
+  }
+}
+
+test "the land turns with the towns, and the far side's doesn't show through the sea" {
+  set_time_limit(120s)
+  (film, outlines) = (Film(grand_tour()), coasts())
+  for frame in 0..film.scene.book.frames by 83 {
+    (atlas, loops) = (film.atlas(frame), film.still(frame).lines["land"])
+    edges = strokes_of(loops.map(corners => corners + [corners[0]]))
+    for corner in outlines.flat_map(corners => corners.filter(site => atlas.height(site) > 0)) {
+      expect touches(edges, atlas.pixel(corner))
+    }
+
+    for north in -85..90 by 10 {
+      for east in -180..180 by 12 {
+        site = Site.from_degrees(F64(north), F64(east) + 0.05)
+        if atlas.height(site) > 0 and not touches(edges, atlas.pixel(site)) {
+          expect is_filled(loops, atlas.pixel(site)) == is_land(outlines, site)
+        }
+      }
+    }
+  }
+}
+
+// A line every 30 degrees, each way.
+fn grid_lines() -> List<List<Site>> {
+  var lines = List<List<Site>>()
+  for east in 0..360 by 30 {
+    lines.push(List.filled_by(91, step => Site.from_degrees(F64(2 * step - 90), F64(east))))
+  }
+
+  for north in -60..=60 by 30 {
+    lines.push(List.filled_by(181, step => Site.from_degrees(F64(north), F64(2 * step))))
+  }
+
+  lines
+}
+
+test "the grid and the date line turn with the towns, and stop at the rim" {
+  set_time_limit(120s)
+  film = Film(grand_tour())
+  corners = Earth().date_line
+  stretches = List.filled_by(corners.size - 1, i => {
+    List.filled_by(4, step => Site.under(corners[i].mix(corners[i + 1], F64(step) / 3)))
+  })
+
+  for frame in 0..film.scene.book.frames by 83 {
+    (still, atlas) = (film.still(frame), film.atlas(frame))
+    expect atlas.flaw_in_lines(still.lines["grid"], grid_lines()) is none
+    expect atlas.flaw_in_lines(still.lines["date-line"], stretches) is none
   }
 }
