@@ -1,11 +1,19 @@
 import ./samples { date_line, trip_of }
 
-fn postmark_of(text: Str) -> Text { draw_postmark(Scene(Story(trip_of(text)), 13)).text() }
+fn postmark_of(text: Str) -> Text {
+  story = Story(trip_of(text))
+  draw_postmark(Scene(story, story.events.size + 6)).text()
+}
 
 test "the postmark appears at the delivery, and not before" {
   svg = postmark_of(date_line)
   expect ["DELIVERED", "Honolulu", "15 Mar 2027 · 1 forwarding<"].all(words => svg.contains(words))
   expect svg.contains("keyTimes='0.00000;0.53846' values='none;inline'")  // That's 7 seconds of 13.
+}
+
+test "a card that waited is stamped with the day she got it, not the day it landed" {
+  svg = postmark_of(date_line.replace("4d", "3d").replace("5d", "1h"))
+  expect svg.contains(">10 Mar 2027 · 1 forwarding<")
 }
 
 test "a card that never reaches her isn't marked as delivered" {

@@ -5,7 +5,7 @@ import ./camera
 import ./earth { Earth }
 import ./globe
 import ./places { Place }
-import ./samples { Plan, date_line, is_filled, trip_of }
+import ./samples { ShortPlan, date_line, is_filled, trip_of }
 import ./scene { Scene }
 import ./sphere
 import ./story { Story }
@@ -121,8 +121,6 @@ fn Film.check_journeys(self, frame: Int) {
     expect atlas.flaw_in_markers([label.at], named.map(town => town.site())) is none
   }
 }
-
-type ShortPlan = Plan where it.later.size <= 3
 
 test "every trail, marker and town is where the story puts it, and no other is drawn" (
   plan: ShortPlan,

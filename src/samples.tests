@@ -47,6 +47,9 @@ pub data Visit { town: Town, travel: Hours, stay: Hours, mail: Hours }
 
 pub data Plan { sender: Town, posted: Hours, first: Visit, later: List<Visit>, stays_on: Bool }
 
+// This is for tests that draw a whole film.
+pub type ShortPlan = Plan where it.later.size <= 3
+
 // Hour 0 of every plan, which is 20:00 UTC on the last day of 2027.
 pub const plan_start = 1_830_283_200
 
