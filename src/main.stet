@@ -21,8 +21,18 @@ Options is cli.Cli { itinerary as "ITINERARY", out as "-o --out FILE" }
 // The ways that a run can fail. Each one holds the message for the user.
 type Failure = bad_itinerary(Text) | too_short(Text) | read_failed(Text) | write_failed(Text)
 
-fn read_story(file: cli.File?) -> Story {
-  bytes = io.reader_or_stdin(file?.path()).read_all() catch e { fail Failure.read_failed("{e}") }
+// `redirected` is the file behind standard input, as in `postcard < trip`.
+data Input { bytes: List<u8>, redirected: io.Stat? = none }
+
+fn read_input(named: cli.File?) -> Input {
+  if named is none and io.open_stdin() is some(file) {
+    return Input { bytes: file.read_all(), redirected: file.stat() }
+  }
+
+  Input { bytes: io.reader_or_stdin(named?.path()).read_all() }
+}
+
+fn read_story(bytes: [u8]) -> Story {
   text = bytes.utf8() else fail Failure.bad_itinerary("the itinerary isn't UTF-8 text")
   Story(reading.read_itinerary(text)) catch e {
     fail Failure.bad_itinerary(match e {
@@ -41,16 +51,24 @@ fn draw(take story: Story, seconds: Seconds?) -> Text {
   film.draw(scene)
 }
 
-fn would_replace_itinerary(options: Options) -> Bool {
-  (some(itinerary), some(out)) = (options.itinerary, options.out) else return false
-  io.is_same_file(itinerary.path(), out.path())
+fn would_replace_itinerary(options: Options, input: Input) -> Bool {
+  out = options.out else return false
+  if options.itinerary is some(named) { return io.is_same_file(named.path(), out.path()) }
+  source = input.redirected else return false
+  io.stat(out.path()) is some(target) and target.is_same_file(source)
 }
 
 fn run(options: Options) {
-  story = read_story(options.itinerary)
+  claim before io.save_or_print(_, _) { would_replace_itinerary returned false }
+
+  input = read_input(options.itinerary) catch e { fail Failure.read_failed("{e}") }
+  story = read_story(input.bytes)
   output = if options.log { story.log() } else { draw(story, options.seconds) }
   {
-    if would_replace_itinerary(options) { fail Failure.write_failed("--out is the itinerary") }
+    if would_replace_itinerary(options, input) {
+      fail Failure.write_failed("--out is the itinerary")
+    }
+
     io.save_or_print(options.out?.path(), add => add(output))
   } catch io.Error(e) {
     fail Failure.write_failed("{e}")

@@ -61,6 +61,13 @@ test "a run that fails leaves files alone" with scenarios {
   })
 }
 
+test "a crash or a failing disk leaves the old output or the new, never a part" with scenarios {
+  with_tool(() => {
+    write_file("log", "an earlier log")
+    scenarios.check_all_or_nothing("trip --log -o log")
+  })
+}
+
 test "a damaged itinerary is read or refused, with no panic" (position: u16, new_byte: u8?) {
   var input = copy date_line.bytes
   index = Int(position) % input.size

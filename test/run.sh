@@ -34,6 +34,18 @@ expect_text film.svg '</svg>'
 expect_exit 0 "$PROGRAM" trip --log
 expect_text out '2027-03-06 09:00 UTC  She gets the card in Lisbon: 4 days after posting'
 
+# A simulated standard input can't be a file, so this is tried here.
+cp trip original
+expect_exit 3 "$PROGRAM" -o ./trip < trip
+expect_text err '--out is the itinerary'
+cmp trip original
+
+echo old > other.svg
+for name in other.svg new.svg; do
+  expect_exit 0 "$PROGRAM" -o "$name" < trip
+  cmp "$name" film.svg
+done
+
 expect_exit 2 "$PROGRAM" missing
 expect_text err 'no such file or folder'
 
