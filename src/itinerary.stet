@@ -3,7 +3,15 @@ import ./clock { Delay, Instant, LocalTime }
 import ./places { Place }
 
 // Everything is worked out from `instant`. `local` is only for showing.
-pub data Time { instant: Instant, local: LocalTime }
+pub type Time { pub readonly instant: Instant, pub readonly local: LocalTime }
+  claim @local.instant() == @instant
+
+// Returns none if the date in UTC is outside the calendar.
+pub fn Time.of(local: LocalTime) -> Time? {
+  claim if result is some(time) { time.local == local } else { local.instant() is none }
+
+  Time { instant: try local.instant(), local }
+}
 
 pub data Postcard { name: Text, place: Place, posted: Time }
 

@@ -123,8 +123,7 @@ fn Line.time(self) -> Time {
   local = clock.parse_local_time(@value) else fail @mistake(
     "expected a real date, a local time and its offset from UTC, as in 2027-03-01 14:05 +01:00"
   )
-  instant = local.instant() else fail @mistake("in UTC that is outside the years 0 to 9999")
-  Time { instant, local }
+  Time.of(local) else fail @mistake("in UTC that is outside the years 0 to 9999")
 }
 
 fn Line.delay(self) -> clock.Delay {
