@@ -1,4 +1,4 @@
-import ./samples { date_line, trip_of }
+import ./samples { Plan, date_line, trip_of }
 
 fn log_of(text: Str) -> Text { Story(trip_of(text)).log() }
 
@@ -19,4 +19,33 @@ test "lateness counts from her last visit" {
 
 test "a name can't send commands to a terminal" {
   expect log_of(date_line.replace("Sydney", "\u{1b}[2J")).contains("posted in \u{fffd}[2J:")
+}
+
+test "each caption names the right towns and the right length of time" (plan: Plan) {
+  story = Story(trip_of(plan.text()))
+  (card, stops) = (story.trip.postcard, story.trip.stops)
+  var last_left = Map<Text, Int>()
+  for event in story.events {
+    caption = story.caption(event)
+    (town, detail) = match event.what {
+      :arrives(i) => (stops[i].name, local_clock(stops[i].arrive))
+      :leaves(i) => {
+        last_left[stops[i].name] = event.at
+        (stops[i].name, local_clock(stops[i].leave else panic("she leaves this stop")))
+      }
+      :posted => (card.name, local_clock(card.posted))
+      :forwarded(i) | :unclaimed(i) => {
+        next = stops.get(i + 1).map(stop => "on to {stop.name}") else "with no next stop"
+        (stops[i].name, "{clock.span_text(event.at - last_left[stops[i].name])} late, {next}")
+      }
+      :waits(i) => {
+        delivered = story.chase.delivered else panic("a card that waits is delivered")
+        (stops[i].name, "{clock.span_text(delivered - event.at)} early")
+      }
+      :delivered(i) =>
+        (stops[i].name, "{clock.span_text(event.at - card.posted.instant)} after posting")
+    }
+
+    expect caption.headline.ends_with(" {town}") and caption.detail == detail
+  }
 }
