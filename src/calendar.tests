@@ -6,6 +6,14 @@ test "a day is under its weekday, in its week's row" {
   expect cell_of(date("2027-08-31")) == first_cell + vec2(cell.x, 5 * cell.y)
 }
 
+test "the week's heading starts on Monday, as its days do" {
+  for column, initial in "MTWTFSS".char_list() {
+    expect blank_page()
+      .text()
+      .contains("x='{cell_of(date("2027-03-0{column + 1}")).x}' y='157'>{initial}<")
+  }
+}
+
 test "a page has just its month's days" {
   page = month_page(date("2028-02-10").year_month()).text()
   expect page.contains(">February 2028<") and page.count("class='day") == 29

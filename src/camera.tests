@@ -1,4 +1,4 @@
-import ./samples { Plan, date_line, trip_of }
+import ./samples { Plan, Spot, date_line, trip_of }
 import ./story { Story }
 
 test "the globe turns the short way across the date line, with no jumps" {
@@ -27,4 +27,28 @@ test "whoever is moving comes into view, even in the shortest film" (plan: Plan,
 
     expect 2 * seen >= moving
   }
+}
+
+// Returns the view that the globe settles on, if the calendar stands at this instant.
+fn settled_view(routes: Routes, now: Instant) -> View {
+  aims(routes, List.filled(opening_frames + 1, now))[opening_frames].view()
+}
+
+test "both are in view if they're within a quarter turn of each other" (hers: Spot, senders: Spot) {
+  text = date_line
+    .replace("-36.85 174.76", "{hers.north} {hers.east}")
+    .replace("-33.87 151.21", "{senders.north} {senders.east}")
+  story = Story(trip_of(text))
+  view = settled_view(Routes(story), story.trip.postcard.posted.instant)
+  expect view.locate(hers.point()) is not none
+  if sphere.degrees_between(hers.point(), senders.point()) < 90.001 {
+    expect view.locate(senders.point()) is not none
+  }
+}
+
+test "from the opposite side of the world, it follows the card once only the card is moving" {
+  story = Story(trip_of(date_line.replace("-33.87 151.21", "36.85 -5.24")))
+  routes = Routes(story)
+  now = story.trip.postcard.posted.instant + 1
+  expect settled_view(routes, now).locate(routes.card.position(now)) is not none
 }
