@@ -64,3 +64,9 @@ test "no coast crosses itself or another" {
   expect crossing.map(edge => (sphere.degrees_east(edge.start), sphere.degrees_north(edge.start)))
     == []
 }
+
+test "the date line runs from pole to pole, near the 180th meridian" {
+  line = Earth().date_line
+  expect line[0].z > 0.9999 and line[line.size - 1].z < -0.9999
+  expect line[1..line.size - 1].all(point => sphere.degrees_east(point).abs() > 149)
+}

@@ -120,6 +120,11 @@ fn Film.check_journeys(self, frame: Int) {
     named = towns.filter(town => label.words() == [town.name])
     expect atlas.flaw_in_markers([label.at], named.map(town => town.site())) is none
   }
+
+  // A name is left out only to make room for another on about the same line.
+  for dot in still.positions("'#town'") {
+    expect still.positions("<text class='town").any(label => (label.y - dot.y).abs() < 15.1)
+  }
 }
 
 test "every trail, marker and town is where the story puts it, and no other is drawn" (
