@@ -206,7 +206,9 @@ const ripple_frames = 20
 // A ring spreads from the place where the latest event happened.
 fn ripple(scene: Scene, frame: Int) -> List<Sprite> {
   claim every sprite in result {
-    any point: Point { is_pinned(sprite, scene, frame, point) }
+    told = scene.story.events[scene.events_told(frame) - 1]
+    owner = if told.what is :arrives(_) | :leaves(_) { scene.routes.her } else { scene.routes.card }
+    is_pinned(sprite, scene, frame, owner.position(told.at))
   }
 
   latest = Size.of(scene.events_told(frame) - 1) else return []
