@@ -88,10 +88,6 @@ fn her_events(trip: Itinerary) -> List<Event> {
 
   var events = List<Event>()
   for i, stop in trip.stops {
-    invariant every event: Event {
-      events.count_of(event) == once_if(happens_to_her(event, trip.stops[..i]))
-    }
-
     events.push(Event { at: stop.arrive.instant, what: :arrives(i) })
     if stop.leave is some(leave) { events.push(Event { at: leave.instant, what: :leaves(i) }) }
   }

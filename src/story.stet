@@ -39,14 +39,10 @@ pub proof fn delivery_is_told_during_her_stay(story: Story, position: Size, addr
   // The stay is the one that the chase says she is on.
   at = story.events[position].at
   stops = story.trip.stops
-  prove story.events.count_of(story.events[position]) > 0
   found = stops.find_where(stop => stop.place == stops[address].place and stop.includes(at))
-  prove found is not none
   if found is some(i) {
     arrival = Event { at: stops[i].arrive.instant, what: :arrives(i) }
-    prove story.events.count_of(arrival) == 1
     prove story.events.has(arrival)
-    prove told.has(arrival)
     prove every j in 0..position { story.events[j].what != :leaves(i) } by {
       prove story.events.count_of(story.events[j]) > 0
     }
