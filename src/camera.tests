@@ -34,7 +34,7 @@ fn settled_view(routes: Routes, now: Instant) -> View {
   aims(routes, List.filled(opening_frames + 1, now))[opening_frames].view()
 }
 
-test "both are in view if they're within a quarter turn of each other" (hers: Spot, senders: Spot) {
+fn check_view_at_posting(hers: Spot, senders: Spot) {
   text = date_line
     .replace("-36.85 174.76", "{hers.north} {hers.east}")
     .replace("-33.87 151.21", "{senders.north} {senders.east}")
@@ -44,6 +44,14 @@ test "both are in view if they're within a quarter turn of each other" (hers: Sp
   if sphere.degrees_between(hers.point(), senders.point()) < 90.001 {
     expect view.locate(senders.point()) is not none
   }
+}
+
+test "she is in view, and so is a card within a quarter turn of her" (hers: Spot, senders: Spot) {
+  check_view_at_posting(hers, senders)
+}
+
+test "that holds across a pole, and with the card on the opposite side of the world" {
+  check_view_at_posting(Spot { north: 60, east: 0 }, Spot { north: each(35, -60), east: 180 })
 }
 
 test "from the opposite side of the world, it follows the card once only the card is moving" {

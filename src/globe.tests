@@ -47,6 +47,17 @@ test "where names would overlap, the latest towns keep theirs" {
   expect names_at_end(crowded) == ["Honolulu", "Auckland"]
 }
 
+test "a long name that's crowded out to the left stays on the paper" {
+  name = "Llanfair".repeat(9)
+  scene = scene_of(date_line.replace("-33.87 151.21", "-36.8 174.7").replace("Sydney", name))
+  drawn = List
+    .filled_by(scene.book.frames, frame => labels(scene, frame))
+    .flat_map(all => all.filter(label => label.picture.text().contains(name)))
+  on_the_left = drawn.filter(label => label.picture.text().contains("town end"))
+  expect on_the_left.size > 0
+  expect on_the_left.all(label => label.at.x - label_gap - max_label_width > 10)
+}
+
 test "an event sends out a ripple from where it happened" {
   scene = scene_of(date_line)
   missed = scene.reel.cues[4]
