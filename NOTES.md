@@ -26,12 +26,14 @@
 - Within one minute, she arrives first, then the card's events happen, and then she leaves.
 - Dates are Gregorian, in the years 0 to 9999. A card that would still be in the mail after that is
   reported as a mistake.
-- `--out` can't name the itinerary, and a run that fails leaves the old file as it was.
+- `--out` can't name the itinerary, even one that's given as `< FILE`, and a run that fails leaves the
+  old file as it was.
 - Between exactly opposite places, the arc goes over the North Pole. From pole to pole it follows
   Greenwich's meridian.
 - She isn't drawn before her first arrival or after her last departure, nor is the card before it's
   posted. Once she has the card, it travels with her, and the film goes on to the end of her trip.
-- The globe keeps both in view if it can. Otherwise it follows her, unless only the card is moving.
+- The globe keeps both in view if it can, as it can when they're within a quarter of the way round.
+  Otherwise it follows her, unless only the card is moving.
 - A trail shows its latest 16 legs, and their towns. Where names would overlap, the latest towns
   keep theirs.
 - The calendar stands still for 2 seconds before the first event and 5 after the last, and for at
