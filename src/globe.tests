@@ -49,7 +49,8 @@ test "where names would overlap, the latest towns keep theirs" {
 
 test "a long name that's crowded out to the left stays on the paper" {
   name = "Llanfair".repeat(9)
-  scene = scene_of(date_line.replace("-33.87 151.21", "-36.8 174.7").replace("Sydney", name))
+  crowded = date_line.replace("-33.87 151.21", "-36.8 174.7").replace("Sydney", name)
+  scene = scene_of(crowded.replace("-157.86", "-100"))  // This turns the town off the left rim.
   drawn = List
     .filled_by(scene.book.frames, frame => labels(scene, frame))
     .flat_map(all => all.filter(label => label.picture.text().contains(name)))
