@@ -28,6 +28,33 @@ test "a card posted exactly opposite her can't be seen together with her" {
   expect card(scene, posted).size + traveler(scene, posted).size == 1
 }
 
+// The card crosses Spain in a day, while she is sailing on the other side of the world.
+const long_voyage = """
+  postcard Porto
+    at     41.15 -8.61
+    posted 2027-03-10 09:00 +00:00
+  stop Madrid
+    at     40.42 -3.70
+    mail   1d
+    arrive 2027-03-01 12:00 +01:00
+    leave  2027-03-03 12:00 +01:00
+  stop Auckland
+    at     -36.85 174.76
+    mail   12d
+    arrive 2027-03-05 06:00 +13:00
+    leave  2027-03-07 10:00 +13:00
+  stop Dunedin
+    at     -45.87 170.50
+    mail   2d
+    arrive 2027-03-17 16:00 +13:00
+  """
+
+test "the card's hop is seen, though she is on the move and far away" {
+  scene = scene_of(long_voyage)
+  expect scene.story.events[4..6].map(event => event.what) == [:posted, :forwarded(0)]
+  for frame in scene.reel.cues[4]..=scene.reel.cues[5] { expect card(scene, frame).size == 1 }
+}
+
 fn names_at_end(text: Str) -> List<Text> {
   scene = scene_of(text)
   labels(scene, scene.book.frames - 1)
