@@ -1,4 +1,4 @@
-import ./samples { Plan, date_line, trip_of }
+import ./samples { Plan, Visit, date_line, trip_of }
 import ./story { Story }
 
 fn scene_of(text: Str) -> Scene { Scene(Story(trip_of(text)), none) }
@@ -53,6 +53,46 @@ test "the card's hop is seen, though she is on the move and far away" {
   scene = scene_of(long_voyage)
   expect scene.story.events[4..6].map(event => event.what) == [:posted, :forwarded(0)]
   for frame in scene.reel.cues[4]..=scene.reel.cues[5] { expect card(scene, frame).size == 1 }
+}
+
+// A hop runs from the event that starts it to its owner's next. Half a second is 13 frames.
+fn check_hops_are_seen(text: Str) {
+  story = Story(trip_of(text))
+  scene = Scene(story, each(none, story.events.size + 6))
+  for start, event in story.events {
+    if event.what is not :leaves(_) | :posted | :forwarded(_) { continue }
+    is_hers = event.what.is_hers()
+    between =
+      story.events[start + 1..].find_where(later => later.what.is_hers() == is_hers) else continue
+
+    var seen = 0
+    for frame in scene.reel.cues[start]..=scene.reel.cues[start + 1 + between] {
+      seen += if is_hers { traveler(scene, frame).size } else { card(scene, frame).size }
+    }
+
+    expect seen >= 13
+  }
+}
+
+test "every hop, hers or the card's, is in view for at least half a second" (plan: Plan) {
+  set_time_limit(120s)
+  check_hops_are_seen(plan.text())
+}
+
+test "that holds on opposite sides of the world, however the two overlap in time" {
+  set_time_limit(120s)
+  first = Visit { town: :madrid, travel: 0, stay: 0, mail: each(0, 1) }
+  second = Visit { ..first, town: :weber }
+  third = Visit { ..first, town: each(:weber, :apia), travel: each(0, 2, 6) }
+  plan = Plan {
+    sender: :toledo,
+    posted: each(0..=6),
+    first,
+    later: [second, third],
+    stays_on: true,
+  }
+
+  check_hops_are_seen(plan.text())
 }
 
 fn names_at_end(text: Str) -> List<Text> {
