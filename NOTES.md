@@ -14,7 +14,8 @@
 2. The card is delivered only when it and the traveler are in the same place.
 3. A card that misses her goes on to her next stop, and takes just the mailing delay to get there.
 4. There is one calendar. It never runs backward, and the whole picture shows the time that it shows.
-5. However brief a hop is, it gets at least a second on screen.
+5. However brief a hop is, hers or the card's, it gets at least a second of the film, and is in view
+   for at least half a second.
 6. Every route is the shortest arc over the globe.
 7. Nothing shows through the back of the globe.
 
@@ -32,8 +33,9 @@
   Greenwich's meridian.
 - She isn't drawn before her first arrival or after her last departure, nor is the card before it's
   posted. Once she has the card, it travels with her, and the film goes on to the end of her trip.
-- The globe keeps both in view if it can, as it can when they're within a quarter of the way round.
-  Otherwise it follows her, unless only the card is moving.
+- The globe settles where both are in view, when they're within a quarter of the way round. Farther
+  apart, it favors whoever has an event within half a second, or else the one who is moving. If both
+  are moving, it favors the one with the nearer event.
 - A trail shows its latest 16 legs, and their towns. Where names would overlap, the latest towns
   keep theirs.
 - The calendar stands still for 2 seconds before the first event and 5 after the last, and for at

@@ -1,12 +1,19 @@
 // Decides which way the globe faces in each frame.
 import ./clock { Instant }
-import ./pacing { opening_frames }
-import ./routes { Routes }
+import ./events { Event }
+import ./pacing { Reel, frames_per_second, opening_frames }
+import ./routes { Route, Routes }
 import ./sphere { Point }
 import ./view { View }
 
 // In degrees. From one frame to the next, `east` runs on past 180 rather than jumping back.
 pub data Aim { north: F64, east: F64 }
+
+// The one that the globe favors, if the two are too far apart for both to be in view.
+type Subject = her | card
+
+// An event has the globe to itself for this many frames on either side.
+const event_frames = frames_per_second / 2
 
 // How far the subject may be from the center, so that the other one fits in too.
 const max_lean = 48.0
@@ -23,10 +30,16 @@ const opening_turn = 70.0
 
 pub fn Aim.view(self) -> View { View.over(@north, @east) }
 
-pub fn aims(routes: Routes, instants: [Instant]) -> List<Aim> {
+pub fn aims(events: [Event], routes: Routes, reel: Reel) -> List<Aim> {
+  follow(List.filled_by(reel.instants.size, frame => {
+    target(routes, reel.instants[frame], subject_of(events, routes, reel, frame))
+  }))
+}
+
+// Turns smoothly after a point for each frame.
+fn follow(points: [Point]) -> List<Aim> {
   var targets = List<Aim>()
-  for now in instants {
-    point = target(routes, now)
+  for point in points {
     var east = sphere.degrees_east(point)
     if targets.last() is some(before) { east += ((before.east - east) / 360).round() * 360 }
     targets.push(Aim { north: sphere.degrees_north(point) * tilt_share, east })
@@ -39,22 +52,38 @@ pub fn aims(routes: Routes, instants: [Instant]) -> List<Aim> {
   })
 }
 
-// Aims halfway between the two. If they're too far apart for that, it favors the card while only
-// the card is moving, and otherwise her.
-fn target(routes: Routes, now: Instant) -> Point {
-  her = routes.her.position(now)
-  card = routes.carrier(now).position(now)
-  whereabouts = (routes.her.whereabouts(now), routes.card.whereabouts(now))
-  match whereabouts {
-    (_, :not_started) => her
-    (:not_started | :gone, _) => card
-    (:resting(_), :heading_to(_)) => lean(card, her)
-    else => lean(her, card)
+// Every hop starts and ends with an event of its own, so turning to each event shows each hop,
+// whatever the other one is doing.
+fn subject_of(events: [Event], routes: Routes, reel: Reel, frame: Size) -> Subject {
+  nearest = nearest_event(reel.cues, frame)
+  owner: Subject = if events[nearest].what.is_hers() { :her } else { :card }
+  if (reel.cues[nearest] - frame).abs() <= event_frames { return owner }
+
+  now = reel.instants[frame]
+  match (routes.her.whereabouts(now), routes.card.whereabouts(now)) {
+    (:heading_to(_), :heading_to(_)) => owner
+    (_, :not_started) => :her
+    (:not_started | :gone, _) | (_, :heading_to(_)) => :card
+    else => :her
   }
 }
 
-fn lean(subject: Point, other: Point) -> Point {
-  arc = sphere.shortest_arc(subject, other)
+fn nearest_event(cues: [Size], frame: Size) -> Int {
+  next = min(cues.partition_point(cue => cue < frame), cues.size - 1)
+  if next > 0 and frame - cues[next - 1] < cues[next] - frame { next - 1 } else { next }
+}
+
+// Aims halfway between the two, or as near to that as the subject allows.
+fn target(routes: Routes, now: Instant, subject: Subject) -> Point {
+  match subject {
+    :her => lean(routes.her, routes.carrier(now), now)
+    :card => lean(routes.carrier(now), routes.her, now)
+  }
+}
+
+fn lean(subject: Route, other: Route, now: Instant) -> Point {
+  if other.whereabouts(now) is :not_started | :gone { return subject.position(now) }
+  arc = sphere.shortest_arc(subject.position(now), other.position(now))
   arc.after(min(arc.degrees / 2, max_lean))
 }
 

@@ -4,23 +4,31 @@ import ./story { Story }
 test "the globe turns the short way across the date line, with no jumps" {
   story = Story(trip_of(date_line))
   routes = Routes(story)
-  path = aims(routes, pacing.pace(story.events, routes, none).instants)
+  path = aims(story.events, routes, pacing.pace(story.events, routes, none))
   for i in 1..path.size { expect (path[i].east - path[i - 1].east).abs() < 3 }
   expect (path[opening_frames].east - 174.76).abs() < 0.01
   expect (path[path.size - 1].east - (360 - 157.86)).abs() < 0.01
 }
 
+// The globe turns away for the other one's events, so a second on either side of those is left out.
+// If both are moving, only the one whose events start and end the gap is looked for.
 test "whoever is moving comes into view, even in the shortest film" (plan: Plan, is_rushed: Bool) {
   story = Story(trip_of(plan.text()))
   routes = Routes(story)
   reel = pacing.pace(story.events, routes, if is_rushed { story.events.size + 6 } else { none })
-  path = aims(routes, reel.instants)
+  path = aims(story.events, routes, reel)
+  is_her = each(true, false)
+  (mover, other) = if is_her { (routes.her, routes.card) } else { (routes.card, routes.her) }
   for i in 1..reel.cues.size {
+    others_events = [i - 1, i].filter(end => story.events[end].what.is_hers() != is_her)
     var moving = 0, seen = 0
     for frame in reel.cues[i - 1]..reel.cues[i] {
       now = reel.instants[frame]
-      mover = if routes.her.whereabouts(now) is :heading_to(_) { routes.her } else { routes.card }
-      if mover.whereabouts(now) is not :heading_to(_) { continue }
+      is_called_away = others_events.any(end => {
+        (reel.cues[end] - frame).abs() < 25 or other.whereabouts(now) is :heading_to(_)
+      })
+
+      if is_called_away or mover.whereabouts(now) is not :heading_to(_) { continue }
       moving += 1
       if path[frame].view().locate(mover.position(now)) is not none { seen += 1 }
     }
@@ -29,9 +37,11 @@ test "whoever is moving comes into view, even in the shortest film" (plan: Plan,
   }
 }
 
-// Returns the view that the globe settles on, if the calendar stands at this instant.
-fn settled_view(routes: Routes, now: Instant) -> View {
-  aims(routes, List.filled(opening_frames + 1, now))[opening_frames].view()
+// Returns the view that the globe settles on after the first event, if the calendar then stands at
+// this instant.
+fn settled_view(story: Story, now: Instant) -> View {
+  reel = Reel { instants: List.filled(opening_frames + 1, now), cues: [0] }
+  aims(story.events[..1], Routes(story), reel)[opening_frames].view()
 }
 
 fn check_view_at_posting(hers: Spot, senders: Spot) {
@@ -39,7 +49,7 @@ fn check_view_at_posting(hers: Spot, senders: Spot) {
     .replace("-36.85 174.76", "{hers.north} {hers.east}")
     .replace("-33.87 151.21", "{senders.north} {senders.east}")
   story = Story(trip_of(text))
-  view = settled_view(Routes(story), story.trip.postcard.posted.instant)
+  view = settled_view(story, story.trip.postcard.posted.instant)
   expect view.locate(hers.point()) is not none
   if sphere.degrees_between(hers.point(), senders.point()) < 90.001 {
     expect view.locate(senders.point()) is not none
@@ -58,5 +68,5 @@ test "from the opposite side of the world, it follows the card once only the car
   story = Story(trip_of(date_line.replace("-33.87 151.21", "36.85 -5.24")))
   routes = Routes(story)
   now = story.trip.postcard.posted.instant + 1
-  expect settled_view(routes, now).locate(routes.card.position(now)) is not none
+  expect settled_view(story, now).locate(routes.card.position(now)) is not none
 }

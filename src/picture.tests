@@ -85,7 +85,7 @@ fn Film.still(self, frame: Int) -> Still { Still(@svg, @scene.book, frame) }
 
 // The atlas faces where the camera aims, and fills the sea's disk.
 fn Film.atlas(self, frame: Int) -> Atlas {
-  aim = camera.aims(@scene.routes, @scene.reel.instants)[frame]
+  aim = camera.aims(@scene.story.events, @scene.routes, @scene.reel)[frame]
   sea = @svg.cut_text("class='sea'").1 else panic("there's a sea")
   [some(x), some(y), some(radius)] = ["cx='", "cy='", "r='"].map(
     label => (try quoted_after(sea, label)).to_float()

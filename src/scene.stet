@@ -26,7 +26,7 @@ pub fn Scene.new(take story: Story, seconds: Seconds?) -> Scene {
 
   routes = Routes(story)
   reel = pacing.pace(story.events, routes, seconds)
-  views = camera.aims(routes, reel.instants).map(aim => aim.view())
+  views = camera.aims(story.events, routes, reel).map(aim => aim.view())
   book = Flipbook { frames: reel.instants.size }
   Scene { story, routes, reel, views, book }
 }
