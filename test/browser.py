@@ -8,7 +8,14 @@ import subprocess
 import sys
 from pathlib import Path
 
-NAMES = ["MOMBASA–MOSCOW–HAMMAMET–KATHMANDU"]
+NAMES = [
+    "MOMBASA–MOSCOW–HAMMAMET–KATHMANDU",
+    "Llanfairpwllgwyngyllgogerychwyrndrobwllllantysiliogogogoch",
+    "ЮЖНО-САХАЛИНСК — МОСКВА — ШЫМКЕНТ",
+    "W" * 20,
+    "東京" * 15,
+    "🌍✈️" * 15,
+]
 
 TRIP = """
 title {name}
