@@ -42,4 +42,5 @@
   least a second between two events in the same minute.
 - The globe doesn't zoom, so a hop of a few miles shows in the events and on the ruler, but hardly on
   the map.
-- A name that's too long for its space is made smaller, and is never cut off.
+- A name that's too long for its space is made smaller, and isn't cut off. Its width is estimated from
+  its letters, so a font much wider than Liberation Serif could still overflow.
