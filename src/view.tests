@@ -42,6 +42,11 @@ test "a line that goes behind and comes back is cut at the rim, in two parts" {
   expect parts.map(part => part.map(flat => flat.x.round_to(3))) == [[0.866, 1], [-1, -0.866]]
 }
 
+test "an island's coast ends where it began" {
+  island = Outline([sphere.point(2, 0), sphere.point(0, 1), sphere.point(0, -1)])
+  expect View.over(0, 0).clip_area(island) is [coast] and coast.first() == coast.last()
+}
+
 type Petals = Int where 0 <= it <= 5
 
 // A flower's edge is this many degrees from its middle. It's large enough to cover the very back
