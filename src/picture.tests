@@ -183,7 +183,8 @@ test "the land turns with the towns, and the far side's doesn't show through the
   (film, outlines) = (Film(grand_tour()), coasts())
   for frame in 0..film.scene.book.frames by 83 {
     (atlas, loops) = (film.atlas(frame), film.still(frame).lines["land"])
-    edges = strokes_of(loops.map(corners => corners + [corners[0]]))
+    expect loops.all(corners => corners.first() == corners.last())  // Or the coast has a gap.
+    edges = strokes_of(loops)
     for corner in outlines.flat_map(corners => corners.filter(site => atlas.height(site) > 0)) {
       expect touches(edges, atlas.pixel(corner))
     }

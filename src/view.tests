@@ -53,7 +53,7 @@ type Petals = Int where 0 <= it <= 5
 // while several petals reach round to the front.
 fn flower_radius(petals: Petals, angle: F64) -> F64 { 55 + 30 * (F64(petals) * angle).cos() }
 
-test "an area fills just its own part of the front" (
+test "an area fills just its own part of the front, and has a line all round it" (
   over: Spot,
   middle: Spot,
   petals: Petals,
@@ -70,6 +70,7 @@ test "an area fills just its own part of the front" (
   view =
     each(view_over(over), View.over(F64(-middle.north), F64(middle.east + 180 + over.east / 4)))
   loops = view.clip_area(Outline(if is_reversed { points.reversed() } else { points }))
+  expect loops.all(corners => (corners[0] - corners[corners.size - 1]).length() < 1e-9)
   for ring in [0.1, 0.4, 0.7, 0.9, 0.99] {
     for flat in along_rim(0.01, tau).chunks(8).map(part => part[0].scale(ring)) {
       point = view.point_under(flat)
