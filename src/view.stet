@@ -139,7 +139,8 @@ spec fn View.has_no_far_corner(self, outline: Outline, corners: [Flat]) -> Bool 
   }
 }
 
-// Returns loops that cover just the front part of the area, when filled by the even-odd rule.
+// Returns loops that cover just the front part of the area, when filled by the even-odd rule. Each
+// ends where it starts, so that it can be stroked too.
 //
 // Wherever the outline goes behind the globe, the loop follows the rim through the same angle. That
 // turns the loop inside out if the area covers the very back, so the whole rim is added to undo it.
@@ -149,7 +150,8 @@ pub fn View.clip_area(self, outline: Outline) -> List<List<Flat>> {
 
   turned = outline.points.map(point => @turn(point))
   first = turned.find_where(point => is_in_front(point)) else return []
-  var edge = List<Flat>(), exit = 0.0, hidden_sweep = 0.0, whole_sweep = 0.0
+  var edge: List<Flat> = [turned[first].xy()]
+  var exit = 0.0, hidden_sweep = 0.0, whole_sweep = 0.0
   for step in 0..turned.size {
     from = turned[(first + step) % turned.size]
     to = turned[(first + step + 1) % turned.size]
