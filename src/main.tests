@@ -61,6 +61,13 @@ test "a run that fails leaves files alone" with scenarios {
   })
 }
 
+test "an itinerary that's piped in isn't replaced" with scenarios {
+  with_tool(() => {
+    expect run_command("--log -o trip", input: date_line) == refusal(3, "--out is the itinerary")
+    expect read_file("trip") == date_line
+  })
+}
+
 test "a crash or a failing disk leaves the old output or the new, never a part" with scenarios {
   with_tool(() => {
     write_file("log", "an earlier log")
