@@ -34,14 +34,26 @@ expect_text film.svg '</svg>'
 expect_exit 0 "$PROGRAM" trip --log
 expect_text out '2027-03-06 09:00 UTC  She gets the card in Lisbon: 4 days after posting'
 
-# A simulated standard input can't be a file, so this is tried here.
+# However the itinerary comes in, and whatever --out calls it, it's kept. A simulated standard input
+# can't be a file, so this is tried here.
+by_name() { "$PROGRAM" trip "$@"; }
+by_redirection() { "$PROGRAM" "$@" < trip; }
+by_pipe() { cat trip | "$PROGRAM" "$@"; }
+by_named_pipe() { cat trip | "$PROGRAM" /dev/stdin "$@"; }
+
 cp trip original
-expect_exit 3 "$PROGRAM" -o ./trip < trip
-expect_text err '--out is the itinerary'
-cmp trip original
+ln -s trip link
+for way in by_name by_redirection by_pipe by_named_pipe; do
+  for name in trip ./trip link; do
+    expect_exit 3 "$way" -o "$name"
+    expect_text err '--out is the itinerary'
+    cmp trip original
+  done
+done
 
 echo old > other.svg
-for name in other.svg new.svg; do
+tr a b < trip > same-size.svg
+for name in other.svg same-size.svg new.svg; do
   expect_exit 0 "$PROGRAM" -o "$name" < trip
   cmp "$name" film.svg
 done
