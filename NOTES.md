@@ -27,8 +27,8 @@
 - Within one minute, she arrives first, then the card's events happen, and then she leaves.
 - Dates are Gregorian, in the years 0 to 9999. A card that would still be in the mail after that is
   reported as a mistake.
-- `--out` can't name the itinerary, even one that's given as `< FILE`, and a run that fails leaves the
-  old file as it was.
+- `--out` can't name the itinerary or an exact copy of it, even if it comes by `< FILE` or a pipe. A
+  run that fails leaves the old file as it was.
 - Between exactly opposite places, the arc goes over the North Pole. From pole to pole it follows
   Greenwich's meridian.
 - She isn't drawn before her first arrival or after her last departure, nor is the card before it's

@@ -21,17 +21,6 @@ Options is cli.Cli { itinerary as "ITINERARY", out as "-o --out FILE" }
 // The ways that a run can fail. Each one holds the message for the user.
 type Failure = bad_itinerary(Text) | too_short(Text) | read_failed(Text) | write_failed(Text)
 
-// `redirected` is the file behind standard input, as in `postcard < trip`.
-data Input { bytes: List<u8>, redirected: io.Stat? = none }
-
-fn read_input(named: cli.File?) -> Input {
-  if named is none and io.open_stdin() is some(file) {
-    return Input { bytes: file.read_all(), redirected: file.stat() }
-  }
-
-  Input { bytes: io.reader_or_stdin(named?.path()).read_all() }
-}
-
 fn read_story(bytes: [u8]) -> Story {
   text = bytes.utf8() else fail Failure.bad_itinerary("the itinerary isn't UTF-8 text")
   Story(reading.read_itinerary(text)) catch e {
@@ -51,24 +40,28 @@ fn draw(take story: Story, seconds: Seconds?) -> Text {
   film.draw(scene)
 }
 
-fn would_replace_itinerary(options: Options, input: Input) -> Bool {
-  out = options.out else return false
-  if options.itinerary is some(named) { return io.is_same_file(named.path(), out.path()) }
-  source = input.redirected else return false
-  io.stat(out.path()) is some(target) and target.is_same_file(source)
+// A pipe doesn't say which file it came from, so a file with just the same bytes counts too.
+fn would_replace_itinerary(options: Options, input: [u8]) -> Bool {
+  out = options.out?.path() else return false
+  if options.itinerary is some(named) and io.is_same_file(named.path(), out) { return true }
+  target = io.stat(out) else return false
+  target.kind == :file and target.size == input.size and io.read(out) == input
 }
 
 fn run(options: Options) {
   claim before io.save_or_print(_, _) { would_replace_itinerary returned false }
 
-  input = read_input(options.itinerary) catch e { fail Failure.read_failed("{e}") }
-  story = read_story(input.bytes)
-  output = if options.log { story.log() } else { draw(story, options.seconds) }
+  input = io.reader_or_stdin(options.itinerary?.path()).read_all() catch e {
+    fail Failure.read_failed("{e}")
+  }
+
+  story = read_story(input)
   {
     if would_replace_itinerary(options, input) {
       fail Failure.write_failed("--out is the itinerary")
     }
 
+    output = if options.log { story.log() } else { draw(story, options.seconds) }
     io.save_or_print(options.out?.path(), add => add(output))
   } catch io.Error(e) {
     fail Failure.write_failed("{e}")
