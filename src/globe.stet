@@ -211,6 +211,19 @@ fn ripple(scene: Scene, frame: Int) -> List<Sprite> {
     is_pinned(sprite, scene, frame, owner.position(told.at))
   }
 
+  // An event on the near side always has one.
+  claim every i, event in scene.story.events {
+    owner = if event.what is :arrives(_) | :leaves(_) {
+      scene.routes.her
+    } else {
+      scene.routes.card
+    }
+
+    if scene.reel.cues[i] == frame and scene.views[frame].faces(owner.position(event.at)) {
+      result.size == 1
+    }
+  }
+
   latest = Size.of(scene.events_told(frame) - 1) else return []
   age = frame - scene.reel.cues[latest]
   if age >= ripple_frames { return [] }

@@ -50,6 +50,7 @@ fn would_replace_itinerary(options: Options, input: [u8]) -> Bool {
 
 fn run(options: Options) {
   claim before io.save_or_print(_, _) { would_replace_itinerary returned false }
+  claim never uses files except [files.read, io.save_or_print]
 
   input = io.reader_or_stdin(options.itinerary?.path()).read_all() catch e {
     fail Failure.read_failed("{e}")

@@ -18,6 +18,10 @@ pub data Caption { headline: Text, detail: Text }
 
 pub fn Story.new(take trip: Itinerary) -> Story {
   claim if succeeds { result.trip == old trip }
+  claim if fails {
+    (old trip).postcard.posted.instant + (old trip).stops.sum(stop => stop.mail)
+      > clock.last_instant
+  }
 
   chase = follow_card(trip)
   events = timeline(trip, chase)
