@@ -55,6 +55,19 @@ test "the card's hop is seen, though she is on the move and far away" {
   for frame in scene.reel.cues[4]..=scene.reel.cues[5] { expect card(scene, frame).size == 1 }
 }
 
+test "so is hers, while the card is on the move and far away" {
+  slow_mail = long_voyage.replace("2027-03-10", "2027-03-06").replace("1d", "20d")
+  scene = Scene(Story(trip_of(slow_mail)), 60)
+  expect scene.story.events[4..6].map(event => event.what) == [:leaves(1), :arrives(2)]
+  for frame in scene.reel.cues[4]..=scene.reel.cues[5] { expect traveler(scene, frame).size == 1 }
+}
+
+test "the globe turns to each event, from one side of the world to the other" {
+  scene = Scene(Story(trip_of(long_voyage)), each(15, 60))
+  age = each(0, 6)
+  for cue in scene.reel.cues { expect ripple(scene, cue + age).size == 1 }
+}
+
 // A hop runs from the event that starts it to its owner's next. Half a second is 13 frames.
 fn check_hops_are_seen(text: Str) {
   story = Story(trip_of(text))
