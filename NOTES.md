@@ -8,6 +8,13 @@
 - **What if the card lands in the very minute that she leaves?** She gets it. A stay includes its
   first minute and its last.
 - **Whose calendar is the one calendar?** UTC's, since a local date runs backward at the date line.
+- **Should the globe zoom in on a hop of a few miles?** It doesn't, so such a hop shows in the events
+  and on the ruler, but hardly on the map.
+- **Should the last frame show the whole journey?** A trail has only its latest 16 legs. With all of
+  them, the file would grow with the square of the trip.
+- **Should two who are far apart both be kept in view, near the rim?** The globe shows one of them
+  well instead. If their hops start and end in the very same minutes, it follows hers, and the card
+  may be seen only at each end.
 
 ## Rules that must always hold
 1. Events appear in true time order, even across the date line, and none is left out.
@@ -40,7 +47,5 @@
   keep theirs.
 - The calendar stands still for 2 seconds before the first event and 5 after the last, and for at
   least a second between two events in the same minute.
-- The globe doesn't zoom, so a hop of a few miles shows in the events and on the ruler, but hardly on
-  the map.
 - A name that's too long for its space is made smaller, and isn't cut off. Its width is estimated from
   its letters, so a font much wider than Liberation Serif could still overflow.
