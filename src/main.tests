@@ -1,5 +1,5 @@
 // These tests run the real main on a simulated machine.
-import server/scenarios { CommandResult, read_file, run_command, write_file }
+import server/scenarios { CommandResult, read_file, read_file_bytes, run_command, write_file }
 import ./samples { date_line }
 
 fn with_tool(scene: fn()) {
@@ -65,6 +65,31 @@ test "an itinerary that's piped in isn't replaced" with scenarios {
   with_tool(() => {
     expect run_command("--log -o trip", input: date_line) == refusal(3, "--out is the itinerary")
     expect read_file("trip") == date_line
+  })
+}
+
+const porto = """
+  title Porto Weekend
+  postcard London
+    at 51.51 -0.13
+    posted 2027-06-01 10:00 +01:00
+  stop Porto
+    at 41.15 -8.61
+    mail 3d
+    arrive 2027-06-03 18:00 +01:00
+  """
+
+fn check_is_kept(contents: [u8], arguments: Str, input: Str = "") {
+  write_file("out", contents)
+  result = run_command("{arguments} -o out", input: input)
+  expect result == refusal(3, "--out is an itinerary")
+  expect read_file_bytes("out") == contents
+}
+
+test "another itinerary isn't replaced, nor one that's edited on its way in" with scenarios {
+  with_tool(() => {
+    check_is_kept(porto, "trip")
+    check_is_kept(porto, "", input: porto.replace("3d", "4d"))
   })
 }
 
