@@ -26,6 +26,7 @@ test "the log is printed or saved" with scenarios {
     expect run_command("trip --log") == CommandResult { stdout: date_line_log }
     expect run_command("--log -o log", input: date_line) == CommandResult {}
     expect read_file("log") == date_line_log
+    expect run_command("--log", input: porto) == CommandResult { stdout: porto_log }
   })
 }
 
@@ -79,6 +80,13 @@ const porto = """
     arrive 2027-06-03 18:00 +01:00
   """
 
+const porto_log = """
+  2027-06-01 09:00 UTC  The card is posted in London: local time Tue 1 Jun 10:00 (UTC+01:00)
+  2027-06-03 17:00 UTC  She reaches Porto: local time Thu 3 Jun 18:00 (UTC+01:00)
+  2027-06-04 09:00 UTC  She gets the card in Porto: 3 days after posting
+
+  """
+
 fn check_is_kept(contents: [u8], arguments: Str, input: Str = "") {
   write_file("out", contents)
   result = run_command("{arguments} -o out", input: input)
@@ -90,6 +98,108 @@ test "another itinerary isn't replaced, nor one that's edited on its way in" wit
   with_tool(() => {
     check_is_kept(porto, "trip")
     check_is_kept(porto, "", input: porto.replace("3d", "4d"))
+  })
+}
+
+// In these tables, a ? stands for a byte that isn't UTF-8.
+table Filler          | text: Str {
+  space               | " "
+  tab                 | "\t"
+  new_line            | "\n"
+  carriage_return     | "\r"
+  form_feed           | "\u{c}"
+  bare_comment        | "#\n"
+  comment             | "# stop in M?laga\r\n"
+  comment_with_return | "#\rtitle A\n"
+}
+
+table FirstWord  | text: Str       | counts: Bool {
+  title          | "title"         | true
+  postcard       | "postcard"      | true
+  stop           | "stop"          | true
+  longer         | "postcards"     | false
+  shorter        | "sto"           | false
+  capital        | "Title"         | false
+  damaged        | "stop?"         | false
+  with_hash      | "stop#"         | false
+  no_break_space | "stop\u{a0}A"   | false
+  vertical_tab   | "\u{b}stop"     | false
+  late_mark      | " \u{feff}stop" | false
+  detail         | "at"            | false
+  film           | "<svg"          | false
+}
+
+table Rest     | text: Str {
+  nothing      | ""
+  mistake      | " A\nat 91\n"
+  not_text     | "\t??\u{0}"
+  another_line | "\r\nstop A\n"
+}
+
+type Marks = Int where 0 <= it <= 3
+
+fn with_bad_bytes(text: Str) -> List<u8> {
+  text.bytes.map(byte => if byte == '?' { 0xff } else { byte })
+}
+
+fn check_is_replaced(contents: [u8]) {
+  write_file("out", contents)
+  expect run_command("trip --log -o out") == CommandResult {}
+  expect read_file("out") == date_line_log
+}
+
+test "a file is kept just if its first word is title, postcard or stop" (
+  marks: Marks,
+  fillers: List<Filler>,
+  rest: Rest,
+  is_log: Bool,
+) with scenarios {
+  with_tool(() => {
+    start = "\u{feff}".repeat(marks) + fillers.map(filler => filler.text).join("")
+    for word in FirstWord.all {
+      contents = with_bad_bytes(start + word.text + rest.text)
+      if word.counts and marks <= 2 {
+        check_is_kept(contents, if is_log { "trip --log" } else { "trip" })
+      } else {
+        check_is_replaced(contents)
+      }
+    }
+
+    check_is_replaced(with_bad_bytes(start))
+    check_is_replaced(with_bad_bytes(start + "# stop"))
+  })
+}
+
+test "whatever may come before an itinerary that's read may come before one that's kept" (
+  marks: Marks,
+  fillers: List<Filler>,
+) with scenarios {
+  with_tool(() => {
+    text = "\u{feff}".repeat(marks) + fillers.map(filler => filler.text).join("") + porto
+    if run_command("--log", input: text).exit_code == 0 {
+      check_is_kept(text, "--log", input: text)
+      check_is_kept(text, "trip --log")
+    } else {
+      check_is_replaced(text)
+    }
+  })
+}
+
+// A file is read in pieces, of which the first has 4,096 bytes.
+test "the first word is found however far in it is" with scenarios {
+  with_tool(() => {
+    start = each("#", " ").repeat(each(4087, 4090, 4095, 100_000)) + "\n"
+    check_is_kept(start + "postcard", "trip")
+    check_is_replaced(start + "postcards")
+  })
+}
+
+test "a draft is kept, but notes and an old log are replaced" with scenarios {
+  with_tool(() => {
+    draft = "\u{feff}# Next spring, dates to come\n\n  stop Seville\n  at 37.39\n"
+    check_is_kept(draft, "trip --log")
+    check_is_replaced("stopover ideas\nstop in Vigo?\n")
+    check_is_replaced(date_line_log)
   })
 }
 

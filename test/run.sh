@@ -34,19 +34,23 @@ expect_text film.svg '</svg>'
 expect_exit 0 "$PROGRAM" trip --log
 expect_text out '2027-03-06 09:00 UTC  She gets the card in Lisbon: 4 days after posting'
 
-# However the itinerary comes in, and whatever --out calls it, it's kept. A simulated standard input
+# An itinerary is kept, whatever was read and whatever --out calls it. A simulated standard input
 # can't be a file, so this is tried here.
 by_name() { "$PROGRAM" trip "$@"; }
 by_redirection() { "$PROGRAM" "$@" < trip; }
 by_pipe() { cat trip | "$PROGRAM" "$@"; }
 by_named_pipe() { cat trip | "$PROGRAM" /dev/stdin "$@"; }
+edited() { sed s/4d/5d/ trip | "$PROGRAM" "$@"; }
+another() { "$PROGRAM" other-trip --log "$@"; }
 
 cp trip original
+sed s/Lisbon/Lisboa/ trip > other-trip
 ln -s trip link
-for way in by_name by_redirection by_pipe by_named_pipe; do
-  for name in trip ./trip link; do
+ln trip hard-link
+for way in by_name by_redirection by_pipe by_named_pipe edited another; do
+  for name in trip ./trip link hard-link; do
     expect_exit 3 "$way" -o "$name"
-    expect_text err '--out is the itinerary'
+    expect_text err '--out is an itinerary'
     cmp trip original
   done
 done
@@ -57,6 +61,31 @@ for name in other.svg same-size.svg new.svg; do
   expect_exit 0 "$PROGRAM" -o "$name" < trip
   cmp "$name" film.svg
 done
+
+# Only the start of an old film is read. This one is a single line of 100 GB, nearly all a hole.
+printf '<svg' > huge.svg
+truncate -s 100G huge.svg
+expect_exit 0 timeout 20 "$PROGRAM" trip -o huge.svg
+cmp huge.svg film.svg
+
+# A pipe is written without being read, unless the itinerary came from it.
+mkfifo pipe
+timeout 20 cat pipe > piped.svg &
+expect_exit 0 timeout 20 "$PROGRAM" trip -o pipe
+wait
+cmp piped.svg film.svg
+
+timeout 20 cp trip pipe &
+expect_exit 3 timeout 20 "$PROGRAM" pipe -o pipe
+wait
+
+# /dev/stdout is a link to wherever the output goes.
+append_to() { "$PROGRAM" other-trip --log -o /dev/stdout >> "$1"; }
+echo 'an earlier log' > log
+expect_exit 0 append_to log
+expect_text log 'She reaches Lisboa'
+expect_exit 3 append_to trip
+cmp trip original
 
 expect_exit 2 "$PROGRAM" missing
 expect_text err 'no such file or folder'
