@@ -25,6 +25,7 @@
    for at least half a second.
 6. Every route is the shortest arc over the globe.
 7. Nothing shows through the back of the globe.
+8. No run changes a file that counts as an itinerary, by the rule in README.md.
 
 ## Other rules that a user would notice
 - Two stops are the same place if their coordinates agree to a millionth of a degree. Names don't count.
@@ -34,8 +35,10 @@
 - Within one minute, she arrives first, then the card's events happen, and then she leaves.
 - Dates are Gregorian, in the years 0 to 9999. A card that would still be in the mail after that is
   reported as a mistake.
-- `--out` can't name the itinerary or an exact copy of it, even if it comes by `< FILE` or a pipe. A
-  run that fails leaves the old file as it was.
+- `--out` also refuses a file that it can't read, unless it's empty, since that may be an itinerary.
+  Nor can it be the pipe or device that's named as the input. A run that fails leaves the old file as
+  it was.
+- An itinerary may start with two byte order marks, both to be read and to be safe from `--out`.
 - Between exactly opposite places, the arc goes over the North Pole. From pole to pole it follows
   Greenwich's meridian.
 - She isn't drawn before her first arrival or after her last departure, nor is the card before it's

@@ -40,16 +40,48 @@ fn draw(take story: Story, seconds: Seconds?) -> Text {
   film.draw(scene)
 }
 
-// A pipe doesn't say which file it came from, so a file with just the same bytes counts too.
-fn would_replace_itinerary(options: Options, input: [u8]) -> Bool {
+// A regular file counts if its first word is a heading. A film can be huge, and all on one line, so
+// this reads no farther than it has to.
+fn counts_as_itinerary(path: Path) -> Bool {
+  found = io.stat(path) else return false
+  if found.kind != :file or found.size == 0 { return false }
+  var file = io.reader(path)
+  skip_to_first_word(edit file)
+  _ = file.fill(reading.longest_heading + 1)
+  file.buffered().words().first() is some(word) and reading.is_heading(word)
+}
+
+// Passes over just what `reading.read_itinerary` does.
+fn skip_to_first_word(edit file: io.Reader) {
+  mark = reading.byte_order_mark
+  for _ in 0..reading.max_byte_order_marks {
+    _ = file.fill(mark.size)
+    if file.buffered().starts_with(mark) { file.skip(mark.size) }
+  }
+
+  var is_in_comment = false
+  while file.fill(1) > 0 {
+    byte = file.buffered()[0]
+    is_in_comment = if is_in_comment { byte != '\n' } else { byte == '#' }
+    if not is_in_comment and not byte.is_space() { return }
+    file.skip(1)
+  }
+}
+
+// The input may be a named pipe or a device, which doesn't count by what it holds.
+fn would_replace_itinerary(options: Options) -> Bool {
   out = options.out?.path() else return false
   if options.itinerary is some(named) and io.is_same_file(named.path(), out) { return true }
-  target = io.stat(out) else return false
-  target.kind == :file and target.size == input.size and io.read(out) == input
+  counts_as_itinerary(out)
+}
+
+fn check_output(options: Options) {
+  if would_replace_itinerary(options) { fail Failure.write_failed("--out is an itinerary") }
 }
 
 fn run(options: Options) {
-  claim before io.save_or_print(_, _) { would_replace_itinerary returned false }
+  claim before io.save_or_print(_, _) { last would_replace_itinerary returned false }
+  claim after draw(_, _) returned _ { would_replace_itinerary called }
   claim never uses files except [files.read, io.save_or_print]
 
   input = io.reader_or_stdin(options.itinerary?.path()).read_all() catch e {
@@ -58,11 +90,9 @@ fn run(options: Options) {
 
   story = read_story(input)
   {
-    if would_replace_itinerary(options, input) {
-      fail Failure.write_failed("--out is the itinerary")
-    }
-
+    check_output(options)
     output = if options.log { story.log() } else { draw(story, options.seconds) }
+    check_output(options)  // Drawing can take long enough for someone to save an itinerary there.
     io.save_or_print(options.out?.path(), add => add(output))
   } catch io.Error(e) {
     fail Failure.write_failed("{e}")

@@ -1,4 +1,5 @@
 // These tests run the real main on a simulated machine.
+import file_details
 import server/scenarios { CommandResult, read_file, read_file_bytes, run_command, write_file }
 import ./samples { date_line }
 
@@ -56,7 +57,7 @@ test "each failure has its message and its exit code" with scenarios {
 
 test "a run that fails leaves files alone" with scenarios {
   with_tool(() => {
-    expect run_command("trip -o ./trip") == refusal(3, "--out is the itinerary")
+    expect run_command("trip -o ./trip") == refusal(3, "--out is an itinerary")
     expect run_command("-o trip", input: "nonsense").exit_code == 1
     expect read_file("trip") == date_line
   })
@@ -64,7 +65,7 @@ test "a run that fails leaves files alone" with scenarios {
 
 test "an itinerary that's piped in isn't replaced" with scenarios {
   with_tool(() => {
-    expect run_command("--log -o trip", input: date_line) == refusal(3, "--out is the itinerary")
+    expect run_command("--log -o trip", input: date_line) == refusal(3, "--out is an itinerary")
     expect read_file("trip") == date_line
   })
 }
@@ -200,6 +201,17 @@ test "a draft is kept, but notes and an old log are replaced" with scenarios {
     check_is_kept(draft, "trip --log")
     check_is_replaced("stopover ideas\nstop in Vigo?\n")
     check_is_replaced(date_line_log)
+  })
+}
+
+test "a file that can be written but not read is kept, unless it's empty" with scenarios {
+  with_tool(() => {
+    contents = each(porto, "")
+    write_file("out", contents)
+    scenarios.main_host().run_function(() => file_details.chmod("out", 0o200))
+    result = run_command("trip --log -o out")
+    expect result.exit_code == if contents.is_empty() { 0 } else { 3 }
+    expect read_file("out") == if contents.is_empty() { date_line_log } else { contents }
   })
 }
 

@@ -8,6 +8,13 @@ pub data Mistake { line: Int?, message: Text }
 
 const default_title = "Postcard Chasing a Traveler"
 
+pub const byte_order_mark = "\u{feff}"
+pub const max_byte_order_marks = 2  // `read_blocks` drops one, and `lines` drops another.
+
+pub fn is_heading(word: [u8]) -> Bool { word is "title" | "postcard" | "stop" }
+
+pub const longest_heading = "postcard".size
+
 // A line of the file: a keyword, and the rest.
 data Line { number: Int, keyword: Text, value: Text }
 
@@ -35,12 +42,12 @@ pub fn read_itinerary(text: Str) -> Itinerary {
 
 fn read_blocks(text: Str) -> List<Block> {
   var blocks = List<Block>()
-  for index, written in text.trim_prefix("\u{feff}").lines() {
+  for index, written in text.trim_prefix(byte_order_mark).lines() {
     [keyword, ..] = written.words().list() else continue
     if keyword.starts_with("#") { continue }
     value = written.trim().trim_prefix(keyword).words().list().join(" ")
     line = Line { number: index + 1, keyword, value }
-    if keyword is "title" | "postcard" | "stop" {
+    if is_heading(keyword) {
       if value.is_empty() { fail line.mistake("`{keyword}` needs a name after it") }
       blocks.push(Block { heading: line, details: [] })
     } else {
