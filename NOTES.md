@@ -1,20 +1,22 @@
 # Notes
 
 ## Open questions about the spec
-- **What if the card gets to a stop before she does?** It waits there for her. She is on her way,
-  so that stop is still "her next stop". Sending it on would make it run away from her.
-- **Which is "her next stop" when she is several stops ahead?** The one after the stop where the card
-  missed her. That's the forwarding address she left, and the only leg with a mailing delay.
-- **What if the card lands in the very minute that she leaves?** She gets it. A stay includes its
-  first minute and its last.
-- **Whose calendar is the one calendar?** UTC's, since a local date runs backward at the date line.
-- **Should the globe zoom in on a hop of a few miles?** It doesn't, so such a hop shows in the events
-  and on the ruler, but hardly on the map.
-- **Should the last frame show the whole journey?** A trail has only its latest 16 legs. With all of
-  them, the file would grow with the square of the trip.
-- **Should two who are far apart both be kept in view, near the rim?** The globe shows one of them
-  well instead. If their hops start and end in the very same minutes, it follows hers, and the card
-  may be seen only at each end.
+- **Does rule 8 cover the shell's own `>` and `>>`?** It's taken not to. The shell opens that file,
+  and with `>` has emptied it before `postcard` starts, so only `--out` is checked.
+
+The owner has settled these:
+- A card that gets to a stop before she does waits there for her.
+- A late card goes to the stop after the one where it missed her, however far ahead she is.
+- If the card lands in the very minute that she leaves, she gets it. A stay includes its first minute
+  and its last.
+- The one calendar is UTC's.
+- When the two are far apart, the globe shows one well. If their hops start and end in the very same
+  minutes, it follows hers, and the card may be seen only at each end. The camera's rule and rule 5
+  stand as worded below, up to the closing view.
+- Trips of up to about 60 stops are the ones that matter. Longer ones may be large and slow, and get
+  no new limit.
+- Zooming is a feature of its own. Without it, a hop of a few miles shows in the events and on the
+  ruler, but hardly on the map.
 
 ## Rules that must always hold
 1. Events appear in true time order, even across the date line, and none is left out.
@@ -26,6 +28,7 @@
 6. Every route is the shortest arc over the globe.
 7. Nothing shows through the back of the globe.
 8. No run changes a file that counts as an itinerary, by the rule in README.md.
+9. The last frame leaves out no part of either trail, and no town's dot, that's on the near side.
 
 ## Other rules that a user would notice
 - Two stops are the same place if their coordinates agree to a millionth of a degree. Names don't count.
@@ -46,8 +49,14 @@
 - The globe settles where both are in view, when they're within a quarter of the way round. Farther
   apart, it favors whoever has an event within half a second, or else the one who is moving. If both
   are moving, it favors the one with the nearer event.
-- A trail shows its latest 16 legs, and their towns. Where names would overlap, the latest towns
-  keep theirs.
+- A trail shows its latest 16 legs, and their towns, until the closing view. Where names would
+  overlap, the latest towns keep theirs.
+- The closing view begins just over half a second after the last event, at any `--seconds`. Both
+  trails become whole, with a dot for each town. The card's has only the legs that it made by mail.
+  The globe turns smoothly, and stands still for the last two seconds.
+- If some point is within 70 degrees of all the towns, the closing view shows them all, roughly
+  centered. Otherwise it shows her last stop, and at least as many towns as if the globe hadn't turned.
+- The file's size doesn't grow with the square of the trip.
 - The calendar stands still for 2 seconds before the first event and 5 after the last, and for at
   least a second between two events in the same minute.
 - A name that's too long for its space is made smaller, and isn't cut off. Its width is estimated from
