@@ -50,7 +50,7 @@ fn way_between(start: Halt, end: Halt, now: Int) -> List<Site> {
 // All that a frame has of one journey. `marker` has at most one site.
 data Progress { marker: List<Site>, trail: List<List<Site>>, towns: List<Halt> }
 
-fn progress(halts: [Halt], now: Int) -> Progress {
+fn progress(halts: [Halt], now: Int, is_whole: Bool) -> Progress {
   var marker = List<Site>(), towns = List<Halt>(), trail = List<List<Site>>()
   for i, halt in halts {
     if halt.from <= now {
@@ -62,7 +62,7 @@ fn progress(halts: [Halt], now: Int) -> Progress {
     }
   }
 
-  latest = towns.last_items(17)
+  latest = towns.last_items(if is_whole { towns.size } else { 17 })
   for i in 1..latest.size {
     if latest[i - 1].place != latest[i].place {
       trail.push(way_between(latest[i - 1], latest[i], now))
@@ -96,8 +96,9 @@ fn Film.atlas(self, frame: Int) -> Atlas {
 fn Film.check_journeys(self, frame: Int) {
   (still, atlas) = (@still(frame), @atlas(frame))
   now = @scene.reel.instants[frame]
-  her = progress(her_halts(@scene.story), now)
-  card = progress(card_halts(@scene.story), now)
+  is_closing = @scene.reel.cues.all(cue => frame >= cue + 15)
+  her = progress(her_halts(@scene.story), now, is_closing)
+  card = progress(card_halts(@scene.story), now, is_closing)
   expect atlas.flaw_in_lines(still.lines["her-trail"], her.trail) is none
   expect atlas.flaw_in_lines(still.lines["card-trail"], card.trail) is none
 
@@ -159,6 +160,14 @@ test "on a long trip, each trail has just its latest 16 legs and their towns" {
   set_time_limit(120s)
   film = Film(grand_tour())
   for cue in film.scene.reel.cues.last_items(18) { film.check_journeys(cue + 9) }
+}
+
+const overland: [u8] = embed "../examples/overland.txt"
+
+test "the last frame of thirty stops has all of both trails that's on the near side" {
+  set_time_limit(120s)
+  film = Film(overland.utf8_lossy())
+  film.check_journeys(film.scene.book.frames - 1)
 }
 
 test "a ripple spreads from the place of each event, in its owner's color" {
