@@ -59,8 +59,21 @@ fn waypoints_in_play(route: Route, now: Instant) -> Size {
   if route.whereabouts(now) is :heading_to(i) { i + 1 } else { route.reached(now) }
 }
 
+spec fn is_in_last_two_seconds(scene: Scene, frame: Int) -> Bool {
+  scene.book.frames - 50 <= frame < scene.book.frames
+}
+
 // Returns the latest legs, as far as they have been traveled.
 fn trail(scene: Scene, route: Route, frame: Int) -> List<List<Point>> {
+  // In the last two seconds, it has each leg, all the way to the arrival.
+  claim if is_in_last_two_seconds(scene, frame)
+      and (identical(route, scene.routes.her) or identical(route, scene.routes.card)) {
+    result.size == route.waypoints.size - 1 and every i in 1..route.waypoints.size {
+      degrees = route.degrees_covered(i, route.waypoints[i].arrive)
+      identical(result[i - 1], route.leg(i).points_until(degrees))
+    }
+  }
+
   now = scene.now(frame)
   end = waypoints_in_play(route, now)
   var legs = List<List<Point>>()
@@ -127,6 +140,11 @@ fn card(scene: Scene, frame: Int) -> List<Sprite> {
   pinned(scene, frame, scene.routes.carrier(now).position(now), picture)
 }
 
+// The prover doesn't know that no point is a NaN, which isn't equal to itself.
+spec fn is_same_place(a: Waypoint, b: Waypoint) -> Bool {
+  a.point == b.point or identical(a.point, b.point)
+}
+
 // Returns the places along the two trails, with the ones that matter now first.
 fn towns(scene: Scene, frame: Int) -> List<Waypoint> {
   claim every town in result {
@@ -158,6 +176,19 @@ spec fn is_on_a_town(sprite: Sprite, scene: Scene, frame: Int) -> Bool {
 
 fn dots(scene: Scene, frame: Int) -> List<Sprite> {
   claim every sprite in result { is_on_a_town(sprite, scene, frame) }
+
+  // In the last two seconds, each town on the near side has one. Visits to one place share it.
+  spec visits = scene.routes.her.waypoints + scene.routes.card.waypoints
+  claim if is_in_last_two_seconds(scene, frame) {
+    every visit in visits {
+      any town in visits {
+        is_same_place(town, visit)
+          and if scene.views[frame].faces(town.point) {
+            any sprite in result { is_pinned(sprite, scene, frame, town.point) }
+          }
+      }
+    }
+  }
 
   towns(scene, frame).flat_map(town => pinned(scene, frame, town.point, "<use href='#town'/>"))
 }

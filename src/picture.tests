@@ -5,7 +5,7 @@ import ./camera
 import ./earth { Earth }
 import ./globe
 import ./places { Place }
-import ./samples { ShortPlan, date_line, is_filled, trip_of }
+import ./samples { ShortPlan, Tour, date_line, is_filled, trip_of }
 import ./scene { Scene }
 import ./sphere
 import ./story { Story }
@@ -167,6 +167,15 @@ const overland: [u8] = embed "../examples/overland.txt"
 test "the last frame of thirty stops has all of both trails that's on the near side" {
   set_time_limit(120s)
   film = Film(overland.utf8_lossy())
+  film.check_journeys(film.scene.book.frames - 1)
+}
+
+// These have just too many legs for a trail to show before the closing view.
+type LongTour = Tour where 17 <= it.stops <= 20
+
+test "so has that of any long trip, wherever the card catches her" (tour: LongTour) {
+  set_time_limit(120s)
+  film = Film(tour.text())
   film.check_journeys(film.scene.book.frames - 1)
 }
 

@@ -1,4 +1,5 @@
 // Samples and helpers that several modules' tests share.
+import random
 import ./clock
 import ./itinerary { Itinerary }
 import ./reading
@@ -78,6 +79,35 @@ fn Town.local_time(self, hour: Int) -> Text {
 pub data Spot { north: Int, east: Int } where -90 <= north <= 90, -180 <= east <= 180
 
 pub fn Spot.point(self) -> sphere.Point { sphere.point(F64(@north), F64(@east)) }
+
+pub type StopCount = Int where 1 <= it <= 60
+pub type Degrees = Int where 0 <= it <= 180
+
+// A trip whose towns are scattered up to `reach` from the middle, with a third of them just that far.
+// The card catches her at stop `caught_at`, if she has that many.
+pub data Tour { middle: Spot, reach: Degrees, stops: StopCount, caught_at: StopCount, seed: u8 }
+
+pub fn Tour.text(self) -> Text {
+  var rng = random.new(@seed)
+  var text = "postcard Home\nat {@draw_place(edit rng)}\nposted {utc_time(0)}\n"
+  for stop in 1..=@stops {
+    text += "stop Town {stop}\nat {@draw_place(edit rng)}\n"
+    text += "mail {if stop == @caught_at { 12 } else { 24 }}h\n"
+    text += "arrive {utc_time(24 * stop - 18)}\n"
+    text += "leave {utc_time(24 * stop - 6)}\n"
+  }
+
+  text
+}
+
+fn Tour.draw_place(self, edit rng: random.Rng) -> Text {
+  toward = sphere.point(180 * rng.float() - 90, 360 * rng.float())
+  degrees = F64(@reach) * min(1.5 * rng.float(), 1)
+  point = sphere.shortest_arc(@middle.point(), toward).after(degrees)
+  "{sphere.degrees_north(point).to_fixed(6)} {sphere.degrees_east(point).to_fixed(6)}"
+}
+
+fn utc_time(hour: Int) -> Text { "{clock.utc_text(plan_start + hour * 3600)} +00:00" }
 
 // Counts the edges that a ray to the right crosses, as an SVG viewer does.
 pub fn is_filled(loops: [List<Flat>], flat: Flat) -> Bool {
