@@ -14,7 +14,7 @@ const center: Pixel = vec2(366.0, 330.0)
 const radius = 284.0
 
 // Every frame holds its own copy of a trail, so an unlimited one would make the file's size grow
-// with the square of the trip's.
+// with the square of the trip's. The closing view can have them all, since its length is fixed.
 const trail_legs = 16
 
 pub fn draw(scene: Scene) -> Html {
@@ -59,6 +59,10 @@ fn waypoints_in_play(route: Route, now: Instant) -> Size {
   if route.whereabouts(now) is :heading_to(i) { i + 1 } else { route.reached(now) }
 }
 
+fn max_legs(scene: Scene, frame: Int) -> Size {
+  if frame < scene.reel.closing_view_start() { trail_legs } else { scene.story.trip.stops.size }
+}
+
 spec fn is_in_last_two_seconds(scene: Scene, frame: Int) -> Bool {
   scene.book.frames - 50 <= frame < scene.book.frames
 }
@@ -77,7 +81,7 @@ fn trail(scene: Scene, route: Route, frame: Int) -> List<List<Point>> {
   now = scene.now(frame)
   end = waypoints_in_play(route, now)
   var legs = List<List<Point>>()
-  for i in max(end - trail_legs, 1)..end {
+  for i in max(end - max_legs(scene, frame), 1)..end {
     legs.push(route.leg(i).points_until(route.degrees_covered(i, now)))
   }
 
@@ -155,7 +159,7 @@ fn towns(scene: Scene, frame: Int) -> List<Waypoint> {
 
   now = scene.now(frame)
   var found = List<Waypoint>()
-  for age in 0..=trail_legs {
+  for age in 0..=max_legs(scene, frame) {
     add_town(edit found, scene.routes.her, now, age)
     add_town(edit found, scene.routes.card, now, age)
   }

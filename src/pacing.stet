@@ -13,11 +13,17 @@ const min_gap_frames = frames_per_second
 pub const opening_frames = 2 * frames_per_second
 const closing_frames = 5 * frames_per_second
 
+// The last event keeps the globe for just over half a second, before the closing view.
+const lingering_frames = 15
+
 pub type Seconds = Int where 1 <= it <= 3600
 type Weight = Int where it >= 1
 
 // Frame f shows `instants[f]`, and event i happens at frame `cues[i]`.
 pub data Reel { instants: List<Instant>, cues: List<Size> }
+
+// Returns the first frame of the closing view.
+pub fn Reel.closing_view_start(self) -> Int { @instants.size - closing_frames + lingering_frames }
 
 pub data TooShort { seconds_needed: Int }
 
@@ -26,6 +32,7 @@ pub fn pace(events: [Event], routes: Routes, seconds: Seconds?) -> Reel {
   require events.size >= 2, every i in 1..events.size { events[i - 1].at <= events[i].at }
 
   claim if succeeds { result.instants.is_sorted() and shows_each(result, events) }
+  claim if succeeds { result.instants.size == result.cues[events.size - 1] + 125 }
   claim if succeeds and seconds is some(length) { result.instants.size == length * 25 }
   claim fails == (seconds is some(length) and length < events.size + 6)
 
@@ -84,6 +91,7 @@ fn lay_out(events: [Event], extra_frames: [Size]) -> Reel {
   require every i in 1..events.size { events[i - 1].at <= events[i].at }
 
   claim result.instants.is_sorted() and shows_each(result, events)
+  claim result.instants.size == result.cues[events.size - 1] + closing_frames
   claim result.instants.size
     == opening_frames + extra_frames.size * min_gap_frames + extra_frames.sum() + closing_frames
 

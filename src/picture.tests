@@ -156,7 +156,7 @@ fn grand_tour() -> Text {
   text
 }
 
-test "on a long trip, each trail has just its latest 16 legs and their towns" {
+test "until the closing view, each trail has just its latest 16 legs and their towns" {
   set_time_limit(120s)
   film = Film(grand_tour())
   for cue in film.scene.reel.cues.last_items(18) { film.check_journeys(cue + 9) }

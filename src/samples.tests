@@ -83,8 +83,8 @@ pub fn Spot.point(self) -> sphere.Point { sphere.point(F64(@north), F64(@east)) 
 pub type StopCount = Int where 1 <= it <= 60
 pub type Degrees = Int where 0 <= it <= 180
 
-// A trip whose towns are scattered up to `reach` from the middle, with a third of them just that far.
-// The card catches her at stop `caught_at`, if she has that many.
+// A trip whose towns are scattered up to `reach` from the middle, with a third of them just that
+// far. The card catches her at stop `caught_at`, if she has that many.
 pub data Tour { middle: Spot, reach: Degrees, stops: StopCount, caught_at: StopCount, seed: u8 }
 
 pub fn Tour.text(self) -> Text {

@@ -18,6 +18,7 @@ pub type Scene {
   claim @routes.follow(@story)
   claim @reel.instants.is_sorted() and shows_each(@reel, @story.events)
   claim @book.frames == @reel.instants.size == @views.size
+  claim every cue in @reel.cues { cue + 125 <= @book.frames }
 
 pub fn Scene.new(take story: Story, seconds: Seconds?) -> Scene {
   claim if succeeds { identical(result.story, old story) }
