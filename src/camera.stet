@@ -1,4 +1,4 @@
-// Decides which way the globe faces in each frame.
+// Decides which way the globe faces in each frame, until closing.stet takes over.
 import ./clock { Instant }
 import ./events { Event }
 import ./pacing { Reel, frames_per_second, opening_frames }
@@ -30,6 +30,12 @@ const opening_turn = 70.0
 
 pub fn Aim.view(self) -> View { View.over(@north, @east) }
 
+// Returns the point's longitude, as it's reached from this aim the short way round.
+pub fn Aim.nearest_east(self, point: Point) -> F64 {
+  east = sphere.degrees_east(point)
+  east + ((@east - east) / 360).round() * 360
+}
+
 pub fn aims(events: [Event], routes: Routes, reel: Reel) -> List<Aim> {
   follow(List.filled_by(reel.instants.size, frame => {
     target(routes, reel.instants[frame], subject_of(events, routes, reel, frame))
@@ -40,8 +46,7 @@ pub fn aims(events: [Event], routes: Routes, reel: Reel) -> List<Aim> {
 fn follow(points: [Point]) -> List<Aim> {
   var targets = List<Aim>()
   for point in points {
-    var east = sphere.degrees_east(point)
-    if targets.last() is some(before) { east += ((before.east - east) / 360).round() * 360 }
+    east = targets.last()?.nearest_east(point) else sphere.degrees_east(point)
     targets.push(Aim { north: sphere.degrees_north(point) * tilt_share, east })
   }
 

@@ -2,10 +2,11 @@
 import vectors { vec2 }
 import ./atlas { Atlas, Site, coasts, is_land, strokes_of, touches }
 import ./camera
+import ./closing
 import ./earth { Earth }
 import ./globe
 import ./places { Place }
-import ./samples { ShortPlan, Tour, date_line, is_filled, trip_of }
+import ./samples { ShortPlan, Spot, Tour, date_line, is_filled, trip_of }
 import ./scene { Scene }
 import ./sphere
 import ./story { Story }
@@ -74,10 +75,10 @@ fn progress(halts: [Halt], now: Int, is_whole: Bool) -> Progress {
 
 data Film { scene: Scene, svg: Text }
 
-// Draws the shortest film that the story allows.
-fn Film.new(text: Str) -> Film {
+// A rushed film is the shortest that the story allows.
+fn Film.new(text: Str, is_rushed: Bool = true) -> Film {
   story = Story(trip_of(text))
-  scene = Scene(story, story.events.size + 6)
+  scene = Scene(story, if is_rushed { story.events.size + 6 } else { none })
   Film { scene, svg: globe.draw(scene).text() }
 }
 
@@ -85,7 +86,8 @@ fn Film.still(self, frame: Int) -> Still { Still(@svg, @scene.book, frame) }
 
 // The atlas faces where the camera aims, and fills the sea's disk.
 fn Film.atlas(self, frame: Int) -> Atlas {
-  aim = camera.aims(@scene.story.events, @scene.routes, @scene.reel)[frame]
+  aims = camera.aims(@scene.story.events, @scene.routes, @scene.reel)
+  aim = closing.add_turn(aims, @scene.story.trip, @scene.reel)[frame]
   sea = @svg.cut_text("class='sea'").1 else panic("there's a sea")
   [some(x), some(y), some(radius)] = ["cx='", "cy='", "r='"].map(
     label => (try quoted_after(sea, label)).to_float()
@@ -166,8 +168,13 @@ const overland: [u8] = embed "../examples/overland.txt"
 
 test "the last frame of thirty stops has all of both trails that's on the near side" {
   set_time_limit(120s)
-  film = Film(overland.utf8_lossy())
-  film.check_journeys(film.scene.book.frames - 1)
+  film = Film(overland.utf8_lossy(), is_rushed: each(true, false))
+  last = film.scene.book.frames - 1
+  film.check_journeys(last)
+  still = film.still(last)
+  expect still.positions("'#town'").size == 31
+  expect still.lines["her-trail"].size == 29 and still.lines["card-trail"].size == 30
+  expect film.still(last - 50) == still
 }
 
 // These have just too many legs for a trail to show before the closing view.
@@ -177,6 +184,23 @@ test "so has that of any long trip, wherever the card catches her" (tour: LongTo
   set_time_limit(120s)
   film = Film(tour.text())
   film.check_journeys(film.scene.book.frames - 1)
+}
+
+test "as the globe turns to the closing view, the whole trails stop at the rim" {
+  set_time_limit(120s)
+  tour = Tour {
+    middle: Spot { north: 50, east: 170 },
+    reach: 70,
+    stops: 20,
+    caught_at: 19,
+    seed: 0,
+  }
+
+  film = Film(tour.text())
+  last_cue = film.scene.book.frames - 125
+  for age in [0, 14, 15, 30, 45, 60, 75] { film.check_journeys(last_cue + age) }
+  expect film.still(last_cue + 15).positions("'#town'").size < 21
+  expect film.still(last_cue + 75).positions("'#town'").size == 21
 }
 
 test "a ripple spreads from the place of each event, in its owner's color" {

@@ -2,6 +2,7 @@
 // whole of a frame shows one instant.
 import ./camera
 import ./clock { Instant }
+import ./closing
 import ./flipbook { Flipbook }
 import ./pacing { Reel, Seconds, shows_each }
 import ./routes { Routes }
@@ -27,7 +28,8 @@ pub fn Scene.new(take story: Story, seconds: Seconds?) -> Scene {
 
   routes = Routes(story)
   reel = pacing.pace(story.events, routes, seconds)
-  views = camera.aims(story.events, routes, reel).map(aim => aim.view())
+  aims = closing.add_turn(camera.aims(story.events, routes, reel), story.trip, reel)
+  views = aims.map(aim => aim.view())
   book = Flipbook { frames: reel.instants.size }
   Scene { story, routes, reel, views, book }
 }

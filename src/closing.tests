@@ -1,0 +1,90 @@
+import ./pacing { Seconds }
+import ./routes { Routes }
+import ./samples { Plan, Spot, Tour, trip_of }
+import ./story { Story }
+
+// The aims from the last event's frame on, with the turn and without it.
+data Ending { trip: Itinerary, aims: List<Aim>, unturned: List<Aim> }
+
+fn Ending.new(text: Str, spare_seconds: u8? = 0) -> Ending {
+  story = Story(trip_of(text))
+  routes = Routes(story)
+  seconds = spare_seconds.map(spare => Seconds(story.events.size + 6 + spare))
+  reel = pacing.pace(story.events, routes, seconds)
+  unturned = camera.aims(story.events, routes, reel)
+  aims = add_turn(unturned, story.trip, reel)
+  last_cue = reel.cues[reel.cues.size - 1]
+  expect aims.size == last_cue + 125 and aims[..last_cue + 14] == unturned[..last_cue + 14]
+  Ending { trip: story.trip, aims: aims[last_cue..], unturned: unturned[last_cue..] }
+}
+
+fn degrees_off(aim: Aim, point: Point) -> F64 {
+  sphere.degrees_between(sphere.point(aim.north, aim.east), point)
+}
+
+// Returns how far each town is from the center of this view.
+fn Ending.distances(self, aim: Aim) -> List<F64> {
+  var places = List.filled(1, @trip.postcard.place)
+  for stop in @trip.stops { places.push_unique(stop.place) }
+  places.map(place => degrees_off(aim, place.point()))
+}
+
+fn Ending.towns_seen(self, aim: Aim) -> Int { @distances(aim).count(degrees => degrees < 90) }
+
+fn Ending.check(self) {
+  // Whether it's hers or the card's, the last event is at her last stop.
+  last_stop = @trip.stops[@trip.stops.size - 1].place.point()
+  expect @aims[..14].all(aim => degrees_off(aim, last_stop) < 85)
+
+  // In degrees a frame, the speed is moderate and never changes with a jolt.
+  for angles in [@aims[14..].map(aim => aim.north), @aims[14..].map(aim => aim.east)] {
+    speeds = List.filled_by(angles.size - 1, i => angles[i + 1] - angles[i])
+    expect speeds[0] == 0 and speeds.all(speed => speed.abs() < 5)
+    for i in 1..speeds.size { expect (speeds[i] - speeds[i - 1]).abs() < 0.4 }
+  }
+
+  last = @aims[124]
+  expect @aims.last_items(51).all(aim => aim == last)
+  expect last.north.abs() <= 90 and degrees_off(last, last_stop) < 85.001
+  expect @towns_seen(last) >= @towns_seen(@unturned[124])
+}
+
+test "the globe lingers, turns smoothly and stands still, at any length" (tour: Tour, spare: u8?) {
+  set_time_limit(120s)
+  Ending(tour.text(), spare).check()
+}
+
+test "so it does with poles, opposites, returns and ties" (plan: Plan, spare: u8?) {
+  set_time_limit(120s)
+  Ending(plan.text(), spare).check()
+}
+
+fn check_is_centered(tour: Tour) {
+  ending = Ending(tour.text())
+  ending.check()
+  expect ending.distances(ending.aims[124]).all(degrees => degrees < F64(tour.reach) + 0.5)
+}
+
+type NarrowTour = Tour where it.reach <= 70
+
+test "towns within 70 degrees of some point end up no farther from the center" (tour: NarrowTour) {
+  set_time_limit(120s)
+  check_is_centered(tour)
+}
+
+test "that holds at just 70 degrees, round a pole and across the date line" {
+  set_time_limit(120s)
+  middle = Spot { north: each(90, -90, 65, 0), east: 180 }
+  check_is_centered(Tour {
+    middle,
+    reach: 70,
+    stops: each(2, 5, 60),
+    caught_at: 9,
+    seed: each(0, 1, 2),
+  })
+}
+
+test "a crowd of towns doesn't pull the center away from a lone one" {
+  crowd = List.filled_by(59, i => sphere.point(0, 70 - F64(i) / 10))
+  expect sphere.degrees_between(middle_of(crowd + [sphere.point(0, -70)]), sphere.point(0, 0)) < 0.1
+}
