@@ -30,6 +30,8 @@ const opening_turn = 70.0
 
 pub fn Aim.view(self) -> View { View.over(@north, @east) }
 
+pub fn Aim.center(self) -> Point { sphere.point(@north, @east) }
+
 // Returns the point's longitude, as it's reached from this aim the short way round.
 pub fn Aim.nearest_east(self, point: Point) -> F64 {
   east = sphere.degrees_east(point)

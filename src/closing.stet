@@ -7,13 +7,15 @@ import ./sphere { Point }
 // This leaves the globe standing still for just over two seconds.
 const turn_frames = 55
 
-// A town that's any more degrees from the center can't be told from the rim.
-const clear_of_rim = 85.0
+// A point's height is the cosine of its angle from the view's center, so it's 0 at the rim.
+const min_town_height = 0.087     // Past 85 degrees, a town can't be told from the rim.
+const min_last_stop_height = 0.5  // This is 60 degrees, and applies if the journey doesn't fit.
 
 // Takes the aim for each frame of the film, and replaces those of the closing view.
 pub fn add_turn(aims: [Aim], trip: Itinerary, reel: Reel) -> List<Aim> {
   start = reel.closing_view_start()
-  goal = final_aim(towns_of(trip), aims[start])
+  last_stop = trip.stops[trip.stops.size - 1].place.point()
+  goal = final_aim(towns_of(trip), last_stop, aims[start])
   List.filled_by(aims.size, frame => {
     if frame < start { return aims[frame] }
     if frame >= start + turn_frames { return goal }
@@ -35,17 +37,39 @@ fn towns_of(trip: Itinerary) -> List<Point> {
   Set.of([trip.postcard.place] + trip.stops.map(stop => stop.place)).map(place => place.point())
 }
 
-fn final_aim(towns: [Point], unturned: Aim) -> Aim {
+fn final_aim(towns: [Point], last_stop: Point, unturned: Aim) -> Aim {
   // This looks straight down, since the camera's usual tilt could put a town behind the rim.
   middle = middle_of(towns)
   centered = Aim { north: sphere.degrees_north(middle), east: unturned.nearest_east(middle) }
-  if within(clear_of_rim, centered, towns).size == towns.size { centered } else { unturned }
+  if clearly_seen(towns, centered).size == towns.size { return centered }
+
+  // Of the views with the most towns, this has them nearest to its center.
+  best = aims_around(last_stop, unturned).max_by(aim => {
+    seen = clearly_seen(towns, aim)
+    center = aim.center()
+    (seen.size, seen.sum(town => town.dot(center)))
+  })
+
+  seen_already = towns.count(town => town.dot(unturned.center()) >= 0)
+  if best is some(aim) and clearly_seen(towns, aim).size >= seen_already { aim } else { unturned }
 }
 
-fn within(degrees: F64, aim: Aim, towns: [Point]) -> List<Point> {
-  center = sphere.point(aim.north, aim.east)
-  least_height = degrees.to_radians().cos()
-  towns.filter(town => town.dot(center) >= least_height)
+fn clearly_seen(towns: [Point], aim: Aim) -> List<Point> {
+  center = aim.center()
+  towns.filter(town => town.dot(center) >= min_town_height)
+}
+
+// Returns views 3 degrees apart that show the last stop well. Each is reached the short way round.
+fn aims_around(last_stop: Point, unturned: Aim) -> List<Aim> {
+  var found = List<Aim>()
+  for north in -90..=90 by 3 {
+    for turn in -180..180 by 3 {
+      aim = Aim { north: F64(north), east: unturned.east + F64(turn) }
+      if last_stop.dot(aim.center()) >= min_last_stop_height { found.push(aim) }
+    }
+  }
+
+  found
 }
 
 const centering_steps = 2500

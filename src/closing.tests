@@ -88,3 +88,33 @@ test "a crowd of towns doesn't pull the center away from a lone one" {
   crowd = List.filled_by(59, i => sphere.point(0, 70 - F64(i) / 10))
   expect sphere.degrees_between(middle_of(crowd + [sphere.point(0, -70)]), sphere.point(0, 0)) < 0.1
 }
+
+// The first is the sender's.
+fn trip_through(spots: [Str]) -> Text {
+  var text = "postcard Home\nat {spots[0]}\nposted 2027-01-01 00:00 +00:00\n"
+  for day in 1..spots.size {
+    time = "2027-01-{day.zero_pad(2)} 12:00 +00:00"
+    text += "stop Town\nat {spots[day]}\nmail 1h\narrive {time}\nleave {time}\n"
+  }
+
+  text
+}
+
+fn towns_seen_at_end(spots: [Str]) -> Int {
+  ending = Ending(trip_through(spots))
+  ending.check()
+  ending.towns_seen(ending.aims[124])
+}
+
+test "if the journey doesn't fit, the globe turns to show more, but never loses her last stop" {
+  expect towns_seen_at_end(["0 -110", "0 110", "0 120", "0 130", "0 0"]) == 4
+  expect towns_seen_at_end(["0 175", "5 180", "0 -175", "-5 180", "0 0"]) == 1
+}
+
+test "it stays as it is if any turn would lose a town" {
+  expect towns_seen_at_end(["0 89.9", "89.9 0", "0 -89.9", "-89.9 0", "0 0"]) == 5
+}
+
+test "a town counts once, however often she visits it" {
+  expect towns_seen_at_end(["0 -120", "0 -121", "0 120", "0 120", "0 120", "0 0"]) == 3
+}

@@ -2,6 +2,7 @@
 import vectors { vec2 }
 import ./atlas { Atlas, Site, coasts, is_land, strokes_of, touches }
 import ./camera
+import ./clock
 import ./closing
 import ./earth { Earth }
 import ./globe
@@ -184,6 +185,32 @@ test "so has that of any long trip, wherever the card catches her" (tour: LongTo
   set_time_limit(120s)
   film = Film(tour.text())
   film.check_journeys(film.scene.book.frames - 1)
+}
+
+// She zigzags along the equator, and gets the card in Port 4.
+fn once_round() -> Text {
+  var text = "title Once Round\npostcard Home\nat 45 -10\nposted 2027-03-02 09:00 +00:00\n"
+  for i in 0..20 {
+    arrive = 1_803_902_400 + 72 * i * clock.hour  // The first is at noon on 1 March 2027.
+    text += "stop Port {i + 1}\nat {i % 2 * 20 - 10} {(17 * i + 180) % 360 - 180}\n"
+    text += "mail {if i == 3 { 1 } else { 3 }}d\narrive {clock.utc_text(arrive)} +00:00\n"
+    if i < 19 {
+      text += "leave {clock.utc_text(arrive + 48 * clock.hour)} +00:00\n"
+    }
+  }
+
+  text
+}
+
+test "a trip round the world ends with her last stop, and only the legs that the card was mailed" {
+  set_time_limit(120s)
+  film = Film(once_round(), is_rushed: false)
+  last = film.scene.book.frames - 1
+  expect card_halts(film.scene.story).last()?.name == "Port 4"
+  film.check_journeys(last)
+  still = film.still(last)
+  expect still.find("<text class='town").any(label => label.words() == ["Port 20"])
+  expect still.positions("'#town'").size >= film.still(last - 110).positions("'#town'").size
 }
 
 test "as the globe turns to the closing view, the whole trails stop at the rim" {
