@@ -47,16 +47,21 @@ const quarters = 4.0
 
 // Some XML readers refuse an attribute of more than 10 MB, so a long film has a series of paths.
 const frames_per_path = 250
+const full_path_bytes = 4_000_000  // A path ends early once it has this many.
 
 // Draws the lines that `in_frame` returns for each frame.
 pub fn Flipbook.lines(self, class: Str, in_frame: fn(Int) -> List<List<Pixel>>) -> Html {
-  var paths = List<Html>()
-  for start in 0..@frames by frames_per_path {
-    end = min(start + frames_per_path, @frames)
+  var paths = List<Html>(), frame = 0
+  while frame < @frames {
+    end = min(frame + frames_per_path, @frames)
     var track = Track {}
-    if start > 0 { track.set(0, empty_path) }
-    for frame in start..end { track.set(frame, path_data(in_frame(frame))) }
-    if end < @frames { track.set(end, empty_path) }
+    if frame > 0 { track.set(0, empty_path) }
+    while frame < end and track.values.sum(value => value.size) < full_path_bytes {
+      track.set(frame, path_data(in_frame(frame)))
+      frame += 1
+    }
+
+    if frame < @frames { track.set(frame, empty_path) }
     paths.push("<path d='{track.last()}'>{@animate(:shape, track)}</path>\n")
   }
 

@@ -23,6 +23,16 @@ test "in a long film, one path draws each frame" {
   expect drawn.size == 3 and drawn.filter(path => path != "M0 0") == ["M{frame * 4} 4"]
 }
 
+test "so it does if the frames are so large that a path has to end early" {
+  scribble = List.filled_by(200_000, i => vec2(F64(i % 2) * 1e6, 0))  // This takes 2 MB.
+  svg = Flipbook { frames: 6 }.lines("a", frame => [[vec2(F64(frame), 1.0)], scribble])
+  expect svg.text().lines().all(path => path.size < 10_000_000)
+  for frame in 0..6 {
+    drawn = svg.text().lines().filter_map(path => value_in(path, "d", (F64(frame) + 0.5) / 6))
+    expect drawn.filter(path => path != "M0 0") is [only] and only.starts_with("M{frame * 4} 4M")
+  }
+}
+
 type Few = Int where 0 <= it <= 2
 data Dot { kind: Few, x: Few }
 type Frames = List<List<Dot>> where it.size > 0
