@@ -13,6 +13,13 @@ const min_last_stop_height = 0.5  // This is 60 degrees, and applies if the jour
 
 // Takes the aim for each frame of the film, and replaces those of the closing view.
 pub fn add_turn(aims: [Aim], trip: Itinerary, reel: Reel) -> List<Aim> {
+  claim result.size == aims.size
+
+  // Nothing changes until half a second into the last five.
+  claim every frame, aim in aims {
+    if frame <= reel.instants.size - 125 + 13 { identical(result[frame], aim) }
+  }
+
   start = reel.closing_view_start()
   last_stop = trip.stops[trip.stops.size - 1].place.point()
   goal = final_aim(towns_of(trip), last_stop, aims[start])
@@ -38,6 +45,13 @@ fn towns_of(trip: Itinerary) -> List<Point> {
 }
 
 fn final_aim(towns: [Point], last_stop: Point, unturned: Aim) -> Aim {
+  // Turning never leaves fewer towns on the near side, and never takes her last stop off it.
+  claim towns.count(town => result.view().faces(town))
+    >= towns.count(town => unturned.view().faces(town))
+  claim if unturned.view().faces(last_stop) and any town in towns { identical(town, last_stop) } {
+    result.view().faces(last_stop)
+  }
+
   // This looks straight down, since the camera's usual tilt could put a town behind the rim.
   middle = middle_of(towns)
   centered = Aim { north: sphere.degrees_north(middle), east: unturned.nearest_east(middle) }
@@ -61,6 +75,8 @@ fn clearly_seen(towns: [Point], aim: Aim) -> List<Point> {
 
 // Returns views 3 degrees apart that show the last stop well. Each is reached the short way round.
 fn aims_around(last_stop: Point, unturned: Aim) -> List<Aim> {
+  claim every aim in result { last_stop.dot(aim.center()) >= min_last_stop_height }
+
   var found = List<Aim>()
   for north in -90..=90 by 3 {
     for turn in -180..180 by 3 {

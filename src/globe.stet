@@ -6,7 +6,7 @@ import ./earth { Earth }
 import ./flipbook { Pixel, Sprite }
 import ./lettering
 import ./routes { Route, Waypoint }
-import ./scene { Scene }
+import ./scene { Scene, both_have_arrived }
 import ./sphere { Point }
 import ./view { Flat }
 
@@ -78,6 +78,7 @@ fn trail(scene: Scene, route: Route, frame: Int) -> List<List<Point>> {
     }
   }
 
+  proof both_have_arrived(scene, frame)
   now = scene.now(frame)
   end = waypoints_in_play(route, now)
   var legs = List<List<Point>>()
@@ -149,6 +150,18 @@ spec fn is_same_place(a: Waypoint, b: Waypoint) -> Bool {
   a.point == b.point or identical(a.point, b.point)
 }
 
+spec fn lists(found: [Waypoint], visit: Waypoint) -> Bool {
+  any town in found { is_same_place(town, visit) }
+}
+
+spec fn lists_latest(found: [Waypoint], route: Route, now: Instant, count: Int) -> Bool {
+  if route.is_done_by(now) {
+    every i, visit in route.waypoints {
+      if i >= route.waypoints.size - count { lists(found, visit) }
+    }
+  }
+}
+
 // Returns the places along the two trails, with the ones that matter now first.
 fn towns(scene: Scene, frame: Int) -> List<Waypoint> {
   claim every town in result {
@@ -157,9 +170,17 @@ fn towns(scene: Scene, frame: Int) -> List<Waypoint> {
     }
   }
 
+  claim if is_in_last_two_seconds(scene, frame) {
+    every visit in scene.routes.her.waypoints + scene.routes.card.waypoints { lists(result, visit) }
+  }
+
+  proof both_have_arrived(scene, frame)
   now = scene.now(frame)
   var found = List<Waypoint>()
-  for age in 0..=max_legs(scene, frame) {
+  for age in 0..max_legs(scene, frame) + 1 {
+    invariant lists_latest(found, scene.routes.her, now, age)
+    invariant lists_latest(found, scene.routes.card, now, age)
+
     add_town(edit found, scene.routes.her, now, age)
     add_town(edit found, scene.routes.card, now, age)
   }
@@ -178,6 +199,13 @@ spec fn is_on_a_town(sprite: Sprite, scene: Scene, frame: Int) -> Bool {
   }
 }
 
+// A town on the far side doesn't need one.
+spec fn has_dot(sprites: [Sprite], scene: Scene, frame: Int, town: Waypoint) -> Bool {
+  if scene.views.get(frame) is some(view) and view.faces(town.point) {
+    any sprite in sprites { is_pinned(sprite, scene, frame, town.point) }
+  }
+}
+
 fn dots(scene: Scene, frame: Int) -> List<Sprite> {
   claim every sprite in result { is_on_a_town(sprite, scene, frame) }
 
@@ -186,15 +214,20 @@ fn dots(scene: Scene, frame: Int) -> List<Sprite> {
   claim if is_in_last_two_seconds(scene, frame) {
     every visit in visits {
       any town in visits {
-        is_same_place(town, visit)
-          and if scene.views[frame].faces(town.point) {
-            any sprite in result { is_pinned(sprite, scene, frame, town.point) }
-          }
+        is_same_place(town, visit) and has_dot(result, scene, frame, town)
       }
     }
   }
 
-  towns(scene, frame).flat_map(town => pinned(scene, frame, town.point, "<use href='#town'/>"))
+  found = towns(scene, frame)
+  var sprites = List<Sprite>()
+  for i, town in found {
+    invariant every done in found[..i] { has_dot(sprites, scene, frame, done) }
+
+    sprites.append(pinned(scene, frame, town.point, "<use href='#town'/>"))
+  }
+
+  sprites
 }
 
 const label_size = 15.0

@@ -47,6 +47,11 @@ spec fn Route.is_the_cards(self, story: Story) -> Bool {
     }
 }
 
+// Every waypoint has been reached.
+pub spec fn Route.is_done_by(self, now: Instant) -> Bool {
+  @waypoints[@waypoints.size - 1].arrive <= now
+}
+
 // Each number is the position of a waypoint. `heading_to(i)` is on the leg that ends there.
 pub type Whereabouts = not_started | resting(Size) | heading_to(Size) | gone
 

@@ -3,6 +3,7 @@
 import ./camera
 import ./clock { Instant }
 import ./closing
+import ./events { Event }
 import ./flipbook { Flipbook }
 import ./pacing { Reel, Seconds, shows_each }
 import ./routes { Routes }
@@ -20,6 +21,10 @@ pub type Scene {
   claim @reel.instants.is_sorted() and shows_each(@reel, @story.events)
   claim @book.frames == @reel.instants.size == @views.size
   claim every cue in @reel.cues { cue + 125 <= @book.frames }
+  // The globe stands still for the last two seconds.
+  claim every frame, view in @views {
+    if frame >= @views.size - 50 { identical(view, @views[@views.size - 1]) }
+  }
 
 pub fn Scene.new(take story: Story, seconds: Seconds?) -> Scene {
   claim if succeeds { identical(result.story, old story) }
@@ -50,4 +55,22 @@ pub fn Scene.events_told(self, frame: Int) -> Size {
   }
 
   @reel.cues.partition_point(cue => cue <= frame)
+}
+
+// From the last event on, neither of them has a leg left to travel.
+pub proof fn both_have_arrived(scene: Scene, frame: Int) {
+  claim if max(scene.book.frames - 125, 0) <= frame < scene.book.frames {
+    scene.routes.her.is_done_by(scene.now(frame)) and scene.routes.card.is_done_by(scene.now(frame))
+  }
+
+  story = scene.story
+  hers = story.trip.stops.size - 1
+  prove story.events.has(Event { at: story.trip.stops[hers].arrive.instant, what: :arrives(hers) })
+
+  cards = story.chase.landings.size - 1
+  if story.chase.delivered is some(at) {
+    prove story.events.has(Event { at, what: :delivered(cards) })
+  } else {
+    prove story.events.has(Event { at: story.chase.landings[cards], what: :unclaimed(cards) })
+  }
 }
