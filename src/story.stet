@@ -47,9 +47,7 @@ pub proof fn delivery_is_told_during_her_stay(story: Story, position: Size, addr
   if found is some(i) {
     arrival = Event { at: stops[i].arrive.instant, what: :arrives(i) }
     prove story.events.has(arrival)
-    prove every j in 0..position { story.events[j].what != :leaves(i) } by {
-      prove story.events.count_of(story.events[j]) > 0
-    }
+    prove every j in 0..position { story.events[j].what != :leaves(i) }
   }
 }
 
