@@ -3,6 +3,9 @@
 ## Open questions about the spec
 - **Does rule 8 cover the shell's own `>` and `>>`?** It's taken not to. The shell opens that file,
   and with `>` has emptied it before `postcard` starts, so only `--out` is checked.
+- **In the closing view, may a name cover another town's dot?** It may, as in the rest of the film, and
+  so may her marker or the card. The dot is still drawn beneath. A few in examples/overland.txt are
+  covered, and clearing them would mean leaving out more names.
 
 The owner has settled these:
 - A card that gets to a stop before she does waits there for her.
@@ -55,7 +58,10 @@ The owner has settled these:
   trails become whole, with a dot for each town. The card's has only the legs that it made by mail.
   The globe turns smoothly, and stands still for the last two seconds.
 - If some point is within 70 degrees of all the towns, the closing view shows them all, roughly
-  centered. Otherwise it shows her last stop, and at least as many towns as if the globe hadn't turned.
+  centered. So it does for a wider journey, if none is then more than 85 degrees from the center.
+- Otherwise it keeps her last stop within 60 degrees of the center, and looks for the most towns within
+  85. If that's fewer than are in view already, the globe doesn't turn. A place counts once, however
+  often it's visited.
 - The file's size doesn't grow with the square of the trip.
 - The calendar stands still for 2 seconds before the first event and 5 after the last, and for at
   least a second between two events in the same minute.
