@@ -114,8 +114,13 @@ fn Film.check_journeys(self, frame: Int) {
     expect still.positions("'#card-in-hand'").is_empty()
   }
 
+  // A place with several names has the one that's nearest to the end of a trail, hers first.
+  by_age = [her.towns, card.towns].flat_map(halts => {
+    List.filled_by(halts.size, i => (halts.size - i, halts[i]))
+  })
+
   var towns = List<Halt>()
-  for town in her.towns + card.towns {
+  for (_, town) in by_age.sorted_by(((age, _)) => age) {
     if not towns.any(other => other.place == town.place) { towns.push(town) }
   }
 
@@ -185,6 +190,14 @@ test "so has that of any long trip, wherever the card catches her" (tour: LongTo
   set_time_limit(120s)
   film = Film(tour.text())
   film.check_journeys(film.scene.book.frames - 1)
+}
+
+test "a place that has a new name at each visit ends with one dot, and its latest name" {
+  tour = Tour { middle: Spot { north: 0, east: 0 }, reach: 0, stops: 17, caught_at: 1, seed: 0 }
+  film = Film(tour.text())
+  last = film.scene.book.frames - 1
+  film.check_journeys(last)
+  expect film.still(last).find("<text class='town").flat_map(label => label.words()) == ["Town 17"]
 }
 
 // She zigzags along the equator, and gets the card in Port 4.
