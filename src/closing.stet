@@ -8,7 +8,7 @@ import ./sphere { Point }
 const turn_frames = 55
 
 // A point's height is the cosine of its angle from the view's center, so it's 0 at the rim.
-const min_town_height = 0.087     // Past 85 degrees, a town can't be told from the rim.
+const min_town_height = 0.08716   // Past 85 degrees, a town can't be told from the rim.
 const min_last_stop_height = 0.5  // This is 60 degrees, and applies if the journey doesn't fit.
 
 // Takes the aim for each frame of the film, and replaces those of the closing view.

@@ -118,3 +118,8 @@ test "it stays as it is if any turn would lose a town" {
 test "a town counts once, however often she visits it" {
   expect towns_seen_at_end(["0 -120", "0 -121", "0 120", "0 120", "0 120", "0 0"]) == 3
 }
+
+test "a journey that would put her last stop just past 85 degrees doesn't count as fitting" {
+  tour = Tour { middle: Spot { north: 49, east: 51 }, reach: 157, stops: 7, caught_at: 1, seed: 49 }
+  Ending(tour.text(), none).check()
+}
