@@ -1,11 +1,12 @@
 # Notes
 
 ## Open questions about the spec
-- **Does rule 8 cover the shell's own `>` and `>>`?** It's taken not to. The shell opens that file,
-  and with `>` has emptied it before `postcard` starts, so only `--out` is checked.
-- **In the closing view, may a name cover another town's dot?** It may, as in the rest of the film, and
-  so may her marker or the card. The dot is still drawn beneath. A few in examples/overland.txt are
-  covered, and clearing them would mean leaving out more names.
+- **Is "half as close … within the limit" half of the limit, for a very short hop?** It's taken to be:
+  10 times, by default. The map goes on to the limit itself wherever it has the time.
+- **May the map close in within three seconds after it has pulled back?** It may. The three seconds
+  are counted from closing in to pulling back.
+- **Is any magnification at all a close-up?** It's taken to be, so even 1.1 times isn't shaded, though
+  it has no scale bar. examples/overland.txt ends like that.
 
 The owner has settled these:
 - A card that gets to a stop before she does waits there for her.
@@ -18,8 +19,8 @@ The owner has settled these:
   stand as worded below, up to the closing view.
 - Trips of up to about 60 stops are the ones that matter. Longer ones may be large and slow, and get
   no new limit.
-- Zooming is a feature of its own. Without it, a hop of a few miles shows in the events and on the
-  ruler, but hardly on the map.
+- The shell's `>` and `>>`, and another program that saves during the final write, are outside rule 8.
+- No name may cover a dot, even if that leaves more names out.
 
 ## Rules that must always hold
 1. Events appear in true time order, even across the date line, and none is left out.
@@ -29,9 +30,12 @@ The owner has settled these:
 5. However brief a hop is, hers or the card's, it gets at least a second of the film, and is in view
    for at least half a second.
 6. Every route is the shortest arc over the globe.
-7. Nothing shows through the back of the globe.
+7. Nothing shows through the back of the globe, and no land or line spills past the rim.
 8. No run changes a file that counts as an itinerary, by the rule in README.md.
 9. The last frame leaves out no part of either trail, and no town's dot, that's on the near side.
+10. A close-up never loses her or the card: whichever is due to be drawn is in view.
+11. All of a frame's map has one scale, and the scale bar tells the truth about it.
+12. No name covers a dot or another name. In the last two seconds, none lies under a marker.
 
 ## Other rules that a user would notice
 - Two stops are the same place if their coordinates agree to a millionth of a degree. Names don't count.
@@ -49,14 +53,30 @@ The owner has settled these:
   Greenwich's meridian.
 - She isn't drawn before her first arrival or after her last departure, nor is the card before it's
   posted. Once she has the card, it travels with her, and the film goes on to the end of her trip.
-- The globe settles where both are in view, when they're within a quarter of the way round. Farther
-  apart, it favors whoever has an event within half a second, or else the one who is moving. If both
-  are moving, it favors the one with the nearer event.
-- A trail shows its latest 16 legs, and their towns, until the closing view. Where names would
-  overlap, the latest towns keep theirs.
+- "In view" means on the near side and inside the rim. Markers, dots, names and ripples are drawn
+  only for places in view. They and the lines' widths aren't magnified.
+- The film opens on the whole globe, turning.
+- Up to the last event, a close-up holds her and the card, whichever are drawn, and both ends of any
+  leg that either is traveling. When those don't fit, the whole globe shows.
+- During a hop, the map is at least half as close as could hold all that for four seconds on either
+  side, within `--zoom`. While neither travels, it's no closer than the shorter of the legs before and
+  after allows.
+- Between frames, the magnification changes by at most a tenth, and the ground at a close-up's center
+  moves at most 40 pixels. Until the closing view, it never pulls back within three seconds of closing
+  in. All of this holds at any `--seconds`.
+- From twice magnified, a scale bar shows a round number of kilometers, true at the center to within
+  2%. A close-up isn't shaded like a ball.
+- The whole globe settles where both are in view, when they're within a quarter of the way round.
+  Farther apart, it favors whoever has an event within half a second, or else the one who is moving.
+  If both are moving, it favors the one with the nearer event.
+- A trail shows its latest 16 legs, and their towns, until the closing view.
+- A name goes to the right of its dot, to the left, below or above, and is left out if none of those
+  is free. The latest towns choose first.
 - The closing view begins just over half a second after the last event, at any `--seconds`. Both
   trails become whole, with a dot for each town. The card's has only the legs that it made by mail.
   The globe turns smoothly, and stands still for the last two seconds.
+- The closing view comes as close as it can with both whole trails in view, and room for the markers.
+  A journey that's too wide for that ends on the whole globe, by the next two rules.
 - If some point is within 70 degrees of all the towns, the closing view shows them all, roughly
   centered. So it does for a wider journey, if none is then more than 85 degrees from the center.
 - Otherwise it keeps her last stop within 60 degrees of the center, and looks for the most towns within
