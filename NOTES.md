@@ -71,7 +71,7 @@ The owner has settled these:
   If both are moving, it favors the one with the nearer event.
 - A trail shows its latest 16 legs, and their towns, until the closing view.
 - A name goes to the right of its dot, to the left, below or above, and is left out if none of those
-  is free. The latest towns choose first.
+  is free. The latest towns choose first. A side with another dot in between is the last resort.
 - The closing view begins just over half a second after the last event, at any `--seconds`. Both
   trails become whole, with a dot for each town. The card's has only the legs that it made by mail.
   The globe turns smoothly, and stands still for the last two seconds.

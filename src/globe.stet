@@ -4,7 +4,7 @@ import vectors { vec2 }
 import ./clock { Instant }
 import ./earth { Earth }
 import ./flipbook { Pixel, Sprite }
-import ./lettering
+import ./names { Plot }
 import ./routes { Route, Waypoint }
 import ./scene { Scene, both_have_arrived }
 import ./sphere { Point }
@@ -230,43 +230,37 @@ fn dots(scene: Scene, frame: Int) -> List<Sprite> {
   sprites
 }
 
-const label_size = 15.0
-const label_gap = 19.0  // This keeps a name clear of the card.
-const max_label_width = 220.0
+// The space around each drawing in stationery.html, with a little to spare.
+const dot_plot = Plot { left: -5.5, right: 5.5, top: -5.5, bottom: 5.5 }
+const traveler_plot = Plot { left: -16, right: 16, top: -45, bottom: 2 }
+const card_plot = Plot { left: -16.5, right: 16.5, top: -13, bottom: 13 }
+const card_in_hand_plot = Plot { left: 3, right: 35, top: -46, bottom: -18 }
 
-// The space that a name takes up.
-data Plot { left: F64, right: F64, y: F64 }
+// Returns what no name may cover. The markers only count once they have come to rest, in the
+// closing view, or names would flicker as they passed.
+fn obstacles(scene: Scene, frame: Int) -> List<Plot> {
+  require 0 <= frame < scene.book.frames
 
-fn Plot.overlaps(self, other: Plot) -> Bool {
-  @left < other.right and other.left < @right and (@y - other.y).abs() < label_size
-}
-
-// A name goes to the right of its town, or else to the left. If neither is free, it's left out.
-fn labels(scene: Scene, frame: Int) -> List<Sprite> {
-  claim every sprite in result { is_on_a_town(sprite, scene, frame) }
-
-  var sprites = List<Sprite>(), taken = List<Plot>()
-  for town in towns(scene, frame) {
-    at = to_pixel(scene.views[frame].locate(town.point) else continue)
-    name = lettering.fit(town.name, label_size, max_label_width)
-    for is_right in [true, false] {
-      left = if is_right { at.x + label_gap } else { at.x - label_gap - name.width() }
-      plot = Plot { left, right: left + name.width(), y: at.y }
-      is_in_frame = plot.left > 16 and plot.right < center.x + radius + 60
-      if not is_in_frame or taken.any(other => other.overlaps(plot)) { continue }
-      taken.push(plot)
-      picture = if is_right {
-        name.at("town", label_gap, 5)
-      } else {
-        name.at("town end", -label_gap, 5)
-      }
-
-      sprites.push(Sprite { picture, at })
-      break
-    }
+  var plots = dots(scene, frame).map(dot => dot_plot.moved(dot.at))
+  if frame >= scene.reel.closing_view_start() {
+    cards = if scene.routes.has_card(scene.now(frame)) { card_in_hand_plot } else { card_plot }
+    plots.append(traveler(scene, frame).map(marker => traveler_plot.moved(marker.at)))
+    plots.append(card(scene, frame).map(marker => cards.moved(marker.at)))
   }
 
-  sprites
+  plots
+}
+
+fn labels(scene: Scene, frame: Int) -> List<Sprite> {
+  require 0 <= frame < scene.book.frames
+  claim every sprite in result { is_on_a_town(sprite, scene, frame) }
+
+  in_view = towns(scene, frame).filter_map(town => {
+    names.Town { name: town.name, at: to_pixel(try scene.views[frame].locate(town.point)) }
+  })
+
+  names.place(in_view, obstacles(scene, frame))
+    .map(label => { Sprite { picture: label.picture, at: label.at } })
 }
 
 const ripple_frames = 20

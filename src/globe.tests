@@ -1,5 +1,6 @@
 import ./samples { Plan, Visit, date_line, trip_of }
 import ./story { Story }
+import ./viewer { quoted_after }
 
 fn scene_of(text: Str) -> Scene { Scene(Story(trip_of(text)), none) }
 
@@ -124,7 +125,16 @@ test "a town on the far side has no name" {
 test "where names would overlap, the latest towns keep theirs" {
   crowded =
     date_line.replace("-33.87 151.21", "21.3 -157.8").replace("-36.85 174.76", "21.4 -157.7")
-  expect names_at_end(crowded) == ["Honolulu", "Auckland"]
+  expect names_at_end(crowded) == ["Honolulu", "Auckland", "Sydney"]
+
+  var huddle = "postcard Home\nat 0 0\nposted 2027-01-01 00:00 +00:00\n"
+  for day in 1..=9 {
+    time = "2027-01-0{day} 12:00 +00:00"
+    huddle += "stop Town {day}\nat 0 0.00{day}\nmail 1h\narrive {time}\nleave {time}\n"
+  }
+
+  // Town 1 is the latest on the card's trail, and there's no room above, where she stands.
+  expect names_at_end(huddle) == ["Town 9", "Town 1", "Town 8"]
 }
 
 test "a long name that's crowded out to the left stays on the paper" {
@@ -136,7 +146,10 @@ test "a long name that's crowded out to the left stays on the paper" {
     .flat_map(all => all.filter(label => label.picture.text().contains(name)))
   on_the_left = drawn.filter(label => label.picture.text().contains("town end"))
   expect on_the_left.size > 0
-  expect on_the_left.all(label => label.at.x - label_gap - max_label_width > 10)
+  for label in on_the_left {
+    end = quoted_after(label.picture.text(), " x='")?.to_float() else panic("a name has an x")
+    expect label.at.x + end - 220 > 10
+  }
 }
 
 test "an event sends out a ripple from where it happened" {

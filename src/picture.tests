@@ -5,13 +5,15 @@ import ./camera
 import ./clock
 import ./closing
 import ./earth { Earth }
+import ./flipbook { Pixel }
 import ./globe
+import ./lettering { Lettering }
 import ./places { Place }
 import ./samples { ShortPlan, Spot, Tour, date_line, is_filled, trip_of }
 import ./scene { Scene }
 import ./sphere
 import ./story { Story }
-import ./viewer { Still, quoted_after }
+import ./viewer { Figure, Still, quoted_after }
 
 // A time that she or the card spends in one place.
 data Halt { name: Text, place: Place, from: Int, until: Int }
@@ -130,9 +132,60 @@ fn Film.check_journeys(self, frame: Int) {
     expect atlas.flaw_in_markers([label.at], named.map(town => town.site())) is none
   }
 
-  // A name is left out only to make room for another on about the same line.
-  for dot in still.positions("'#town'") {
-    expect still.positions("<text class='town").any(label => (label.y - dot.y).abs() < 15.1)
+  check_names(still, towns, atlas, is_ending: frame >= @scene.book.frames - 50)
+}
+
+// A box, by its middle and how far it reaches each way.
+data Patch { middle: Pixel, reach: Pixel }
+
+fn Patch.touches(self, other: Patch, margin: F64 = 0) -> Bool {
+  gap = (@middle - other.middle).abs() - @reach - other.reach
+  gap.x < margin and gap.y < margin
+}
+
+fn patches(still: Still, mark: Str, offset: Pixel, reach: Pixel) -> List<Patch> {
+  still.positions(mark).map(at => Patch { middle: at + offset, reach })
+}
+
+// A line of text rises 0.92 of its size above the baseline, and falls 0.22 below.
+fn patch_of(label: Figure) -> Patch {
+  [some(x), some(y), some(size)] = [" x='", " y='", "font-size='"].map(
+    name => (try quoted_after(label.source, name)).to_float()
+  ) else panic("a name has a position and a size")
+  half = Lettering { text: label.words()[0], size }.width() / 2
+  shift = match quoted_after(label.source, "class='") else "" {
+    "town end" => -half
+    "town middle" => 0.0
+    else => half
+  }
+
+  Patch { middle: label.at + vec2(x + shift, y - 0.35 * size), reach: vec2(half, 0.57 * size) }
+}
+
+fn check_names(still: Still, towns: [Halt], atlas: Atlas, is_ending: Bool) {
+  labels = still.find("<text class='town")
+  written = labels.map(label => patch_of(label))
+  dots = patches(still, "'#town'", vec2(0.0, 0.0), vec2(5.0, 5.0))
+  markers = patches(still, "'#traveler'", vec2(0.0, -21.5), vec2(14.8, 22.3))
+    + patches(still, "'#card'", vec2(0.0, 0.0), vec2(16.2, 11.9))
+    + patches(still, "'#card-in-hand'", vec2(19.0, -32.0), vec2(15.0, 12.9))
+  for i, name in written {
+    expect not (written[..i] + dots).any(other => name.touches(other))
+    expect not (is_ending and markers.any(marker => name.touches(marker)))
+  }
+
+  // A name is left out only if something is in the way on all four sides.
+  taken = written + dots + markers
+  for town in towns.filter(town => atlas.height(town.site()) > 1e-9) {
+    at = atlas.pixel(town.site())
+    if labels.any(label => (label.at - at).length() < 0.08) { continue }
+    half = Lettering { text: town.name, size: 15 }.width() / 2
+    others = taken.filter(other => (other.middle - at).length() > 0.08 or other.reach.x > 5)
+    for offset in [vec2(19 + half, 0), vec2(-19 - half, 0), vec2(0.0, 18.0), vec2(0.0, -18.0)] {
+      name = Patch { middle: at + offset, reach: vec2(half, 8.5) }
+      is_on_paper = 16 < name.middle.x - half and name.middle.x + half < 710
+      expect not is_on_paper or others.any(other => name.touches(other, margin: 4.2))
+    }
   }
 }
 
@@ -181,6 +234,9 @@ test "the last frame of thirty stops has all of both trails that's on the near s
   expect still.positions("'#town'").size == 31
   expect still.lines["her-trail"].size == 29 and still.lines["card-trail"].size == 30
   expect film.still(last - 50) == still
+
+  named = still.find("<text class='town").flat_map(label => label.words())
+  expect named.size >= 24 and named.has("Tokyo")
 }
 
 // These have just too many legs for a trail to show before the closing view.
