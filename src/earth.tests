@@ -29,6 +29,33 @@ test "from every side, land is land and no continent shows through the sea" (ove
   }
 }
 
+type Magnification = Int where 2 <= it <= 30
+
+test "so it is in a close-up, on a coast, far inland or out at sea" (
+  over: Spot,
+  corner: u16?,
+  times: Magnification,
+) {
+  outlines = atlas.coasts()
+  corners = outlines.flat_map(outline => copy outline)
+  site = corner.map(i => corners[Int(i) % corners.size])
+    else atlas.Site.from_degrees(F64(over.north), F64(over.east))
+  view = View.over(site.north.to_degrees(), site.east.to_degrees(), F64(times))
+  loops = land().flat_map(outline => view.clip_area(outline))
+  expect loops.all(edge => edge.all(flat => flat.length() < 1 + 1e-9))
+
+  edges = atlas.strokes_of(loops.map(edge => edge.map(flat => flat.scale(284))))
+  for turn in 0..40 {
+    toward = sphere.point(F64(turn * 37 % 179 - 89), F64(turn * 101))
+    arc = sphere.shortest_arc(sphere.point(site.north.to_degrees(), site.east.to_degrees()), toward)
+    point = arc.after(F64(turn + 1) * 1.4 / F64(times))
+    flat = view.locate(point) else panic("that's within the rim")
+    if not atlas.touches(edges, flat.scale(284)) and point.z.abs() < 0.99999 {
+      expect is_filled(loops, flat) == atlas.is_land(outlines, atlas.Site.under(point))
+    }
+  }
+}
+
 fn sketch() -> List<List<Point>> {
   atlas.coasts().map(corners => {
     corners.map(site => sphere.point(site.north.to_degrees(), site.east.to_degrees()))

@@ -5,10 +5,10 @@ import ./clock { Instant }
 import ./earth { Earth }
 import ./flipbook { Pixel, Sprite }
 import ./names { Plot }
+import ./rim { Flat }
 import ./routes { Route, Waypoint }
 import ./scene { Scene, both_have_arrived }
 import ./sphere { Point }
-import ./view { Flat }
 
 const center: Pixel = vec2(366.0, 330.0)
 const radius = 284.0

@@ -3,8 +3,8 @@ import random
 import ./clock
 import ./itinerary { Itinerary }
 import ./reading
+import ./rim { Flat }
 import ./sphere
-import ./view { Flat }
 
 pub fn trip_of(text: Str) -> Itinerary {
   reading.read_itinerary(text) catch e { panic("a sample has a mistake: {e.message}") }

@@ -1,24 +1,32 @@
-// The globe as seen from far away, with north up. This is the only way from a point on the globe to
-// a position in the picture, and it gives none for the far side.
+// The globe as seen from far away, with north up, and perhaps magnified. This is the only way from
+// a point on the globe to a position in the picture, and it gives none for what's out of view.
 import math { pi, tau }
-import vectors { Vec2, Vec3, vec2, vec3 }
+import vectors { Vec3, vec2, vec3 }
+import ./rim { Flat, along_rim, bearing, is_inside, is_on_rim, sweep }
 import ./sphere { Point }
 
-// A position on the globe's disk, which has radius 1. As in SVG, y grows downward.
-pub type Flat = Vec2<F64>
+pub type View { right: Point, down: Point, center: Point, pub readonly magnification: F64 }
 
-pub type View { right: Point, down: Point, center: Point }
+pub fn View.is_close_up(self) -> Bool { @magnification > 1 }
 
 // The near side is the half of the globe that's within a quarter turn of the center.
 pub spec fn View.faces(self, point: Point) -> Bool { point.dot(@center) >= 0 }
 
-// The point is on the near side, and this is its position.
+// On the whole globe that's all of the near side, and in a close-up it's what's inside the rim.
+pub spec fn View.has_in_view(self, point: Point) -> Bool {
+  @faces(point)
+    and if @is_close_up() {
+      is_inside(vec2(point.dot(@right), point.dot(@down)).scale(@magnification))
+    }
+}
+
+// The point is on the near side, and this is its position before it's magnified.
 pub spec fn View.shows(self, point: Point, flat: Flat) -> Bool {
   @faces(point) and identical(flat, vec2(point.dot(@right), point.dot(@down)))
 }
 
 // Looks straight down at these coordinates.
-pub fn View.over(north: F64, east: F64) -> View {
+pub fn View.over(north: F64, east: F64, magnification: F64 = 1) -> View {
   claim every point: Point {
     result.faces(point) == (point.dot(sphere.point(north, east)) >= 0)
   }
@@ -27,10 +35,11 @@ pub fn View.over(north: F64, east: F64) -> View {
     right: sphere.point(0, east + 90),
     down: sphere.point(north - 90, east),
     center: sphere.point(north, east),
+    magnification,
   }
 }
 
-// In the result, x and y are a Flat's, and z is negative on the far side.
+// In the result, x and y are a Flat's on the whole globe, and z is negative on the far side.
 fn View.turn(self, point: Point) -> Vec3<F64> {
   vec3(point.dot(@right), point.dot(@down), point.dot(@center))
 }
@@ -38,10 +47,56 @@ fn View.turn(self, point: Point) -> Vec3<F64> {
 fn is_in_front(turned: Vec3<F64>) -> Bool { turned.z >= 0 }
 
 pub fn View.locate(self, point: Point) -> Flat? {
-  claim if result is some(flat) { @shows(point, flat) } else { not @faces(point) }
+  claim (result is not none) == @has_in_view(point)
+  claim if result is some(flat) {
+    if @is_close_up() { @magnifies(point, flat) and is_inside(flat) } else { @shows(point, flat) }
+  }
 
   turned = @turn(point)
-  if is_in_front(turned) { turned.xy() } else { none }
+  if not is_in_front(turned) { return none }
+  if not @is_close_up() { return turned.xy() }
+  flat = turned.xy().scale(@magnification)
+  if is_inside(flat) { flat } else { none }
+}
+
+spec fn View.magnifies(self, point: Point, flat: Flat) -> Bool {
+  identical(flat, vec2(point.dot(@right), point.dot(@down)).scale(@magnification))
+}
+
+fn View.magnified(self, flats: [Flat]) -> List<Flat> {
+  flats.map(flat => flat.scale(@magnification))
+}
+
+spec fn stops_at_rim(lines: [List<Flat>]) -> Bool {
+  every line in lines {
+    every flat in line { is_inside(flat) or is_on_rim(flat) }
+  }
+}
+
+// Returns the parts of a line that are in view. The far side is cut away before anything is
+// magnified, so none of it can get into a close-up.
+pub fn View.clip_line(self, line: [Point]) -> List<List<Flat>> {
+  claim if @is_close_up() { stops_at_rim(result) } else { identical(result, @front_of_line(line)) }
+
+  front = @front_of_line(line)
+  if @is_close_up() { front.flat_map(part => rim.crop_line(@magnified(part))) } else { front }
+}
+
+// Returns loops that cover just the part of the area that's in view, when filled by the even-odd
+// rule. Each ends where it starts, so that it can be stroked too.
+pub fn View.clip_area(self, outline: Outline) -> List<List<Flat>> {
+  claim if @is_close_up() {
+    stops_at_rim(result)
+  } else {
+    identical(result, @front_of_area(outline))
+  }
+
+  front = @front_of_area(outline)
+  if @is_close_up() {
+    front.filter_map(corners => rim.crop_loop(@magnified(corners)))
+  } else {
+    front
+  }
 }
 
 // This stroke is the visible part of the step from one point to the next. A step that's wholly on
@@ -62,8 +117,8 @@ spec fn View.draws_only_front(self, line: [Point], part: [Flat]) -> Bool {
   }
 }
 
-// Returns the parts of a line that are in front. Each is cut off exactly at the rim.
-pub fn View.clip_line(self, line: [Point]) -> List<List<Flat>> {
+// Returns the parts of a line that are in front. Each is cut off exactly at the whole globe's rim.
+fn View.front_of_line(self, line: [Point]) -> List<List<Flat>> {
   claim every part in result { @draws_only_front(line, part) }
   claim every point in line {
     if @faces(point) {
@@ -129,22 +184,17 @@ pub fn Outline.new(take points: List<Point>) -> Outline {
   Outline { points: if area.dot(middle) > 0 { points.reversed() } else { points } }
 }
 
-spec fn is_on_rim(flat: Flat) -> Bool {
-  any direction: F64 { identical(flat, vec2(direction.cos(), direction.sin())) }
-}
-
 spec fn View.has_no_far_corner(self, outline: Outline, corners: [Flat]) -> Bool {
   every flat in corners {
     is_on_rim(flat) or any point in outline.points { @shows(point, flat) }
   }
 }
 
-// Returns loops that cover just the front part of the area, when filled by the even-odd rule. Each
-// ends where it starts, so that it can be stroked too.
+// Returns loops that cover just the front part of the area, on the whole globe.
 //
 // Wherever the outline goes behind the globe, the loop follows the rim through the same angle. That
 // turns the loop inside out if the area covers the very back, so the whole rim is added to undo it.
-pub fn View.clip_area(self, outline: Outline) -> List<List<Flat>> {
+fn View.front_of_area(self, outline: Outline) -> List<List<Flat>> {
   claim every corners in result { @has_no_far_corner(outline, corners) }
   claim result.is_empty() == every point in outline.points { not @faces(point) }
 
@@ -174,21 +224,4 @@ pub fn View.clip_area(self, outline: Outline) -> List<List<Flat>> {
 
   // Only an outline that circles the very back appears to run counterclockwise around the center.
   if whole_sweep < -pi { [edge, along_rim(0, tau)] } else { [edge] }
-}
-
-// In radians, clockwise from the right.
-fn bearing(flat: Flat) -> F64 { flat.y.atan2(flat.x) }
-
-// Returns the smaller angle from one bearing to the other.
-fn sweep(from: Flat, to: Flat) -> F64 { (bearing(to) - bearing(from) + pi).floor_mod(tau) - pi }
-
-fn along_rim(start: F64, angle: F64) -> List<Flat> {
-  claim every flat in result { is_on_rim(flat) }
-
-  steps = (angle.abs().to_degrees() / sphere.step_degrees + 1).floor().to_int()
-    else panic("a sweep is finite")
-  List.filled_by(steps + 1, step => {
-    direction = start + angle * F64(step) / F64(steps)
-    vec2(direction.cos(), direction.sin())
-  })
 }

@@ -80,3 +80,13 @@ test "an area fills just its own part of the front, and has a line all round it"
     }
   }
 }
+
+test "a close-up magnifies about its center, and has nothing beyond its rim or right behind it" {
+  view = View.over(40, -4, 20)
+  expect view.locate(sphere.point(42, -4)) is some(flat)
+    and (flat - vec2(0, -0.698)).length() < 1e-3
+  expect view.locate(each(sphere.point(43, -4), sphere.point(-40, 176))) is none
+
+  behind = [sphere.point(-39, 176), sphere.point(-41, 175), sphere.point(-41, 177)]
+  expect view.clip_line(behind).is_empty() and view.clip_area(Outline(behind)).is_empty()
+}
