@@ -1,4 +1,4 @@
-// Decides which way the globe faces in each frame, until closing.stet takes over.
+// Decides which way the whole globe faces in each frame, until closing.stet takes over.
 import ./clock { Instant }
 import ./events { Event }
 import ./pacing { Reel, frames_per_second, opening_frames }
@@ -23,37 +23,59 @@ const max_lean = 48.0
 const tilt_share = 2.0 / 3.0
 
 // Each aim is averaged with this many on either side, to take the jolt out of starts and stops.
-const smoothing_frames = 14
+pub const smoothing_frames = 14
 
 // The globe turns this far during the opening, in the direction that the Earth does.
 const opening_turn = 70.0
 
-pub fn Aim.view(self) -> View { View.over(@north, @east) }
+pub fn Aim.over(point: Point) -> Aim {
+  Aim { north: sphere.degrees_north(point), east: sphere.degrees_east(point) }
+}
+
+pub fn Aim.view(self, magnification: F64 = 1) -> View { View.over(@north, @east, magnification) }
 
 pub fn Aim.center(self) -> Point { sphere.point(@north, @east) }
 
 // Returns the point's longitude, as it's reached from this aim the short way round.
 pub fn Aim.nearest_east(self, point: Point) -> F64 {
   east = sphere.degrees_east(point)
-  east + ((@east - east) / 360).round() * 360
+  east + @laps_from(east)
 }
+
+// Returns the whole turns, in degrees, that bring a longitude nearest to this aim's.
+pub fn Aim.laps_from(self, east: F64) -> F64 { ((@east - east) / 360).round() * 360 }
 
 pub fn aims(events: [Event], routes: Routes, reel: Reel) -> List<Aim> {
-  follow(List.filled_by(reel.instants.size, frame => {
-    target(routes, reel.instants[frame], subject_of(events, routes, reel, frame))
-  }))
+  follow(targets(events, routes, reel))
 }
 
-// Turns smoothly after a point for each frame.
-fn follow(points: [Point]) -> List<Aim> {
-  var targets = List<Aim>()
-  for point in points {
-    east = targets.last()?.nearest_east(point) else sphere.degrees_east(point)
-    targets.push(Aim { north: sphere.degrees_north(point) * tilt_share, east })
+// Returns where the whole globe would face in each frame, if it could turn at once.
+pub fn targets(events: [Event], routes: Routes, reel: Reel) -> List<Aim> {
+  var found = List<Aim>()
+  for frame, now in reel.instants {
+    point = target(routes, now, subject_of(events, routes, reel, frame))
+    east = found.last()?.nearest_east(point) else sphere.degrees_east(point)
+    found.push(Aim { north: sphere.degrees_north(point) * tilt_share, east })
   }
 
-  List.filled_by(targets.size, frame => {
-    aim = smoothed(targets, frame)
+  found
+}
+
+// Turns smoothly after a target for each frame. Where a frame has a close-up's, that replaces the
+// whole globe's, and is reached and left the short way round.
+pub fn follow(whole_globe: [Aim], close_ups: Map<Int, Aim> = Map()) -> List<Aim> {
+  var path = List<Aim>(), laps = 0.0
+  for frame, usual in whole_globe {
+    aim = close_ups.get(frame) else usual
+    if frame > 0 and (close_ups.has(frame) or close_ups.has(frame - 1)) {
+      laps = path[frame - 1].laps_from(aim.east)
+    }
+
+    path.push(Aim { ..aim, east: aim.east + laps })
+  }
+
+  List.filled_by(path.size, frame => {
+    aim = smoothed(path, frame)
     opening_left = F64(max(opening_frames - frame, 0)) / F64(opening_frames)
     Aim { ..aim, east: aim.east + opening_turn * opening_left.powi(2) }
   })
@@ -75,7 +97,7 @@ fn subject_of(events: [Event], routes: Routes, reel: Reel, frame: Size) -> Subje
   }
 }
 
-fn nearest_event(cues: [Size], frame: Size) -> Int {
+pub fn nearest_event(cues: [Size], frame: Size) -> Int {
   next = min(cues.partition_point(cue => cue < frame), cues.size - 1)
   if next > 0 and frame - cues[next - 1] < cues[next] - frame { next - 1 } else { next }
 }
@@ -95,10 +117,10 @@ fn lean(subject: Route, other: Route, now: Instant) -> Point {
 }
 
 // Nearer frames count for more, and the first and last stand in for those beyond the ends.
-fn smoothed(targets: [Aim], frame: Int) -> Aim {
+fn smoothed(path: [Aim], frame: Int) -> Aim {
   var north = 0.0, east = 0.0
   for offset in -smoothing_frames..=smoothing_frames {
-    aim = targets[(frame + offset).clamp(0, targets.size - 1)]
+    aim = path[(frame + offset).clamp(0, path.size - 1)]
     weight = F64(smoothing_frames + 1 - offset.abs()) / F64((smoothing_frames + 1).pow(2))
     north += aim.north * weight
     east += aim.east * weight

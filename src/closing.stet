@@ -11,6 +11,9 @@ const turn_frames = 55
 const min_town_height = 0.08716   // Past 85 degrees, a town can't be told from the rim.
 const min_last_stop_height = 0.5  // This is 60 degrees, and applies if the journey doesn't fit.
 
+// For a circle of 70 degrees, the middle is then at most about 3 degrees out.
+const centering_steps = 2500
+
 // Takes the aim for each frame of the film, and replaces those of the closing view.
 pub fn add_turn(aims: [Aim], trip: Itinerary, reel: Reel) -> List<Aim> {
   claim result.size == aims.size
@@ -53,8 +56,9 @@ fn final_aim(towns: [Point], last_stop: Point, unturned: Aim) -> Aim {
   }
 
   // This looks straight down, since the camera's usual tilt could put a town behind the rim.
-  middle = middle_of(towns)
+  middle = sphere.middle_of(towns, centering_steps)
   centered = Aim { north: sphere.degrees_north(middle), east: unturned.nearest_east(middle) }
+
   if clearly_seen(towns, centered).size == towns.size { return centered }
 
   // Of the views with the most towns, this has them nearest to its center.
@@ -86,19 +90,4 @@ fn aims_around(last_stop: Point, unturned: Aim) -> List<Aim> {
   }
 
   found
-}
-
-const centering_steps = 2500
-
-// Returns the direction of the center of the smallest circle round the towns, if they fit in a
-// hemisphere. Each step leans a little more toward the farthest town, as Bădoiu and Clarkson's
-// method does. For a circle of 70 degrees, it ends at most tan 70° / √steps radians out, or about 3
-// degrees.
-fn middle_of(towns: [Point]) -> Point {
-  var sum = towns[0]
-  for _ in 0..centering_steps {
-    sum += towns.min_by(town => town.dot(sum)) else panic("a trip has a town")
-  }
-
-  sum
 }

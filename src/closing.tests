@@ -86,7 +86,8 @@ test "that holds at just 70 degrees, round a pole and across the date line" {
 
 test "a crowd of towns doesn't pull the center away from a lone one" {
   crowd = List.filled_by(59, i => sphere.point(0, 70 - F64(i) / 10))
-  expect sphere.degrees_between(middle_of(crowd + [sphere.point(0, -70)]), sphere.point(0, 0)) < 0.1
+  middle = sphere.middle_of(crowd + [sphere.point(0, -70)], centering_steps)
+  expect sphere.degrees_between(middle, sphere.point(0, 0)) < 0.1
 }
 
 // The first is the sender's.

@@ -103,11 +103,43 @@ pub fn Tour.text(self) -> Text {
 fn Tour.draw_place(self, edit rng: random.Rng) -> Text {
   toward = sphere.point(180 * rng.float() - 90, 360 * rng.float())
   degrees = F64(@reach) * min(1.5 * rng.float(), 1)
-  point = sphere.shortest_arc(@middle.point(), toward).after(degrees)
+  coordinates(sphere.shortest_arc(@middle.point(), toward).after(degrees))
+}
+
+fn coordinates(point: sphere.Point) -> Text {
   "{sphere.degrees_north(point).to_fixed(6)} {sphere.degrees_east(point).to_fixed(6)}"
 }
 
 fn utc_time(hour: Int) -> Text { "{clock.utc_text(plan_start + hour * 3600)} +00:00" }
+
+pub type FewStops = Int where 1 <= it <= 9
+
+// A trip whose legs are of every size, from nothing to half way round, and often like the one
+// before. The card may be posted before she sets out, or after she has gone, and many events tie.
+pub data Ramble { start: Spot, stops: FewStops, seed: u32 }
+
+pub fn Ramble.text(self) -> Text {
+  var rng = random.new(@seed), here = @start.point(), hour = 0, scale = rng.below(8)
+  sender = wander(here, rng.below(8), edit rng)
+  posted = rng.below(4 * @stops + 12) - 6
+  var text = "postcard Home\nat {coordinates(sender)}\nposted {utc_time(posted)}\n"
+  for stop in 1..=@stops {
+    text += "stop Town {stop}\nat {coordinates(here)}\nmail {1 + rng.below(5)}h\n"
+    text += "arrive {utc_time(hour)}\n"
+    hour += rng.below(5)
+    if stop < @stops or rng.below(2) == 0 { text += "leave {utc_time(hour)}\n" }
+    hour += 1 + rng.below(3)
+    if rng.below(3) == 0 { scale = rng.below(8) }
+    here = wander(here, scale, edit rng)
+  }
+
+  text
+}
+
+fn wander(from: sphere.Point, scale: Int, edit rng: random.Rng) -> sphere.Point {
+  degrees = [0.0, 0.3, 1, 3, 10, 30, 90, 180][scale] * min(0.4 + rng.float(), 1)
+  sphere.shortest_arc(from, sphere.point(180 * rng.float() - 90, 360 * rng.float())).after(degrees)
+}
 
 // Counts the edges that a ray to the right crosses, as an SVG viewer does.
 pub fn is_filled(loops: [List<Flat>], flat: Flat) -> Bool {

@@ -20,6 +20,18 @@ pub fn degrees_between(a: Point, b: Point) -> F64 {
   a.cross(b).length().atan2(a.dot(b)).to_degrees()
 }
 
+// Returns the direction of the center of the smallest circle round the points, if they fit in a
+// hemisphere. Each step leans a little more toward the farthest point, as Bădoiu and Clarkson's
+// method does. For a circle of radius r, it ends at most tan r / √steps radians out.
+pub fn middle_of(points: [Point], steps: Int) -> Point {
+  var sum = points[0]
+  for _ in 0..steps {
+    sum += points.min_by(other => other.dot(sum)) else panic("there's a point")
+  }
+
+  sum
+}
+
 pub type Arc { start: Point, heading: Vec3<F64>, pub readonly degrees: F64 }
 
 // This is well above rounding error, and well below the gap between two different places.

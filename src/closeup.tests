@@ -1,0 +1,210 @@
+// Checks the ticket's rules for close-ups, frame by frame, from the story's own times and places.
+import ./pacing { Seconds }
+import ./samples { Plan, Ramble, Spot, trip_of }
+import ./story { Story }
+
+data Leg { from: Point, to: Point, start: Int, end: Int }
+
+// A film's camera, with each frame's instant.
+data Take {
+  story: Story,
+  reel: Reel,
+  limit: Limit,
+  aims: List<Aim>,
+  whole_globe: List<Aim>,
+  times: List<F64>,  // how many times it's magnified
+}
+
+fn Take.new(text: Str, limit: Limit, spare_seconds: u8?) -> Take {
+  story = Story(trip_of(text))
+  routes = Routes(story)
+  seconds = spare_seconds.map(spare => Seconds(story.events.size + 6 + spare))
+  reel = pacing.pace(story.events, routes, seconds)
+  shots =
+    Script(story.events, routes, reel, limit).shots(camera.targets(story.events, routes, reel))
+  Take {
+    story,
+    reel,
+    limit,
+    aims: shots.map(shot => shot.aim),
+    whole_globe: camera.aims(story.events, routes, reel),
+    times: shots.map(shot => zoom.magnification_of(shot.level, limit)),
+  }
+}
+
+fn legs_of(story: Story) -> List<Leg> {
+  var legs = List<Leg>()
+  var from = story.trip.postcard.place, start = story.trip.postcard.posted.instant
+  for i, end in story.chase.landings {
+    to = story.trip.stops[i].place
+    legs.push(Leg { from: from.point(), to: to.point(), start, end })
+    from = to
+    start = end
+  }
+
+  for i, stop in story.trip.stops[1..] {
+    before = story.trip.stops[i]
+    left = before.leave else panic("she has another stop")
+    (here, there) = (before.place.point(), stop.place.point())
+    legs.push(Leg { from: here, to: there, start: left.instant, end: stop.arrive.instant })
+  }
+
+  legs
+}
+
+// Returns where each is if they're drawn and at rest, and both ends of the legs being traveled.
+fn due(story: Story, legs: [Leg], now: Int) -> List<Point> {
+  var points = List<Point>()
+  for leg in legs.filter(leg => leg.start < now < leg.end) { points.extend([leg.from, leg.to]) }
+  for stop in story.trip.stops {
+    if stop.arrive.instant <= now and not stop.is_left_before(now) {
+      points.push(stop.place.point())
+    }
+  }
+
+  mailed = legs[..story.chase.landings.size]
+  points.append(mailed.filter(leg => leg.start == now).map(leg => leg.from))
+  last = mailed[mailed.size - 1]
+  if last.end <= now <= (story.chase.delivered else now) { points.push(last.to) }
+  points
+}
+
+// Tries the circle on every two of the points, and through every three.
+fn most_times(points: [Point]) -> F64 {
+  var centers = copy points
+  for i, a in points {
+    for j, b in points[..i] {
+      centers.push(a + b)
+      for c in points[..j] { centers.extend([(b - a).cross(c - a), (c - a).cross(b - a)]) }
+    }
+  }
+
+  var least = 90.0
+  for center in centers.filter(center => center.length() > 1e-14) {
+    least = min(least, points.map(point => sphere.degrees_between(center, point)).max() else 0)
+  }
+
+  1 / least.to_radians().sin()
+}
+
+fn Take.pixels_off(self, frame: Int, point: Point) -> F64 {
+  degrees = sphere.degrees_between(@aims[frame].center(), point)
+  284 * @times[frame] * min(degrees, 90).to_radians().sin()
+}
+
+fn Take.check_glides(self) {
+  expect @times[..12].all(times => times == 1) and @aims[0].east != @aims[1].east
+  expect @times.all(times => 1 <= times <= F64(@limit))
+  var closed_in = -1000
+  for frame in 1..@times.size {
+    (before, after) = (@times[frame - 1], @times[frame])
+    expect max(before, after) / min(before, after) <= 1.1
+    if max(before, after) > 1 {
+      expect @pixels_off(frame, @aims[frame - 1].center()) <= 40
+      expect @pixels_off(frame - 1, @aims[frame].center()) <= 40
+    }
+
+    if after > before { closed_in = frame }
+    if after < before and frame <= @times.size - 110 { expect frame - closed_in > 75 }
+  }
+}
+
+fn Take.check(self) {
+  @check_glides()
+  legs = legs_of(@story)
+  dues = @reel.instants.map(now => due(@story, legs, now))
+  var nearby = List<Point>(), best = 1.0
+  for frame, now in @reel.instants {
+    times = @times[frame]
+    if times > 1 {
+      expect dues[frame].all(point => @pixels_off(frame, point) < 284 - 55)
+    }
+
+    if frame > @times.size - 125 { continue }
+    if (frame == 0 or dues[frame] != dues[frame - 1] or frame % 9 == 0)
+        and not dues[frame].is_empty()
+        and most_times(dues[frame]) < 1.2 {
+      off = sphere.degrees_between(@aims[frame].center(), @whole_globe[frame].center())
+      expect times == 1 and off < 1e-6
+    }
+
+    if legs.any(leg => leg.start < now < leg.end) {
+      var points = List<Point>()
+      for near in dues[max(frame - 100, 0)..frame + 101] {
+        for point in near { points.push_unique(point) }
+      }
+
+      if points != nearby { best = most_times(points) }
+      nearby = points
+      expect times >= min(best, F64(@limit)) / 2
+    } else {
+      // If two legs tie for being the one before or after, the longer counts.
+      before = legs.filter(leg => leg.end <= now).max_by(leg => (leg.end, -leg.from.dot(leg.to)))
+      after = legs.filter(leg => leg.start >= now).min_by(leg => (leg.start, leg.from.dot(leg.to)))
+      expect [before, after].any(
+        side => side is some(leg) and times <= most_times([leg.from, leg.to])
+      )
+    }
+  }
+}
+
+test "close-ups keep every rule, on legs of any size and at any length" (
+  ramble: Ramble,
+  limit: Limit,
+  spare: u8?,
+) {
+  set_time_limit(120s)
+  Take(ramble.text(), limit, spare.map(seconds => seconds / 8)).check()
+}
+
+test "so they do at the closest, in the shortest film" (ramble: Ramble) {
+  set_time_limit(120s)
+  Take(ramble.text(), 30, 0).check()
+}
+
+test "and with poles, opposites, returns and ties" (plan: Plan, limit: Limit, spare: u8?) {
+  set_time_limit(120s)
+  Take(plan.text(), limit, spare.map(seconds => seconds / 8)).check()
+}
+
+test "a card that's posted far away, soon after she has gone, doesn't spoil her last hop" {
+  Take(Ramble { start: Spot { north: 0, east: 179 }, stops: 2, seed: 372 }.text(), 30, 6).check()
+}
+
+test "after a close-up, the whole globe takes a turn of just 180 degrees the way that it always did" {
+  Take(Ramble { start: Spot { north: 0, east: 179 }, stops: 6, seed: 5640 }.text(), 30, 5).check()
+}
+
+// The first event starts a short hop, and a far one follows.
+const hasty_start = """
+  postcard Toledo
+    at     39.9 -4
+    posted 2027-01-01 00:00 +00:00
+  stop Madrid
+    at     40.4 -3.7
+    mail   1h
+    arrive 2027-01-01 01:00 +00:00
+    leave  2027-01-DAY 02:00 +00:00
+  stop Far
+    at     FAR
+    mail   1h
+    arrive 2027-02-01 00:00 +00:00
+  """
+
+test "it closes in, holds and pulls back in time, though a long leg starts just after four seconds" {
+  set_time_limit(120s)
+  far = each("-40.4 176.3", "0 -78.5", "4 -3.7", "20 -3.7", "33 -3.7", "90 0")
+  text = hasty_start.replace("FAR", far).replace("DAY", each("01", "02", "09", "30"))
+  Take(text, 30, u8(each(0..8))).check()
+}
+
+test "so it does if the card is posted far away just four seconds after her first hop starts" {
+  set_time_limit(120s)
+  text = hasty_start
+    .replace("39.9 -4", each("-40.4 176.3", "0 -78.5", "4 -3.7", "33 -3.7"))
+    .replace("2027-01-01 00:00", "2027-02-{each("02", "09", "28")} 00:00")
+    .replace("FAR", "39.9 -4")
+    .replace("01-DAY 02:00", "01-01 01:00")
+    .replace("2027-02-01 00:00", "2027-01-01 01:01")
+  Take(text, 30, u8(each(0..10))).check()
+}
