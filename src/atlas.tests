@@ -16,13 +16,19 @@ pub fn Site.under(point: Point) -> Site {
   Site { north: point.z.atan2(point.x.hypot(point.y)), east: point.y.atan2(point.x) }
 }
 
-// The globe as seen from above a site, and the disk that it fills.
-pub data Atlas { over: Site, middle: Pixel, radius: F64 }
+// The globe as seen from above a site, magnified so many times, and the disk that it's seen in.
+pub data Atlas { over: Site, times: F64, middle: Pixel, radius: F64 }
 
-// This is 1 in the middle of the disk, 0 at the rim and negative on the far side.
+// This is 1 in the middle of the disk, 0 at the whole globe's rim and negative on the far side.
 pub fn Atlas.height(self, site: Site) -> F64 {
   @over.north.sin() * site.north.sin()
     + @over.north.cos() * site.north.cos() * (site.east - @over.east).cos()
+}
+
+// This is positive just for a site that's in view. In a close-up, it's a share of the radius.
+pub fn Atlas.clearance(self, site: Site) -> F64 {
+  if @times == 1 or @height(site) < 0 { return @height(site) - (@times - 1) }
+  1 - (@pixel(site) - @middle).length() / @radius
 }
 
 // Returns where the site would be if the globe were made of glass.
@@ -30,7 +36,7 @@ pub fn Atlas.pixel(self, site: Site) -> Pixel {
   x = site.north.cos() * (site.east - @over.east).sin()
   y = @over.north.cos() * site.north.sin()
     - @over.north.sin() * site.north.cos() * (site.east - @over.east).cos()
-  @middle + vec2(x, -y).scale(@radius)
+  @middle + vec2(x, -y).scale(@radius * @times)
 }
 
 // In pixels. A chord of 6 degrees strays 0.39 from its arc, and rounding to quarters adds 0.18.
@@ -48,7 +54,7 @@ pub fn Atlas.flaw_in_lines(self, drawn: [List<Pixel>], lines: [List<Site>]) -> P
     heights = line.map(site => @height(site))
     pixels = line.map(site => @pixel(site))
     for i, pixel in pixels {
-      if heights[i] > rim_slack and not touches(inked, pixel) { return pixel }
+      if @clearance(line[i]) > rim_slack and not touches(inked, pixel) { return pixel }
       if i > 0 and max(heights[i - 1], heights[i]) > -rim_slack {
         allowed.push(Stroke { start: pixels[i - 1], end: pixel })
       }
@@ -57,7 +63,7 @@ pub fn Atlas.flaw_in_lines(self, drawn: [List<Pixel>], lines: [List<Site>]) -> P
 
   for stroke in inked {
     for pixel in [stroke.start, stroke.start.mix(stroke.end, 0.5), stroke.end] {
-      if not touches(allowed, pixel) { return pixel }
+      if not touches(allowed, pixel) or (pixel - @middle).length() > @radius + 0.2 { return pixel }
     }
   }
 
@@ -68,10 +74,10 @@ pub fn Atlas.flaw_in_lines(self, drawn: [List<Pixel>], lines: [List<Site>]) -> P
 // the rim may be drawn or not.
 pub fn Atlas.flaw_in_markers(self, drawn: [Pixel], sites: [Site]) -> Pixel? {
   var unexplained = copy drawn
-  for site in sites.filter(site => @height(site) > -1e-9) {
+  for site in sites.filter(site => @clearance(site) > -1e-9) {
     if unexplained.find_where(pixel => (pixel - @pixel(site)).length() < 0.08) is some(i) {
       _ = unexplained.remove(i)
-    } else if @height(site) > 1e-9 {
+    } else if @clearance(site) > 1e-9 {
       return @pixel(site)
     }
   }

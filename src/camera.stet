@@ -45,10 +45,6 @@ pub fn Aim.nearest_east(self, point: Point) -> F64 {
 // Returns the whole turns, in degrees, that bring a longitude nearest to this aim's.
 pub fn Aim.laps_from(self, east: F64) -> F64 { ((@east - east) / 360).round() * 360 }
 
-pub fn aims(events: [Event], routes: Routes, reel: Reel) -> List<Aim> {
-  follow(targets(events, routes, reel))
-}
-
 // Returns where the whole globe would face in each frame, if it could turn at once.
 pub fn targets(events: [Event], routes: Routes, reel: Reel) -> List<Aim> {
   var found = List<Aim>()

@@ -1,6 +1,10 @@
 import ./samples { Plan, Spot, date_line, trip_of }
 import ./story { Story }
 
+fn aims(events: [Event], routes: Routes, reel: Reel) -> List<Aim> {
+  follow(targets(events, routes, reel))
+}
+
 test "the globe turns the short way across the date line, with no jumps" {
   story = Story(trip_of(date_line))
   routes = Routes(story)

@@ -164,6 +164,13 @@ pub fn Script.shots(self, whole_globe: [Aim]) -> List<Shot> {
   List.filled_by(frames, frame => Shot { aim: aims[frame], level: levels[frame] })
 }
 
+// Has the last word on shots that have been changed. It pulls back sooner where it has to.
+pub fn Script.restrain(self, shots: [Shot]) -> List<Shot> {
+  safe = @made_safe(shots.map(shot => shot.level), shots.map(shot => shot.aim))
+  levels = zoom.glide(safe, @closing_start)
+  List.filled_by(shots.size, frame => Shot { ..shots[frame], level: levels[frame] })
+}
+
 fn Script.floors(self) -> List<Level> {
   fits = @fits(nearby_frames)
   List.filled_by(fits.size, frame => {

@@ -1,6 +1,7 @@
 // Checks the ticket's rules for close-ups, frame by frame, from the story's own times and places.
 import ./pacing { Seconds }
 import ./samples { Plan, Ramble, Spot, trip_of }
+import ./scene
 import ./story { Story }
 
 data Leg { from: Point, to: Point, start: Int, end: Int }
@@ -20,14 +21,13 @@ fn Take.new(text: Str, limit: Limit, spare_seconds: u8?) -> Take {
   routes = Routes(story)
   seconds = spare_seconds.map(spare => Seconds(story.events.size + 6 + spare))
   reel = pacing.pace(story.events, routes, seconds)
-  shots =
-    Script(story.events, routes, reel, limit).shots(camera.targets(story.events, routes, reel))
+  shots = scene.shoot(story, routes, reel, limit)
   Take {
     story,
     reel,
     limit,
     aims: shots.map(shot => shot.aim),
-    whole_globe: camera.aims(story.events, routes, reel),
+    whole_globe: scene.shoot(story, routes, reel, 1).map(shot => shot.aim),
     times: shots.map(shot => zoom.magnification_of(shot.level, limit)),
   }
 }

@@ -1,5 +1,6 @@
 // Chooses the view that the film ends on, and turns the globe to it.
 import ./camera { Aim }
+import ./closeup { Shot }
 import ./itinerary { Itinerary }
 import ./pacing { Reel }
 import ./sphere { Point }
@@ -14,32 +15,52 @@ const min_last_stop_height = 0.5  // This is 60 degrees, and applies if the jour
 // For a circle of 70 degrees, the middle is then at most about 3 degrees out.
 const centering_steps = 2500
 
-// Takes the aim for each frame of the film, and replaces those of the closing view.
-pub fn add_turn(aims: [Aim], trip: Itinerary, reel: Reel) -> List<Aim> {
-  claim result.size == aims.size
+// While it pulls back, the turn waits a frame for every this many levels, so that the ground isn't
+// swept past while it's still magnified.
+const levels_per_wait = 130
+
+// Takes the shot for each frame of the film, and replaces those of the closing view. `whole_globe`
+// has the aims that the film would have with no close-ups.
+pub fn add_turn(shots: [Shot], whole_globe: [Aim], trip: Itinerary, reel: Reel) -> List<Shot> {
+  claim result.size == shots.size
 
   // Nothing changes until half a second into the last five.
-  claim every frame, aim in aims {
-    if frame <= reel.instants.size - 125 + 13 { identical(result[frame], aim) }
+  claim every frame, shot in shots {
+    if frame <= reel.instants.size - 125 + 13 { identical(result[frame], shot) }
   }
 
   start = reel.closing_view_start()
-  last_stop = trip.stops[trip.stops.size - 1].place.point()
-  goal = final_aim(towns_of(trip), last_stop, aims[start])
-  List.filled_by(aims.size, frame => {
-    if frame < start { return aims[frame] }
+  goal = final_shot(trip, shots[start].aim, whole_globe[start])
+  List.filled_by(shots.size, frame => {
+    if frame < start { return shots[frame] }
     if frame >= start + turn_frames { return goal }
-    eased(aims[start], goal, F64(frame - start) / F64(turn_frames))
+    on_the_way(shots[start], goal, frame - start)
   })
 }
 
-// Starts and stops gently, as `progress` goes from 0 to 1.
-fn eased(from: Aim, to: Aim, progress: F64) -> Aim {
-  share = progress * progress * (3 - 2 * progress)
-  Aim {
-    north: from.north + (to.north - from.north) * share,
-    east: from.east + (to.east - from.east) * share,
+fn on_the_way(from: Shot, to: Shot, frames: Int) -> Shot {
+  wait = max(from.level - to.level, 0) / levels_per_wait
+  turned = eased(max(frames - wait, 0), turn_frames - wait)
+  level = F64(from.level) + F64(to.level - from.level) * eased(frames, turn_frames)
+  Shot {
+    aim: Aim {
+      north: from.aim.north + (to.aim.north - from.aim.north) * turned,
+      east: from.aim.east + (to.aim.east - from.aim.east) * turned,
+    },
+    level: level.round().to_int(0, 3402) else panic("it's between two levels"),
   }
+}
+
+// Goes from 0 to 1, and starts and stops gently.
+fn eased(frames: Int, length: Int) -> F64 {
+  progress = F64(frames) / F64(length)
+  progress * progress * (3 - 2 * progress)
+}
+
+fn final_shot(trip: Itinerary, from: Aim, unturned: Aim) -> Shot {
+  last_stop = trip.stops[trip.stops.size - 1].place.point()
+  aim = final_aim(towns_of(trip), last_stop, unturned)
+  Shot { aim: Aim { ..aim, east: aim.east + from.laps_from(unturned.east) }, level: 0 }
 }
 
 // The card only goes to her stops, so these are the towns of both trails. Each is listed once.

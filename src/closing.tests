@@ -1,9 +1,10 @@
 import ./pacing { Seconds }
 import ./routes { Routes }
 import ./samples { Plan, Spot, Tour, trip_of }
+import ./scene
 import ./story { Story }
 
-// The aims from the last event's frame on, with the turn and without it.
+// The whole globe's aims from the last event's frame on, with the turn and without it.
 data Ending { trip: Itinerary, aims: List<Aim>, unturned: List<Aim> }
 
 fn Ending.new(text: Str, spare_seconds: u8? = 0) -> Ending {
@@ -11,8 +12,8 @@ fn Ending.new(text: Str, spare_seconds: u8? = 0) -> Ending {
   routes = Routes(story)
   seconds = spare_seconds.map(spare => Seconds(story.events.size + 6 + spare))
   reel = pacing.pace(story.events, routes, seconds)
-  unturned = camera.aims(story.events, routes, reel)
-  aims = add_turn(unturned, story.trip, reel)
+  unturned = camera.follow(camera.targets(story.events, routes, reel))
+  aims = scene.shoot(story, routes, reel, 1).map(shot => shot.aim)
   last_cue = reel.cues[reel.cues.size - 1]
   expect aims.size == last_cue + 125 and aims[..last_cue + 14] == unturned[..last_cue + 14]
   Ending { trip: story.trip, aims: aims[last_cue..], unturned: unturned[last_cue..] }

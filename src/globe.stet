@@ -89,29 +89,30 @@ fn trail(scene: Scene, route: Route, frame: Int) -> List<List<Point>> {
   legs
 }
 
-// In this frame the point is on the near side, and the sprite is on it.
+// In this frame the point is in view, and the sprite is on it.
 spec fn is_pinned(sprite: Sprite, scene: Scene, frame: Int, point: Point) -> Bool {
   scene.views.get(frame) is some(view)
-    and view.faces(point)
+    and view.has_in_view(point)
     and view.locate(point) is some(flat)
     and identical(sprite.at, to_pixel(flat))
 }
 
-// There's one marker, where the route is at the frame's instant. But there's none if that's on the
-// far side, or the route hasn't started or is over.
+// There's one marker, where the route is at the frame's instant. But there's none if that's out of
+// view, or the route hasn't started or is over.
 spec fn marks(sprites: [Sprite], scene: Scene, frame: Int, route: Route) -> Bool {
   require 0 <= frame < scene.book.frames
 
   now = scene.now(frame)
   point = route.position(now)
-  if route.whereabouts(now) is :resting(_) | :heading_to(_) and scene.views[frame].faces(point) {
+  if route.whereabouts(now) is :resting(_) | :heading_to(_)
+      and scene.views[frame].has_in_view(point) {
     sprites.size == 1 and is_pinned(sprites[0], scene, frame, point)
   } else {
     sprites.is_empty()
   }
 }
 
-// Returns the picture at this point, or nothing if the point is on the far side.
+// Returns the picture at this point, or nothing if the point is out of view.
 fn pinned(scene: Scene, frame: Int, point: Point, take picture: Html) -> List<Sprite> {
   flat = scene.views[frame].locate(point) else return []
   [Sprite { picture, at: to_pixel(flat) }]
@@ -199,9 +200,9 @@ spec fn is_on_a_town(sprite: Sprite, scene: Scene, frame: Int) -> Bool {
   }
 }
 
-// A town on the far side doesn't need one.
+// A town that's out of view doesn't need one.
 spec fn has_dot(sprites: [Sprite], scene: Scene, frame: Int, town: Waypoint) -> Bool {
-  if scene.views.get(frame) is some(view) and view.faces(town.point) {
+  if scene.views.get(frame) is some(view) and view.has_in_view(town.point) {
     any sprite in sprites { is_pinned(sprite, scene, frame, town.point) }
   }
 }
@@ -273,7 +274,7 @@ fn ripple(scene: Scene, frame: Int) -> List<Sprite> {
     is_pinned(sprite, scene, frame, owner.position(told.at))
   }
 
-  // An event on the near side always has one.
+  // An event that's in view always has one.
   claim every i, event in scene.story.events {
     owner = if event.what is :arrives(_) | :leaves(_) {
       scene.routes.her
@@ -281,7 +282,7 @@ fn ripple(scene: Scene, frame: Int) -> List<Sprite> {
       scene.routes.card
     }
 
-    if scene.reel.cues[i] == frame and scene.views[frame].faces(owner.position(event.at)) {
+    if scene.reel.cues[i] == frame and scene.views[frame].has_in_view(owner.position(event.at)) {
       result.size == 1
     }
   }

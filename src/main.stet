@@ -7,13 +7,15 @@ import ./pacing { Seconds }
 import ./reading { Mistake }
 import ./scene { Scene }
 import ./story { Story }
+import ./zoom { Limit, default_limit }
 
 // Draws a journey, and the postcard that is forwarded after it, as an animated SVG.
 data Options {
-  itinerary: cli.File?,  // the stops and mailing delays, or standard input if left out
-  out: cli.File?,        // save to this file, and print nothing
-  seconds: Seconds?,     // make the film this long, and not as long as its story needs
-  log: Bool,             // list the events as text, in place of the film
+  itinerary: cli.File?,         // the stops and mailing delays, or standard input if left out
+  out: cli.File?,               // save to this file, and print nothing
+  seconds: Seconds?,            // make the film this long, and not as long as its story needs
+  zoom: Limit = default_limit,  // magnify the globe at most this many times
+  log: Bool,                    // list the events as text, in place of the film
 }
 
 Options is cli.Cli { itinerary as "ITINERARY", out as "-o --out FILE" }
@@ -32,8 +34,8 @@ fn read_story(bytes: [u8]) -> Story {
   }
 }
 
-fn draw(take story: Story, seconds: Seconds?) -> Text {
-  scene = Scene(story, seconds) catch e {
+fn draw(take story: Story, seconds: Seconds?, limit: Limit) -> Text {
+  scene = Scene(story, seconds, limit) catch e {
     fail Failure.too_short("this story needs at least {e.seconds_needed} seconds")
   }
 
@@ -81,7 +83,7 @@ fn check_output(options: Options) {
 
 fn run(options: Options) {
   claim before io.save_or_print(_, _) { last would_replace_itinerary returned false }
-  claim after draw(_, _) returned _ { would_replace_itinerary called }
+  claim after draw(_, _, _) returned _ { would_replace_itinerary called }
   claim never uses files except [files.read, io.save_or_print]
 
   input = io.reader_or_stdin(options.itinerary?.path()).read_all() catch e {
@@ -91,7 +93,7 @@ fn run(options: Options) {
   story = read_story(input)
   {
     check_output(options)
-    output = if options.log { story.log() } else { draw(story, options.seconds) }
+    output = if options.log { story.log() } else { draw(story, options.seconds, options.zoom) }
     check_output(options)  // Drawing can take long enough for someone to save an itinerary there.
     io.save_or_print(options.out?.path(), add => add(output))
   } catch io.Error(e) {

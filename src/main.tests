@@ -41,6 +41,24 @@ test "the film is printed or saved, and is as long as was asked" with scenarios 
   })
 }
 
+test "--zoom is a whole number from 1 to 30, is 20 by default, and doesn't change the log"
+    with scenarios {
+  with_tool(() => {
+    for wrong in ["0", "31", "-1", "2.5", "near", ""] {
+      result = run_command("trip --zoom {wrong}")
+      expect result.exit_code == 2 and result.stdout == "" and result.stderr.contains("zoom")
+    }
+
+    local = porto.replace("51.51 -0.13", "41.55 -8.43")
+    films = ["", "--zoom 20", "--zoom 1", "--zoom 19", "--zoom 30"].map(
+      options => run_command(options, input: local)
+    )
+    expect films.all(result => result.exit_code == 0)
+    expect films[0] == films[1] and films[2..].all(result => result != films[0])
+    expect run_command("trip --zoom 12 --log") == CommandResult { stdout: date_line_log }
+  })
+}
+
 test "each failure has its message and its exit code" with scenarios {
   with_tool(() => {
     write_file("latin1", [0xe9])

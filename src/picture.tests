@@ -1,19 +1,19 @@
 // Plays the globe's SVG, and compares it with an atlas and with the story.
 import vectors { vec2 }
 import ./atlas { Atlas, Site, coasts, is_land, strokes_of, touches }
-import ./camera
 import ./clock
-import ./closing
+import ./closeup { Shot }
 import ./earth { Earth }
 import ./flipbook { Pixel }
 import ./globe
 import ./lettering { Lettering }
 import ./places { Place }
-import ./samples { ShortPlan, Spot, Tour, date_line, is_filled, trip_of }
-import ./scene { Scene }
+import ./samples { Ramble, ShortPlan, Spot, Tour, date_line, is_filled, trip_of }
+import ./scene { Scene, shoot }
 import ./sphere
 import ./story { Story }
 import ./viewer { Figure, Still, quoted_after }
+import ./zoom { Limit }
 
 // A time that she or the card spends in one place.
 data Halt { name: Text, place: Place, from: Int, until: Int }
@@ -76,26 +76,27 @@ fn progress(halts: [Halt], now: Int, is_whole: Bool) -> Progress {
   Progress { marker, trail, towns: latest }
 }
 
-data Film { scene: Scene, svg: Text }
+data Film { scene: Scene, svg: Text, shots: List<Shot>, limit: Limit }
 
 // A rushed film is the shortest that the story allows.
-fn Film.new(text: Str, is_rushed: Bool = true) -> Film {
+fn Film.new(text: Str, is_rushed: Bool = true, limit: Limit = 20) -> Film {
   story = Story(trip_of(text))
-  scene = Scene(story, if is_rushed { story.events.size + 6 } else { none })
-  Film { scene, svg: globe.draw(scene).text() }
+  scene = Scene(story, if is_rushed { story.events.size + 6 } else { none }, limit)
+  shots = shoot(scene.story, scene.routes, scene.reel, limit)
+  Film { scene, svg: globe.draw(scene).text(), shots, limit }
 }
 
 fn Film.still(self, frame: Int) -> Still { Still(@svg, @scene.book, frame) }
 
 // The atlas faces where the camera aims, and fills the sea's disk.
 fn Film.atlas(self, frame: Int) -> Atlas {
-  aims = camera.aims(@scene.story.events, @scene.routes, @scene.reel)
-  aim = closing.add_turn(aims, @scene.story.trip, @scene.reel)[frame]
+  Shot { aim, level } = @shots[frame]
   sea = @svg.cut_text("class='sea'").1 else panic("there's a sea")
   [some(x), some(y), some(radius)] = ["cx='", "cy='", "r='"].map(
     label => (try quoted_after(sea, label)).to_float()
   ) else panic("the sea is a circle")
-  Atlas { over: Site.from_degrees(aim.north, aim.east), middle: vec2(x, y), radius }
+  times = zoom.magnification_of(level, @limit)
+  Atlas { over: Site.from_degrees(aim.north, aim.east), times, middle: vec2(x, y), radius }
 }
 
 fn Film.check_journeys(self, frame: Int) {
@@ -176,7 +177,7 @@ fn check_names(still: Still, towns: [Halt], atlas: Atlas, is_ending: Bool) {
 
   // A name is left out only if something is in the way on all four sides.
   taken = written + dots + markers
-  for town in towns.filter(town => atlas.height(town.site()) > 1e-9) {
+  for town in towns.filter(town => atlas.clearance(town.site()) > 1e-9) {
     at = atlas.pixel(town.site())
     if labels.any(label => (label.at - at).length() < 0.08) { continue }
     half = Lettering { text: town.name, size: 15 }.width() / 2
@@ -196,6 +197,18 @@ test "every trail, marker and town is where the story puts it, and no other is d
   set_time_limit(120s)
   film = Film(plan.text())
   for frame in Int(start) % 53..film.scene.book.frames by 53 { film.check_journeys(frame) }
+}
+
+type ShortRamble = Ramble where it.stops <= 4
+
+test "so it is in close-ups, with legs of every size" (
+  ramble: ShortRamble,
+  limit: Limit,
+  start: u8,
+) {
+  set_time_limit(120s)
+  film = Film(ramble.text(), limit: limit)
+  for frame in Int(start) % 29..film.scene.book.frames by 29 { film.check_journeys(frame) }
 }
 
 test "that holds at each event, and in the frames on either side of it" {
@@ -323,14 +336,14 @@ test "the land turns with the towns, and the far side's doesn't show through the
     (atlas, loops) = (film.atlas(frame), film.still(frame).lines["land"])
     expect loops.all(corners => corners.first() == corners.last())  // Or the coast has a gap.
     edges = strokes_of(loops)
-    for corner in outlines.flat_map(corners => corners.filter(site => atlas.height(site) > 0)) {
+    for corner in outlines.flat_map(corners => corners.filter(site => atlas.clearance(site) > 0)) {
       expect touches(edges, atlas.pixel(corner))
     }
 
     for north in -85..90 by 10 {
       for east in -180..180 by 12 {
         site = Site.from_degrees(F64(north), F64(east) + 0.05)
-        if atlas.height(site) > 0 and not touches(edges, atlas.pixel(site)) {
+        if atlas.clearance(site) > 0 and not touches(edges, atlas.pixel(site)) {
           expect is_filled(loops, atlas.pixel(site)) == is_land(outlines, site)
         }
       }

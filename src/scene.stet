@@ -2,6 +2,7 @@
 // whole of a frame shows one instant.
 import ./camera
 import ./clock { Instant }
+import ./closeup { Script, Shot }
 import ./closing
 import ./events { Event }
 import ./flipbook { Flipbook }
@@ -9,6 +10,9 @@ import ./pacing { Reel, Seconds, shows_each }
 import ./routes { Routes }
 import ./story { Story }
 import ./view { View }
+import ./zoom { Limit }
+
+const still_frames = 2 * pacing.frames_per_second + 1
 
 pub type Scene {
   pub readonly story: Story,
@@ -26,17 +30,31 @@ pub type Scene {
     if frame >= @views.size - 50 { identical(view, @views[@views.size - 1]) }
   }
 
-pub fn Scene.new(take story: Story, seconds: Seconds?) -> Scene {
+pub fn Scene.new(take story: Story, seconds: Seconds?, limit: Limit = zoom.default_limit) -> Scene {
   claim if succeeds { identical(result.story, old story) }
   claim if succeeds and seconds is some(length) { result.book.frames == length * 25 }
   claim fails == (seconds is some(length) and length < (old story).events.size + 6)
 
   routes = Routes(story)
   reel = pacing.pace(story.events, routes, seconds)
-  aims = closing.add_turn(camera.aims(story.events, routes, reel), story.trip, reel)
-  views = aims.map(aim => aim.view())
+  views = shoot(story, routes, reel, limit)
+    .map(shot => shot.aim.view(zoom.magnification_of(shot.level, limit)))
   book = Flipbook { frames: reel.instants.size }
   Scene { story, routes, reel, views, book }
+}
+
+pub fn shoot(story: Story, routes: Routes, reel: Reel, limit: Limit) -> List<Shot> {
+  claim result.size == reel.instants.size
+  claim every frame, shot in result {
+    if frame >= result.size - 50 { identical(shot, result[result.size - 1]) }
+  }
+
+  script = Script(story.events, routes, reel, limit)
+  targets = camera.targets(story.events, routes, reel)
+  shots = script.restrain(
+    closing.add_turn(script.shots(targets), camera.follow(targets), story.trip, reel)
+  )
+  List.filled_by(reel.instants.size, frame => shots[min(frame, reel.instants.size - still_frames)])
 }
 
 pub fn Scene.now(self, frame: Int) -> Instant { @reel.instants[frame] }
