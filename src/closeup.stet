@@ -35,7 +35,7 @@ pub type Script {
   span_of: List<Size>,
   limit: Limit,
   last_cue: Int,
-  closing_start: Int,
+  chase_frames: Int,  // The closing view starts from the last of these.
 }
 
 pub fn Script.new(events: [Event], routes: Routes, reel: Reel, limit: Limit) -> Script {
@@ -57,7 +57,7 @@ pub fn Script.new(events: [Event], routes: Routes, reel: Reel, limit: Limit) -> 
   }
 
   last_cue = reel.cues[reel.cues.size - 1]
-  Script { spans, span_of, limit, last_cue, closing_start: reel.closing_view_start() }
+  Script { spans, span_of, limit, last_cue, chase_frames: reel.closing_view_start() + 1 }
 }
 
 fn Span.add(edit self, route: Route, now: Int) {
@@ -160,14 +160,14 @@ pub fn Script.shots(self, whole_globe: [Aim]) -> List<Shot> {
   }
 
   aims = camera.follow(whole_globe, targets)
-  levels = zoom.plan(@floors(), @made_safe(ceilings, aims), @closing_start)
+  levels = zoom.plan(@floors(), @made_safe(ceilings, aims), @chase_frames)
   List.filled_by(frames, frame => Shot { aim: aims[frame], level: levels[frame] })
 }
 
 // Has the last word on shots that have been changed. It pulls back sooner where it has to.
 pub fn Script.restrain(self, shots: [Shot]) -> List<Shot> {
   safe = @made_safe(shots.map(shot => shot.level), shots.map(shot => shot.aim))
-  levels = zoom.glide(safe, @closing_start)
+  levels = zoom.glide(safe, @chase_frames)
   List.filled_by(shots.size, frame => Shot { ..shots[frame], level: levels[frame] })
 }
 

@@ -1,6 +1,6 @@
 // Checks the ticket's rules for close-ups, frame by frame, from the story's own times and places.
 import ./pacing { Seconds }
-import ./samples { Plan, Ramble, Spot, trip_of }
+import ./samples { Plan, Ramble, Spot, Tour, trip_of }
 import ./scene
 import ./story { Story }
 
@@ -109,8 +109,27 @@ fn Take.check_glides(self) {
   }
 }
 
+fn Take.check_ending(self) {
+  last = @times.size - 1
+  for frame in last - 50..last {
+    expect (@aims[frame], @times[frame]) == (@aims[last], @times[last])
+  }
+
+  var towns = List.filled(1, @story.trip.postcard.place.point())
+  for stop in @story.trip.stops { towns.push_unique(stop.place.point()) }
+  if @times[last] > 1 {
+    expect towns.all(town => @pixels_off(last, town) < 284 - 10)
+  } else {
+    expect sphere.degrees_between(@aims[last].center(), @whole_globe[last].center()) < 1e-6
+  }
+
+  // The markers take at most a fifth of the radius.
+  expect @times[last] >= min(0.79 * most_times(towns), F64(@limit))
+}
+
 fn Take.check(self) {
   @check_glides()
+  @check_ending()
   legs = legs_of(@story)
   dues = @reel.instants.map(now => due(@story, legs, now))
   var nearby = List<Point>(), best = 1.0
@@ -167,12 +186,26 @@ test "and with poles, opposites, returns and ties" (plan: Plan, limit: Limit, sp
   Take(plan.text(), limit, spare.map(seconds => seconds / 8)).check()
 }
 
+type SmallTour = Tour where it.stops <= 12 and it.reach <= 70
+
+test "and with a journey that ends in a close-up, or only just doesn't" (
+  tour: SmallTour,
+  limit: Limit,
+) {
+  set_time_limit(120s)
+  Take(tour.text(), limit, 0).check()
+}
+
 test "a card that's posted far away, soon after she has gone, doesn't spoil her last hop" {
   Take(Ramble { start: Spot { north: 0, east: 179 }, stops: 2, seed: 372 }.text(), 30, 6).check()
 }
 
 test "after a close-up, the whole globe takes a turn of just 180 degrees the way that it always did" {
   Take(Ramble { start: Spot { north: 0, east: 179 }, stops: 6, seed: 5640 }.text(), 30, 5).check()
+}
+
+test "pulling back for a wide ending doesn't start too soon after closing in" {
+  Take(Ramble { start: Spot { north: 0, east: 179 }, stops: 6, seed: 29958 }.text(), 30, 2).check()
 }
 
 // The first event starts a short hop, and a far one follows.

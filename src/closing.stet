@@ -1,9 +1,10 @@
-// Chooses the view that the film ends on, and turns the globe to it.
+// Chooses the view that the film ends on, and glides to it.
 import ./camera { Aim }
-import ./closeup { Shot }
+import ./closeup { Shot, closest, marker_room }
 import ./itinerary { Itinerary }
 import ./pacing { Reel }
 import ./sphere { Point }
+import ./zoom { Limit }
 
 // This leaves the globe standing still for just over two seconds.
 const turn_frames = 55
@@ -21,7 +22,13 @@ const levels_per_wait = 130
 
 // Takes the shot for each frame of the film, and replaces those of the closing view. `whole_globe`
 // has the aims that the film would have with no close-ups.
-pub fn add_turn(shots: [Shot], whole_globe: [Aim], trip: Itinerary, reel: Reel) -> List<Shot> {
+pub fn add_turn(
+  shots: [Shot],
+  whole_globe: [Aim],
+  trip: Itinerary,
+  reel: Reel,
+  limit: Limit,
+) -> List<Shot> {
   claim result.size == shots.size
 
   // Nothing changes until half a second into the last five.
@@ -30,7 +37,7 @@ pub fn add_turn(shots: [Shot], whole_globe: [Aim], trip: Itinerary, reel: Reel) 
   }
 
   start = reel.closing_view_start()
-  goal = final_shot(trip, shots[start].aim, whole_globe[start])
+  goal = final_shot(trip, shots[start].aim, whole_globe[start], limit)
   List.filled_by(shots.size, frame => {
     if frame < start { return shots[frame] }
     if frame >= start + turn_frames { return goal }
@@ -57,10 +64,33 @@ fn eased(frames: Int, length: Int) -> F64 {
   progress * progress * (3 - 2 * progress)
 }
 
-fn final_shot(trip: Itinerary, from: Aim, unturned: Aim) -> Shot {
+fn final_shot(trip: Itinerary, from: Aim, unturned: Aim, limit: Limit) -> Shot {
+  towns = towns_of(trip)
   last_stop = trip.stops[trip.stops.size - 1].place.point()
-  aim = final_aim(towns_of(trip), last_stop, unturned)
+  close_up = closest_shot(towns, last_stop, from, limit)
+  if close_up.level > 0 { return close_up }
+
+  aim = final_aim(towns, last_stop, unturned)
   Shot { aim: Aim { ..aim, east: aim.east + from.laps_from(unturned.east) }, level: 0 }
+}
+
+// As a share of the map's radius, this keeps a dot 9 pixels clear of the rim.
+const dot_room = 0.95
+
+// A view that holds the towns holds the legs between them. This looks for its center as
+// `sphere.middle_of` does, but with more room at her last stop, where the markers are.
+fn closest_shot(towns: [Point], last_stop: Point, from: Aim, limit: Limit) -> Shot {
+  var sum = last_stop
+  for _ in 0..centering_steps {
+    farthest = towns.min_by(town => town.dot(sum)) else panic("a trip has a town")
+    is_tighter = closest(sum, [last_stop], marker_room) < closest(sum, [farthest], dot_room)
+    sum += if is_tighter { last_stop } else { farthest }
+  }
+
+  aim = Aim { north: sphere.degrees_north(sum), east: from.nearest_east(sum) }
+  most =
+    min(closest(aim.center(), towns, dot_room), closest(aim.center(), [last_stop], marker_room))
+  Shot { aim, level: zoom.level_of(most, limit) }
 }
 
 // The card only goes to her stops, so these are the towns of both trails. Each is listed once.
