@@ -10,10 +10,11 @@ pub data Shot { aim: Aim, level: Level }
 
 // These are shares of the map's radius. Her marker and the card reach 57 pixels from their place.
 pub const marker_room = 0.8
-const max_pan = 0.13  // This is 37 pixels a frame.
+const max_pan = 0.138  // This is 39 pixels a frame.
 
-// The film opens on the whole globe for at least this long.
-const whole_opening_frames = frames_per_second / 2
+// The film opens on the whole globe for at least this long. Any longer, and there may not be time
+// to close in on a first hop, hold it and pull back for the next.
+const whole_opening_frames = 10
 
 // A hop is shown at least this share as close as all that's within four seconds allows. It's a
 // little over half, since a middle is only found roughly.

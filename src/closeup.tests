@@ -93,7 +93,7 @@ fn Take.pixels_off(self, frame: Int, point: Point) -> F64 {
 }
 
 fn Take.check_glides(self) {
-  expect @times[..12].all(times => times == 1) and @aims[0].east != @aims[1].east
+  expect @times[..10].all(times => times == 1) and @aims[0].east != @aims[1].east
   expect @times.all(times => 1 <= times <= F64(@limit))
   var closed_in = -1000
   for frame in 1..@times.size {
@@ -229,6 +229,11 @@ test "it closes in, holds and pulls back in time, though a long leg starts just 
   far = each("-40.4 176.3", "0 -78.5", "4 -3.7", "20 -3.7", "33 -3.7", "90 0")
   text = hasty_start.replace("FAR", far).replace("DAY", each("01", "02", "09", "30"))
   Take(text, 30, u8(each(0..8))).check()
+}
+
+test "and though the map has to swing round a pole for that leg" {
+  Take(Ramble { start: Spot { north: 89, east: 179 }, stops: 5, seed: 207057 }.text(), 30, 1)
+    .check()
 }
 
 test "so it does if the card is posted far away just four seconds after her first hop starts" {
