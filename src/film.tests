@@ -44,7 +44,7 @@ test "land is filled by the even-odd rule, lines aren't filled, and each marker 
   svg = film_of(date_line)
   styles = Map.of(svg.cut_text("</style>").0.lines(), line => (copy line.cut(' ').0, copy line))
   expect styles[".land"].contains("fill-rule: evenodd")
-  for class in [".grid", ".date-line", ".her-trail", ".card-trail", ".playhead"] {
+  for class in [".grid", ".date-line", ".her-trail", ".card-trail", ".scale-bar", ".playhead"] {
     expect styles[class].contains("fill: none; stroke: #")
   }
 

@@ -7,6 +7,7 @@ import ./flipbook { Pixel, Sprite }
 import ./names { Plot }
 import ./rim { Flat }
 import ./routes { Route, Waypoint }
+import ./scale_bar { Bar }
 import ./scene { Scene, both_have_arrived }
 import ./sphere { Point }
 
@@ -30,6 +31,7 @@ pub fn draw(scene: Scene) -> Html {
     disk("shade", radius),
     draw_lines(scene, "her-trail", frame => trail(scene, scene.routes.her, frame)),
     draw_lines(scene, "card-trail", frame => trail(scene, scene.routes.card, frame)),
+    scale_bar.draw(scene.book, frame => bar(scene, frame)),
     scene.book.sprites(frame => ripple(scene, frame)),
     scene.book.sprites(frame => dots(scene, frame)),
     scene.book.sprites(frame => labels(scene, frame)),
@@ -40,6 +42,10 @@ pub fn draw(scene: Scene) -> Html {
 
 fn disk(class: Str, size: F64) -> Html {
   "<circle class='{class}' cx='{center.x}' cy='{center.y}' r='{size}'/>\n"
+}
+
+fn bar(scene: Scene, frame: Int) -> Bar? {
+  scale_bar.bar_for(scene.views[frame].magnification, radius)
 }
 
 fn to_pixel(flat: Flat) -> Pixel { center + flat.scale(radius) }
@@ -243,6 +249,7 @@ fn obstacles(scene: Scene, frame: Int) -> List<Plot> {
   require 0 <= frame < scene.book.frames
 
   var plots = dots(scene, frame).map(dot => dot_plot.moved(dot.at))
+  if bar(scene, frame) is not none { plots.push(scale_bar.plot) }
   if frame >= scene.reel.closing_view_start() {
     cards = if scene.routes.has_card(scene.now(frame)) { card_in_hand_plot } else { card_plot }
     plots.append(traveler(scene, frame).map(marker => traveler_plot.moved(marker.at)))

@@ -134,6 +134,24 @@ fn Film.check_journeys(self, frame: Int) {
   }
 
   check_names(still, towns, atlas, is_ending: frame >= @scene.book.frames - 50)
+  check_scale_bar(still, atlas)
+}
+
+// A degree of latitude is 111.2 km.
+fn check_scale_bar(still: Still, atlas: Atlas) {
+  (lines, words) = (still.lines["scale-bar"], still.find("'scale'").flat_map(text => text.words()))
+  if atlas.times < 2 {
+    expect lines.is_empty() and words.is_empty()
+    return
+  }
+
+  expect lines.size == 1 and words.size == 1
+  kilometers = words[0].strip_suffix(" km")?.to_int() else panic("it's a number of kilometers")
+  expect kilometers is 100 | 200 | 500 | 1000
+  end = Site { ..atlas.over, north: atlas.over.north + (F64(kilometers) / 111.2).to_radians() }
+  length = lines[0][3].x - lines[0][0].x
+  expect length > 50 and (length / (atlas.pixel(end) - atlas.middle).length() - 1).abs() < 0.01
+  expect lines[0].all(corner => (corner - atlas.middle).length() > atlas.radius + 20)
 }
 
 // A box, by its middle and how far it reaches each way.
@@ -175,8 +193,11 @@ fn check_names(still: Still, towns: [Halt], atlas: Atlas, is_ending: Bool) {
     expect not (is_ending and markers.any(marker => name.touches(marker)))
   }
 
+  bar = patches(still, "'scale'", vec2(75.0, -11.5), vec2(78.0, 14.0))
+  expect not written.any(name => bar.any(other => name.touches(other)))
+
   // A name is left out only if something is in the way on all four sides.
-  taken = written + dots + markers
+  taken = written + dots + markers + bar
   for town in towns.filter(town => atlas.clearance(town.site()) > 1e-9) {
     at = atlas.pixel(town.site())
     if labels.any(label => (label.at - at).length() < 0.08) { continue }

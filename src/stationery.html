@@ -8,6 +8,8 @@ path { stroke-linejoin: round; stroke-linecap: round }
 .shade { fill: url(#shade); stroke: #2b3a4a; stroke-width: 2.5 }
 .her-trail { fill: none; stroke: #e2573e; stroke-width: 18 }
 .card-trail { fill: none; stroke: #1c4a94; stroke-width: 11; stroke-dasharray: 22 30 }
+.scale-bar { fill: none; stroke: #2b3a4a; stroke-width: 6 }
+.scale { font-size: 14px }
 .her { color: #c8402b }
 .card { color: #1c4a94 }
 .ripple { fill: none; stroke: currentColor; stroke-width: 2.5 }
