@@ -10,10 +10,20 @@ const date_line_corners = """
   -156,-12 -157,-8 -171,-8 -171,-15 -172.5,-15.5 -172.5,-45 180,-51 180,-90
   """
 
-pub data Earth { land: List<Outline>, grid: List<List<Point>>, date_line: List<Point> }
+// Each of the grids has twice as many points along its parallels as the one before.
+pub data Earth { land: List<Outline>, grids: List<List<List<Point>>>, date_line: List<Point> }
 
 pub fn Earth.new() -> Earth {
-  Earth { land: land(), grid: grid(), date_line: join_up(read_corners(date_line_corners)) }
+  Earth {
+    land: land(),
+    grids: [60, 120, 240].map(steps => grid(steps)),
+    date_line: join_up(read_corners(date_line_corners)),
+  }
+}
+
+// A parallel bends, so a close-up needs more points to keep it within half a pixel.
+pub fn Earth.grid(self, magnification: F64) -> read List<List<Point>> {
+  @grids[if magnification < 2 { 0 } else if magnification < 8 { 1 } else { 2 }]
 }
 
 fn land() -> List<Outline> {
@@ -46,14 +56,17 @@ fn join_up(corners: [Point]) -> List<Point> {
   line
 }
 
-// A meridian and a parallel every 30 degrees, with a point every 6.
-fn grid() -> List<List<Point>> {
+// A meridian and a parallel every 30 degrees. A meridian has a point every 6.
+fn grid(parallel_steps: Int) -> List<List<Point>> {
   meridians = List.filled_by(12, line => {
     List.filled_by(31, step => sphere.point(F64(step * 6 - 90), F64(line * 30)))
   })
 
   parallels = List.filled_by(5, line => {
-    List.filled_by(61, step => sphere.point(F64(line * 30 - 60), F64(step * 6)))
+    List.filled_by(
+      parallel_steps + 1,
+      step => sphere.point(F64(line * 30 - 60), F64(step * 360) / F64(parallel_steps)),
+    )
   })
 
   meridians + parallels

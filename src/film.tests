@@ -55,7 +55,9 @@ test "land is filled by the even-odd rule, lines aren't filled, and each marker 
 
 test "the globe is painted from the sea up, with the markers on top" {
   svg = film_of(date_line).cut_text("</defs>").1.map(rest => copy rest) else panic("there are defs")
-  layers = ["'sea'", "'land'", "'shade'", "'her-trail'", "'card-trail'", "'#town'", "'#traveler'"]
+  layers = [
+    "'sea'", "'land'", "'shade'", "'her-trail'", "'card-trail'", "'rim'", "'#town'", "'#traveler'",
+  ]
   for i in 1..layers.size {
     (below, above) = svg.cut_text(layers[i])
     expect below.contains(layers[i - 1])

@@ -26,11 +26,15 @@ pub fn draw(scene: Scene) -> Html {
     scene.book.lines("land", frame => {
       in_pixels(earth.land.flat_map(outline => scene.views[frame].clip_area(outline)))
     }),
-    draw_lines(scene, "grid", _ => earth.grid),
+    scene.book.lines("grid", frame => {
+      view = scene.views[frame]
+      in_pixels(earth.grid(view.magnification).flat_map(line => view.clip_line(line)))
+    }),
     draw_lines(scene, "date-line", _ => [earth.date_line]),
-    disk("shade", radius),
+    scene.book.sprites(frame => shade(scene, frame)),
     draw_lines(scene, "her-trail", frame => trail(scene, scene.routes.her, frame)),
     draw_lines(scene, "card-trail", frame => trail(scene, scene.routes.card, frame)),
+    scene.book.sprites(frame => close_up_rim(scene, frame)),
     scale_bar.draw(scene.book, frame => bar(scene, frame)),
     scene.book.sprites(frame => ripple(scene, frame)),
     scene.book.sprites(frame => dots(scene, frame)),
@@ -42,6 +46,28 @@ pub fn draw(scene: Scene) -> Html {
 
 fn disk(class: Str, size: F64) -> Html {
   "<circle class='{class}' cx='{center.x}' cy='{center.y}' r='{size}'/>\n"
+}
+
+const fade_frames = 5
+
+// Only the whole globe is shaded like a ball. The shading fades just before a close-up, and comes
+// back just after one.
+fn shade(scene: Scene, frame: Int) -> List<Sprite> {
+  var strength = fade_frames
+  for near in max(frame - fade_frames, 0)..min(frame + fade_frames, scene.book.frames) {
+    if scene.views[near].is_close_up() { strength = min(strength, (near - frame).abs()) }
+  }
+
+  if strength == 0 { return [] }
+  opacity = F64(strength) / F64(fade_frames)
+  [Sprite { picture: "<circle class='shade' r='{radius}' fill-opacity='{opacity}'/>", at: center }]
+}
+
+// A close-up's trails often cross the rim, so a ring of paper hides their rounded ends.
+fn close_up_rim(scene: Scene, frame: Int) -> List<Sprite> {
+  if not scene.views[frame].is_close_up() { return [] }
+  picture: Html = "<circle class='mat' r='{radius + 2}'/><circle class='rim' r='{radius}'/>"
+  [Sprite { picture, at: center }]
 }
 
 fn bar(scene: Scene, frame: Int) -> Bar? {

@@ -135,6 +135,10 @@ fn Film.check_journeys(self, frame: Int) {
 
   check_names(still, towns, atlas, is_ending: frame >= @scene.book.frames - 50)
   check_scale_bar(still, atlas)
+
+  (shades, rims) = (still.positions("'shade'"), still.positions("'rim'"))
+  (drawn, left_out) = if atlas.times > 1 { (rims, shades) } else { (shades, rims) }
+  expect drawn == [atlas.middle] and left_out.is_empty()
 }
 
 // A degree of latitude is 111.2 km.
@@ -350,11 +354,10 @@ test "a ripple spreads from the place of each event, in its owner's color" {
   }
 }
 
-test "the land turns with the towns, and the far side's doesn't show through the sea" {
-  set_time_limit(120s)
-  (film, outlines) = (Film(grand_tour()), coasts())
-  for frame in 0..film.scene.book.frames by 83 {
-    (atlas, loops) = (film.atlas(frame), film.still(frame).lines["land"])
+fn Film.check_land(self, every_nth: Int) {
+  outlines = coasts()
+  for frame in 0..@scene.book.frames by every_nth {
+    (atlas, loops) = (@atlas(frame), @still(frame).lines["land"])
     expect loops.all(corners => corners.first() == corners.last())  // Or the coast has a gap.
     edges = strokes_of(loops)
     for corner in outlines.flat_map(corners => corners.filter(site => atlas.clearance(site) > 0)) {
@@ -372,6 +375,11 @@ test "the land turns with the towns, and the far side's doesn't show through the
   }
 }
 
+test "the land turns with the towns, and the far side's doesn't show through the sea" {
+  set_time_limit(120s)
+  Film(grand_tour()).check_land(83)
+}
+
 // A line every 30 degrees, each way.
 fn grid_lines() -> List<List<Site>> {
   var lines = List<List<Site>>()
@@ -380,23 +388,36 @@ fn grid_lines() -> List<List<Site>> {
   }
 
   for north in -60..=60 by 30 {
-    lines.push(List.filled_by(181, step => Site.from_degrees(F64(north), F64(2 * step))))
+    lines.push(List.filled_by(721, step => Site.from_degrees(F64(north), F64(step) / 2)))
   }
 
   lines
 }
 
-test "the grid and the date line turn with the towns, and stop at the rim" {
-  set_time_limit(120s)
-  film = Film(grand_tour())
+fn Film.check_grid(self, every_nth: Int) {
   corners = Earth().date_line
   stretches = List.filled_by(corners.size - 1, i => {
     List.filled_by(4, step => Site.under(corners[i].mix(corners[i + 1], F64(step) / 3)))
   })
 
-  for frame in 0..film.scene.book.frames by 83 {
-    (still, atlas) = (film.still(frame), film.atlas(frame))
+  for frame in 0..@scene.book.frames by every_nth {
+    (still, atlas) = (@still(frame), @atlas(frame))
     expect atlas.flaw_in_lines(still.lines["grid"], grid_lines()) is none
     expect atlas.flaw_in_lines(still.lines["date-line"], stretches) is none
   }
+}
+
+test "the grid and the date line turn with the towns, and stop at the rim" {
+  set_time_limit(120s)
+  Film(grand_tour()).check_grid(83)
+}
+
+test "in a close-up, they and the land have the towns' scale" {
+  set_time_limit(120s)
+  middle =
+    each(Spot { north: 60, east: 30 }, Spot { north: 65, east: -169 }, Spot { north: 30, east: 32 })
+  film = Film(Tour { middle, reach: 1, stops: 2, caught_at: 2, seed: 0 }.text(), limit: 30)
+  expect film.atlas(film.scene.book.frames - 1).times == 30
+  film.check_grid(7)
+  film.check_land(7)
 }

@@ -6,6 +6,8 @@ path { stroke-linejoin: round; stroke-linecap: round }
 .grid { fill: none; stroke: #2b5566; stroke-opacity: .14; stroke-width: 3 }
 .date-line { fill: none; stroke: #2b5566; stroke-opacity: .55; stroke-width: 5; stroke-dasharray: 1 14 }
 .shade { fill: url(#shade); stroke: #2b3a4a; stroke-width: 2.5 }
+.mat { fill: none; stroke: #faf4e4; stroke-width: 4 }
+.rim { fill: none; stroke: #2b3a4a; stroke-width: 2.5 }
 .her-trail { fill: none; stroke: #e2573e; stroke-width: 18 }
 .card-trail { fill: none; stroke: #1c4a94; stroke-width: 11; stroke-dasharray: 22 30 }
 .scale-bar { fill: none; stroke: #2b3a4a; stroke-width: 6 }
