@@ -246,3 +246,11 @@ test "so it does if the card is posted far away just four seconds after her firs
     .replace("2027-02-01 00:00", "2027-01-01 01:01")
   Take(text, 30, u8(each(0..10))).check()
 }
+
+const examples = embed "../examples/"
+
+test "the examples keep every rule, with no jump at longitude 180 between the Samoas" {
+  set_time_limit(120s)
+  (_, text) = each(examples)
+  Take(text.utf8_lossy(), each(1, 2, 20, 30), each(none, 0, 40)).check()
+}

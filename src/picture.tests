@@ -421,3 +421,75 @@ test "in a close-up, they and the land have the towns' scale" {
   film.check_grid(7)
   film.check_land(7)
 }
+
+const italy: [u8] = embed "../examples/italy.txt"
+const spain: [u8] = embed "../examples/spain.txt"
+const samoa: [u8] = embed "../examples/samoa.txt"
+
+fn Film.frames_of_hop(self, to: Int) -> List<Int> {
+  halts = her_halts(@scene.story)
+  List
+    .filled_by(@scene.book.frames, frame => frame)
+    .filter(frame => halts[to - 1].until <= @scene.now(frame) <= halts[to].from)
+}
+
+fn names_in(still: Still) -> List<Text> {
+  still.find("<text class='town").flat_map(label => label.words())
+}
+
+fn dot_of(still: Still, name: Str) -> Pixel {
+  still.positions(">{name}</text>").first() else panic("{name} is named")
+}
+
+test "in Italy each of her hops is at least 40 pixels long, and the film ends on all seven towns" {
+  set_time_limit(120s)
+  film = Film(italy.utf8_lossy(), is_rushed: false)
+  halts = her_halts(film.scene.story)
+  for to in 1..halts.size {
+    for frame in film.frames_of_hop(to) {
+      atlas = film.atlas(frame)
+      expect (atlas.pixel(halts[to].site()) - atlas.pixel(halts[to - 1].site())).length() >= 40
+      if frame % 5 == 0 { film.check_journeys(frame) }
+    }
+  }
+
+  film.check_journeys(film.scene.book.frames - 1)
+  still = film.still(film.scene.book.frames - 1)
+  expect names_in(still).size == 7
+  expect (dot_of(still, "London") - dot_of(still, "Rome")).length() >= 400
+}
+
+test "Spain's close-ups show nothing of New Zealand, and it ends on the whole globe" {
+  set_time_limit(120s)
+  film = Film(spain.utf8_lossy(), is_rushed: false)
+  for to in 2..7 {
+    frame = film.frames_of_hop(to)[9]
+    film.check_journeys(frame)
+    expect film.atlas(frame).times == 20 and not names_in(film.still(frame)).has("Wellington")
+    expect film.still(frame).lines["land"].size == 1  // This is Iberia.
+  }
+
+  last = film.scene.book.frames - 1
+  unmagnified = Film(spain.utf8_lossy(), is_rushed: false, limit: 1).still(last)
+  expect film.still(last).lines == unmagnified.lines
+
+  // Sprites are in the order that they first appear, which isn't the same.
+  figures = film.still(last).figures
+  expect figures.size == unmagnified.figures.size
+  expect unmagnified.figures.all(figure => figures.has(figure))
+}
+
+test "between the Samoas, her hop crosses the date line in close-up" {
+  film = Film(samoa.utf8_lossy(), is_rushed: false)
+  frames = film.frames_of_hop(1)
+  sides = [frames[0], frames[frames.size - 1]].map(frame => {
+    still = film.still(frame)
+    her = still.positions("'#traveler'")[0]
+    crossing = strokes_of(still.lines["date-line"])
+        .first_where(stroke => (stroke.start.y < her.y) != (stroke.end.y < her.y))
+      else panic("the date line passes her")
+    (her.x - crossing.start.x).sign()
+  })
+
+  expect sides == [-1, 1] and frames.all(frame => film.atlas(frame).times > 5)
+}

@@ -8,6 +8,8 @@ import subprocess
 import sys
 from pathlib import Path
 
+EXAMPLES = Path(__file__).resolve().parent.parent / "examples"
+
 NAMES = [
     "MOMBASA–MOSCOW–HAMMAMET–KATHMANDU",
     "Llanfairpwllgwyngyllgogerychwyrndrobwllllantysiliogogogoch",
@@ -37,9 +39,14 @@ stop {name}
 SCRIPT = """<script>
 onload = () => setTimeout(() => {
   const film = document.querySelector("svg"), flaws = new Set();
+  const frames = parseFloat(film.querySelector("animate").getAttribute("dur")) * 25;
+  const shown = (selector) => [...film.querySelectorAll(selector)]
+    .map((element) => [element, element.getBoundingClientRect()])
+    .filter(([, box]) => box.width > 0);
+  const overlap = (a, b) => a.left < b.right && b.left < a.right && a.top < b.bottom && b.top < a.bottom;
   let measured = 0;
   film.pauseAnimations();
-  for (let frame = 0; frame < 12 * 25; frame += 5) {
+  for (let frame = 0; frame < frames; frame += 5) {
     film.setCurrentTime((frame + 0.5) / 25);
     for (const text of film.querySelectorAll("text")) {
       const { left, right, width } = text.getBoundingClientRect();
@@ -50,15 +57,24 @@ onload = () => setTimeout(() => {
         flaws.add(`wider than the postmark: ${text.textContent}`);
       }
     }
+
+    const names = shown("text.town"), dots = shown("use[href='#town']");
+    const isEnding = frame >= frames - 50;
+    const markers = isEnding ? shown("use[href='#traveler'], g > use[href^='#card']") : [];
+    for (const [i, [name, box]] of names.entries()) {
+      for (const [, other] of [...names.slice(0, i), ...dots, ...markers]) {
+        if (overlap(box, other)) flaws.add(`${name.textContent} overlaps something at ${frame}`);
+      }
+    }
   }
   document.body.textContent = JSON.stringify({ measured, flaws: [...flaws] });
 });
 </script>"""
 
 
-def flaws_in(name):
-    command = [os.environ["PROGRAM"], "--seconds", "12"]
-    film = subprocess.run(command, input=TRIP.format(name=name).encode(), capture_output=True, check=True)
+def flaws_in(trip, seconds):
+    command = [os.environ["PROGRAM"], "--seconds", str(seconds)]
+    film = subprocess.run(command, input=trip.encode(), capture_output=True, check=True)
     head = "<meta charset='utf-8'><style>body { margin: 0 } svg { width: 1280px }</style>" + SCRIPT
     page = Path("page.html").absolute()
     page.write_bytes(head.encode() + film.stdout)
@@ -77,5 +93,6 @@ if not shutil.which("chromium"):
     Path(os.environ["SKIP_FILE"]).write_text("Chromium isn't installed")
     sys.exit()
 
-flaws = [flaw for name in NAMES for flaw in flaws_in(name)]
+flaws = [flaw for name in NAMES for flaw in flaws_in(TRIP.format(name=name), 12)]
+flaws += flaws_in((EXAMPLES / "overland.txt").read_text(), 100)
 assert not flaws, "\n".join(flaws)
