@@ -8,6 +8,12 @@ import ./zoom { Level, Limit, level_of }
 
 pub data Shot { aim: Aim, level: Level }
 
+// No step is more than 92 levels, and before frame `end` it holds for 75 frames after closing in.
+pub spec fn glides(shots: [Shot], end: Int) -> Bool {
+  levels = shots.map(shot => shot.level)
+  zoom.is_smooth(levels) and zoom.holds_for(levels, 75, end)
+}
+
 // These are shares of the map's radius. Her marker and the card reach 57 pixels from their place.
 pub const marker_room = 0.8
 const max_pan = 0.138  // This is 39 pixels a frame.
@@ -36,7 +42,7 @@ pub type Script {
   span_of: List<Size>,
   limit: Limit,
   last_cue: Int,
-  chase_frames: Int,  // The closing view starts from the last of these.
+  pub readonly chase_frames: Int,  // The closing view starts from the last of these.
 }
 
 pub fn Script.new(events: [Event], routes: Routes, reel: Reel, limit: Limit) -> Script {
@@ -167,6 +173,8 @@ pub fn Script.shots(self, whole_globe: [Aim]) -> List<Shot> {
 
 // Has the last word on shots that have been changed. It pulls back sooner where it has to.
 pub fn Script.restrain(self, shots: [Shot]) -> List<Shot> {
+  claim result.size == shots.size and glides(result, @chase_frames)
+
   safe = @made_safe(shots.map(shot => shot.level), shots.map(shot => shot.aim))
   levels = zoom.glide(safe, @chase_frames)
   List.filled_by(shots.size, frame => Shot { ..shots[frame], level: levels[frame] })

@@ -129,15 +129,16 @@ spec fn is_pinned(sprite: Sprite, scene: Scene, frame: Int, point: Point) -> Boo
     and identical(sprite.at, to_pixel(flat))
 }
 
-// There's one marker, where the route is at the frame's instant. But there's none if that's out of
-// view, or the route hasn't started or is over.
+// There's one marker, where the route is at the frame's instant. But there's none if the route
+// hasn't started or is over, or if it's on the far side of the whole globe.
 spec fn marks(sprites: [Sprite], scene: Scene, frame: Int, route: Route) -> Bool {
   require 0 <= frame < scene.book.frames
 
   now = scene.now(frame)
   point = route.position(now)
+  view = scene.views[frame]
   if route.whereabouts(now) is :resting(_) | :heading_to(_)
-      and scene.views[frame].has_in_view(point) {
+      and (view.is_close_up() or view.faces(point)) {
     sprites.size == 1 and is_pinned(sprites[0], scene, frame, point)
   } else {
     sprites.is_empty()
@@ -232,9 +233,9 @@ spec fn is_on_a_town(sprite: Sprite, scene: Scene, frame: Int) -> Bool {
   }
 }
 
-// A town that's out of view doesn't need one.
+// A town on the far side doesn't need one.
 spec fn has_dot(sprites: [Sprite], scene: Scene, frame: Int, town: Waypoint) -> Bool {
-  if scene.views.get(frame) is some(view) and view.has_in_view(town.point) {
+  if scene.views.get(frame) is some(view) and view.faces(town.point) {
     any sprite in sprites { is_pinned(sprite, scene, frame, town.point) }
   }
 }
@@ -255,7 +256,9 @@ fn dots(scene: Scene, frame: Int) -> List<Sprite> {
   found = towns(scene, frame)
   var sprites = List<Sprite>()
   for i, town in found {
-    invariant every done in found[..i] { has_dot(sprites, scene, frame, done) }
+    invariant if is_in_last_two_seconds(scene, frame) {
+      every done in found[..i] { has_dot(sprites, scene, frame, done) }
+    }
 
     sprites.append(pinned(scene, frame, town.point, "<use href='#town'/>"))
   }
@@ -269,10 +272,20 @@ const traveler_plot = Plot { left: -16, right: 16, top: -45, bottom: 2 }
 const card_plot = Plot { left: -16.5, right: 16.5, top: -13, bottom: 13 }
 const card_in_hand_plot = Plot { left: 3, right: 35, top: -46, bottom: -18 }
 
+spec fn includes(plots: [Plot], plot: Plot) -> Bool {
+  any other in plots { identical(other, plot) }
+}
+
 // Returns what no name may cover. The markers only count once they have come to rest, in the
 // closing view, or names would flicker as they passed.
 fn obstacles(scene: Scene, frame: Int) -> List<Plot> {
   require 0 <= frame < scene.book.frames
+  claim every dot in dots(scene, frame) { includes(result, dot_plot.moved(dot.at)) }
+  claim if is_in_last_two_seconds(scene, frame) {
+    cards = if scene.routes.has_card(scene.now(frame)) { card_in_hand_plot } else { card_plot }
+    (every marker in traveler(scene, frame) { includes(result, traveler_plot.moved(marker.at)) })
+      and every marker in card(scene, frame) { includes(result, cards.moved(marker.at)) }
+  }
 
   var plots = dots(scene, frame).map(dot => dot_plot.moved(dot.at))
   if bar(scene, frame) is not none { plots.push(scale_bar.plot) }

@@ -12,9 +12,13 @@ pub spec fn is_on_rim(flat: Flat) -> Bool {
   any direction: F64 { identical(flat, vec2(direction.cos(), direction.sin())) }
 }
 
+spec fn includes(points: [Flat], flat: Flat) -> Bool {
+  any point in points { identical(point, flat) }
+}
+
 // It's one of these points that's inside the rim, or else it's on the rim.
 pub spec fn is_kept_from(points: [Flat], flat: Flat) -> Bool {
-  is_on_rim(flat) or is_inside(flat) and any point in points { identical(point, flat) }
+  is_on_rim(flat) or is_inside(flat) and includes(points, flat)
 }
 
 // In radians, clockwise from the right.
@@ -69,8 +73,20 @@ pub fn crop_line(line: [Flat]) -> List<List<Flat>> {
     every flat in part { is_kept_from(line, flat) }
   }
 
+  claim every flat in line {
+    if is_inside(flat) {
+      any part in result { includes(part, flat) }
+    }
+  }
+
   var parts = List<List<Flat>>(), part = List<Flat>()
   for i, here in line {
+    invariant every flat in line[..i] {
+      if is_inside(flat) {
+        includes(part, flat) or any done in parts { includes(done, flat) }
+      }
+    }
+
     if i == 0 {
       if is_inside(here) { part.push(here) }
     } else if crop_step(line[i - 1], here) is some((start, end)) {
@@ -93,6 +109,8 @@ pub fn crop_loop(corners: [Flat]) -> List<Flat>? {
 
   var edge = List<Flat>(), hidden_sweep = 0.0, first_sweep = 0.0
   for i in 1..corners.size {
+    invariant every flat in edge { is_kept_from(corners, flat) }
+
     (from, to) = (corners[i - 1], corners[i])
     (start, end) = crop_step(from, to) else {
       hidden_sweep += sweep(from, to)

@@ -2,12 +2,12 @@
 // whole of a frame shows one instant.
 import ./camera
 import ./clock { Instant }
-import ./closeup { Script, Shot }
+import ./closeup { Script, Shot, glides }
 import ./closing
 import ./events { Event }
 import ./flipbook { Flipbook }
 import ./pacing { Reel, Seconds, shows_each }
-import ./routes { Routes }
+import ./routes { Route, Routes }
 import ./story { Story }
 import ./view { View }
 import ./zoom { Limit }
@@ -29,6 +29,56 @@ pub type Scene {
   claim every frame, view in @views {
     if frame >= @views.size - 50 { identical(view, @views[@views.size - 1]) }
   }
+  claim close_ups_lose_nothing(@views, @routes, @reel)
+
+// A close-up has her and the card in view, whichever are due to be drawn. One that ends the film
+// has every town too.
+spec fn close_ups_lose_nothing(views: [View], routes: Routes, reel: Reel) -> Bool {
+  views.size == reel.instants.size and every frame, view in views {
+    now = reel.instants[frame]
+    if view.is_close_up() {
+      holds(view, routes.her, now)
+        and holds(view, routes.carrier(now), now)
+        and if frame >= views.size - 50 {
+          every town in routes.her.waypoints + routes.card.waypoints {
+            view.has_in_view(town.point)
+          }
+        }
+    }
+  }
+}
+
+spec fn holds(view: View, route: Route, now: Instant) -> Bool {
+  if route.whereabouts(now) is :resting(_) | :heading_to(_) {
+    view.has_in_view(route.position(now))
+  }
+}
+
+// The shots are planned with room to spare, so only a bug could make this panic.
+fn check_close_ups(views: [View], routes: Routes, reel: Reel) {
+  require views.size == reel.instants.size
+  claim close_ups_lose_nothing(views, routes, reel)
+
+  towns = routes.her.waypoints + routes.card.waypoints
+  for frame, view in views {
+    if not view.is_close_up() { continue }
+    now = reel.instants[frame]
+    if is_lost(view, routes.her, now) or is_lost(view, routes.carrier(now), now) {
+      panic("a close-up has lost her or the card")
+    }
+
+    if frame >= views.size - 50 and towns.any(town => view.locate(town.point) is none) {
+      panic("the closing view has lost a town")
+    }
+  }
+}
+
+fn is_lost(view: View, route: Route, now: Instant) -> Bool {
+  claim result == not holds(view, route, now)
+
+  route.whereabouts(now) is :resting(_) | :heading_to(_)
+    and view.locate(route.position(now)) is none
+}
 
 pub fn Scene.new(take story: Story, seconds: Seconds?, limit: Limit = zoom.default_limit) -> Scene {
   claim if succeeds { identical(result.story, old story) }
@@ -39,12 +89,15 @@ pub fn Scene.new(take story: Story, seconds: Seconds?, limit: Limit = zoom.defau
   reel = pacing.pace(story.events, routes, seconds)
   views = shoot(story, routes, reel, limit)
     .map(shot => shot.aim.view(zoom.magnification_of(shot.level, limit)))
+  check_close_ups(views, routes, reel)
   book = Flipbook { frames: reel.instants.size }
   Scene { story, routes, reel, views, book }
 }
 
 pub fn shoot(story: Story, routes: Routes, reel: Reel, limit: Limit) -> List<Shot> {
+  require reel.instants.size >= 125
   claim result.size == reel.instants.size
+  claim glides(result, reel.instants.size - 125 + 16)
   claim every frame, shot in result {
     if frame >= result.size - 50 { identical(shot, result[result.size - 1]) }
   }
