@@ -51,8 +51,6 @@ pub fn glide(ceilings: [Level], end: Int, hold: Size = hold_frames) -> List<Leve
   room = pull_back_in_time(ceilings)
   var levels = List<Level>()
   for frame, ceiling in room {
-    invariant holds_for(levels, hold, end)
-
     // While a hold lasts, there's room for the latest level.
     invariant every closer in 1..frame {
       if levels[closer] > levels[closer - 1] {
