@@ -16,7 +16,7 @@ data Take {
   times: List<F64>,  // how many times it's magnified
 }
 
-fn Take.new(text: Str, limit: Limit, spare_seconds: u8?) -> Take {
+fn Take.new(text: Str, limit: Limit, spare_seconds: Int?) -> Take {
   story = Story(trip_of(text))
   routes = Routes(story)
   seconds = spare_seconds.map(spare => Seconds(story.events.size + 6 + spare))
@@ -173,7 +173,7 @@ test "close-ups keep every rule, on legs of any size and at any length" (
   spare: u8?,
 ) {
   set_time_limit(120s)
-  Take(ramble.text(), limit, spare.map(seconds => seconds / 8)).check()
+  Take(ramble.text(), limit, spare.map(seconds => Int(seconds) / 8)).check()
 }
 
 test "so they do at the closest, in the shortest film" (ramble: Ramble) {
@@ -183,7 +183,7 @@ test "so they do at the closest, in the shortest film" (ramble: Ramble) {
 
 test "and with poles, opposites, returns and ties" (plan: Plan, limit: Limit, spare: u8?) {
   set_time_limit(120s)
-  Take(plan.text(), limit, spare.map(seconds => seconds / 8)).check()
+  Take(plan.text(), limit, spare.map(seconds => Int(seconds) / 8)).check()
 }
 
 type SmallTour = Tour where it.stops <= 12 and it.reach <= 70
@@ -228,7 +228,7 @@ test "it closes in, holds and pulls back in time, though a long leg starts just 
   set_time_limit(120s)
   far = each("-40.4 176.3", "0 -78.5", "4 -3.7", "20 -3.7", "33 -3.7", "90 0")
   text = hasty_start.replace("FAR", far).replace("DAY", each("01", "02", "09", "30"))
-  Take(text, 30, u8(each(0..8))).check()
+  Take(text, 30, each(0..8)).check()
 }
 
 test "and though the map has to swing round a pole for that leg" {
@@ -244,7 +244,7 @@ test "so it does if the card is posted far away just four seconds after her firs
     .replace("FAR", "39.9 -4")
     .replace("01-DAY 02:00", "01-01 01:00")
     .replace("2027-02-01 00:00", "2027-01-01 01:01")
-  Take(text, 30, u8(each(0..10))).check()
+  Take(text, 30, each(0..10)).check()
 }
 
 const examples = embed "../examples/"
@@ -253,4 +253,9 @@ test "the examples keep every rule, with no jump at longitude 180 between the Sa
   set_time_limit(120s)
   (_, text) = each(examples)
   Take(text.utf8_lossy(), each(1, 2, 20, 30), each(none, 0, 40)).check()
+}
+
+test "so does a film of an hour, in which a hop of one minute takes thousands of frames" {
+  set_time_limit(120s)
+  Take(hasty_start.replace("FAR", "39 -3").replace("01-DAY 02:00", "01-31 23:59"), 30, 3588).check()
 }

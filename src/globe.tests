@@ -1,4 +1,4 @@
-import ./samples { Plan, Visit, date_line, trip_of }
+import ./samples { Plan, Ramble, Visit, date_line, trip_of }
 import ./story { Story }
 import ./viewer { quoted_after }
 
@@ -91,6 +91,11 @@ fn check_hops_are_seen(text: Str) {
 test "every hop, hers or the card's, is in view for at least half a second" (plan: Plan) {
   set_time_limit(120s)
   check_hops_are_seen(plan.text())
+}
+
+test "that holds as the map closes in and pulls back" (ramble: Ramble) {
+  set_time_limit(120s)
+  check_hops_are_seen(ramble.text())
 }
 
 test "that holds on opposite sides of the world, however the two overlap in time" {
