@@ -55,9 +55,11 @@ The owner has settled these:
   posted. Once she has the card, it travels with her, and the film goes on to the end of her trip.
 - "In view" means on the near side and inside the rim. Markers, dots, names and ripples are drawn
   only for places in view. They and the lines' widths aren't magnified.
-- The film opens on the whole globe, turning.
+- The film opens on the whole globe, turning, for at least 0.4 seconds.
 - Up to the last event, a close-up holds her and the card, whichever are drawn, and both ends of any
-  leg that either is traveling. When those don't fit, the whole globe shows.
+  leg that either is traveling. When those don't fit, the whole globe shows. So it does if they'd be
+  magnified less than 1.25 times, or for less than four seconds. A fifth of the radius is kept free
+  for the markers.
 - During a hop, the map is at least half as close as could hold all that for four seconds on either
   side, within `--zoom`. While neither travels, it's no closer than the shorter of the legs before and
   after allows.
@@ -65,16 +67,17 @@ The owner has settled these:
   moves at most 40 pixels. Until the closing view, it never pulls back within three seconds of closing
   in. All of this holds at any `--seconds`.
 - From twice magnified, a scale bar shows a round number of kilometers, true at the center to within
-  2%. A close-up isn't shaded like a ball.
+  2%. A close-up isn't shaded like a ball, and the shading fades for a fifth of a second on either side.
 - The whole globe settles where both are in view, when they're within a quarter of the way round.
   Farther apart, it favors whoever has an event within half a second, or else the one who is moving.
   If both are moving, it favors the one with the nearer event.
 - A trail shows its latest 16 legs, and their towns, until the closing view.
 - A name goes to the right of its dot, to the left, below or above, and is left out if none of those
-  is free. The latest towns choose first. A side with another dot in between is the last resort.
+  is free. The latest towns on each trail choose first. A side with another dot in between is the last
+  resort. Until the closing view, a marker may pass over a name.
 - The closing view begins just over half a second after the last event, at any `--seconds`. Both
   trails become whole, with a dot for each town. The card's has only the legs that it made by mail.
-  The globe turns smoothly, and stands still for the last two seconds.
+  The map glides there, and stands still for the last two seconds.
 - The closing view comes as close as it can with both whole trails in view, and room for the markers.
   A journey that's too wide for that ends on the whole globe, by the next two rules.
 - If some point is within 70 degrees of all the towns, the closing view shows them all, roughly
