@@ -55,7 +55,8 @@ The owner has settled these:
   posted. Once she has the card, it travels with her, and the film goes on to the end of her trip.
 - "In view" means on the near side and inside the rim. Markers, dots, names and ripples are drawn
   only for places in view. They and the lines' widths aren't magnified.
-- The film opens on the whole globe, turning, for at least 0.4 seconds.
+- The film opens on the whole globe, turning, for half a second. That shrinks to a sixth of a second if
+  the first hop couldn't otherwise be shown close enough.
 - Up to the last event, a close-up holds her and the card, whichever are drawn, and both ends of any
   leg that either is traveling. When those don't fit, the whole globe shows. So it does if they'd be
   magnified less than 1.25 times, or for less than four seconds. A fifth of the radius is kept free

@@ -28,6 +28,9 @@ pub const smoothing_frames = 14
 // The globe turns this far during the opening, in the direction that the Earth does.
 const opening_turn = 70.0
 
+// It turns less if it opens into a close-up, so as not to hold that back.
+const close_up_opening_turn = 35.0
+
 pub fn Aim.over(point: Point) -> Aim {
   Aim { north: sphere.degrees_north(point), east: sphere.degrees_east(point) }
 }
@@ -70,10 +73,11 @@ pub fn follow(whole_globe: [Aim], close_ups: Map<Int, Aim> = Map()) -> List<Aim>
     path.push(Aim { ..aim, east: aim.east + laps })
   }
 
+  turn = if close_ups.has(0) { close_up_opening_turn } else { opening_turn }
   List.filled_by(path.size, frame => {
     aim = smoothed(path, frame)
     opening_left = F64(max(opening_frames - frame, 0)) / F64(opening_frames)
-    Aim { ..aim, east: aim.east + opening_turn * opening_left.powi(2) }
+    Aim { ..aim, east: aim.east + turn * opening_left.powi(2) }
   })
 }
 

@@ -18,9 +18,10 @@ pub spec fn glides(shots: [Shot], end: Int) -> Bool {
 pub const marker_room = 0.8
 const max_pan = 0.138  // This is 39 pixels a frame.
 
-// The film opens on the whole globe for at least this long. Any longer, and there may not be time
-// to close in on a first hop, hold it and pull back for the next.
-const whole_opening_frames = 10
+// The film opens on the whole globe for half a second. That's cut short if there wouldn't be time
+// to close in on the first hop, hold it and pull back for the next.
+const whole_opening_frames = 13
+const hurried_opening_frames = 4
 
 // A hop is shown at least this share as close as all that's within four seconds allows. It's a
 // little over half, since a middle is only found roughly.
@@ -157,7 +158,7 @@ pub fn Script.shots(self, whole_globe: [Aim]) -> List<Shot> {
   var ceilings = List.filled(frames, Level(0)), targets = Map<Int, Aim>()
   for run in runs(frames, frame => zoom.magnification_of(best[frame], @limit) >= min_worthwhile) {
     if min(run.end, @last_cue) - run.start < nearby_frames { continue }
-    for frame in max(run.start, whole_opening_frames)..run.end { ceilings[frame] = best[frame] }
+    for frame in run.start..run.end { ceilings[frame] = best[frame] }
 
     // These keep far enough inside the run that no frame outside it is turned. The last event's is
     // kept to the end, so that the map is at rest when the closing view starts.
@@ -167,7 +168,7 @@ pub fn Script.shots(self, whole_globe: [Aim]) -> List<Shot> {
   }
 
   aims = camera.follow(whole_globe, targets)
-  levels = zoom.plan(@floors(), @made_safe(ceilings, aims), @chase_frames)
+  levels = @plan(@made_safe(ceilings, aims))
   List.filled_by(frames, frame => Shot { aim: aims[frame], level: levels[frame] })
 }
 
@@ -178,6 +179,17 @@ pub fn Script.restrain(self, shots: [Shot]) -> List<Shot> {
   safe = @made_safe(shots.map(shot => shot.level), shots.map(shot => shot.aim))
   levels = zoom.glide(safe, @chase_frames)
   List.filled_by(shots.size, frame => Shot { ..shots[frame], level: levels[frame] })
+}
+
+fn Script.plan(self, ceilings: [Level]) -> List<Level> {
+  floors = @floors()
+  levels = zoom.plan(floors, after_opening(ceilings, whole_opening_frames), @chase_frames)
+  if runs(nearby_frames, frame => levels[frame] < floors[frame]).is_empty() { return levels }
+  zoom.plan(floors, after_opening(ceilings, hurried_opening_frames), @chase_frames)
+}
+
+fn after_opening(ceilings: [Level], frames: Int) -> List<Level> {
+  List.filled(frames, Level(0)) + ceilings[frames..]
 }
 
 fn Script.floors(self) -> List<Level> {

@@ -93,7 +93,7 @@ fn Take.pixels_off(self, frame: Int, point: Point) -> F64 {
 }
 
 fn Take.check_glides(self) {
-  expect @times[..10].all(times => times == 1) and @aims[0].east != @aims[1].east
+  expect @times[..4].all(times => times == 1) and @aims[0].east != @aims[1].east
   expect @times.all(times => 1 <= times <= F64(@limit))
   var closed_in = -1000
   for frame in 1..@times.size {
@@ -231,12 +231,28 @@ test "it closes in, holds and pulls back in time, though a long leg starts just 
   Take(text, 30, each(0..8)).check()
 }
 
-test "and though the map has to swing round a pole for that leg" {
+test "the opening turn doesn't hold that back" {
+  Take(Ramble { start: Spot { north: 0, east: 179 }, stops: 4, seed: 575832 }.text(), 30, 1).check()
+}
+
+test "nor does a swing round a pole for the long leg" {
   Take(Ramble { start: Spot { north: 89, east: 179 }, stops: 5, seed: 207057 }.text(), 30, 1)
     .check()
 }
 
-test "so it does if the card is posted far away just four seconds after her first hop starts" {
+test "nor does a long leg right over the pole" {
+  text = hasty_start.replace("40.4 -3.7", "60 10").replace("39.9 -4", "60 10")
+  Take(text.replace("FAR", "48 -170").replace("DAY", each("02", "09", "30")), 30, each(0..8))
+    .check()
+}
+
+test "when there's no hurry, the whole globe shows for the first half second" {
+  opening = Take(hasty_start.replace("FAR", "39 -3").replace("DAY", "09"), each(2, 20, 30), none)
+  expect opening.times[..13].all(times => times == 1)
+    and opening.times[51] >= F64(opening.limit) / 2
+}
+
+test "there's time too if the card is posted far away just four seconds after her first hop starts" {
   set_time_limit(120s)
   text = hasty_start
     .replace("39.9 -4", each("-40.4 176.3", "0 -78.5", "4 -3.7", "33 -3.7"))
