@@ -1,12 +1,10 @@
 # Notes
 
 ## Open questions about the spec
-- **Is "half as close … within the limit" half of the limit, for a very short hop?** It's taken to be:
-  10 times, by default. The map goes on to the limit itself wherever it has the time.
-- **May the map close in within three seconds after it has pulled back?** It may. The three seconds
-  are counted from closing in to pulling back.
-- **Is any magnification at all a close-up?** It's taken to be, so even 1.1 times isn't shaded, though
-  it has no scale bar. examples/overland.txt ends like that.
+- **What becomes of a card if she leaves while it's waiting for the counter to open?** It's taken to
+  wait until the counter opens, as the log has said it would. Then it misses her, and goes on or is
+  unclaimed, unless she is back in that place. So even a card that came early can be "late", counted
+  from her leaving to the opening. It could instead go on in the minute that she leaves.
 
 The owner has settled these:
 - A card that gets to a stop before she does waits there for her.
@@ -21,6 +19,11 @@ The owner has settled these:
   no new limit.
 - The shell's `>` and `>>`, and another program that saves during the final write, are outside rule 8.
 - No name may cover a dot, even if that leaves more names out.
+- For a very short hop, "half as close … within the limit" is half of the limit. The map goes on to
+  the limit itself wherever it has the time.
+- The map may close in soon after it has pulled back. The three seconds are counted from closing in to
+  pulling back.
+- Any magnification at all is a close-up, so even 1.1 times isn't shaded.
 
 ## Rules that must always hold
 1. Events appear in true time order, even across the date line, and none is left out.
@@ -36,15 +39,18 @@ The owner has settled these:
 10. A close-up never loses her or the card: whichever is due to be drawn is in view.
 11. All of a frame's map has one scale, and the scale bar tells the truth about it.
 12. No name covers a dot or another name. In the last two seconds, none lies under a marker.
+13. She never gets the card at a counter that's shut.
+14. A stop with no `open` line never shuts, so opening hours change nothing in the film or the log of an
+    itinerary that has none.
 
 ## Other rules that a user would notice
 - Two stops are the same place if their coordinates agree to a millionth of a degree. Names don't count.
-- If the card lands in a place that she has come back to, she gets it there. If she isn't back yet, it's
-  forwarded as usual.
+- If the card lands in a place that she has come back to, she gets it there, by the hours and the offset
+  of the stop that it was sent to. If she isn't back yet, it's forwarded at once, even from a shut counter.
 - The card can't be delivered while it's in the mail, even if she is in the town where it was posted.
 - Within one minute, she arrives first, then the card's events happen, and then she leaves.
-- Dates are Gregorian, in the years 0 to 9999. A card that would still be in the mail after that is
-  reported as a mistake.
+- Dates are Gregorian, in the years 0 to 9999. A card that would still be in the mail after that, or
+  behind a shut counter, is reported as a mistake.
 - `--out` also refuses a file that it can't read, unless it's empty, since that may be an itinerary.
   Nor can it be the pipe or device that's named as the input. A run that fails leaves the old file as
   it was.
