@@ -3,8 +3,16 @@ import ./clock { Instant }
 import ./itinerary { Itinerary }
 import ./places { Place }
 
-// The card lands at stop i at `landings[i]`. It ends up at the last stop that it lands at.
-pub data Chase { landings: List<Instant>, delivered: Instant? } where landings.size > 0
+// The card lands at a stop, and lies there until it's delivered, forwarded or given up.
+pub data Landing { at: Instant, held_until: Instant }
+
+// `landings[i]` is at stop i. The card ends up at the last stop that it lands at.
+pub data Chase { landings: List<Landing>, is_delivered: Bool } where landings.size > 0
+
+// Returns when she gets the card, if she ever does.
+pub fn Chase.delivered(self) -> Instant? {
+  if @is_delivered { @landings[@landings.size - 1].held_until } else { none }
+}
 
 // The card would still be in the mail when the calendar runs out.
 pub data PastCalendar {}
@@ -22,35 +30,41 @@ spec fn is_missed(trip: Itinerary, i: Int, instant: Int) -> Bool {
     and not is_there(trip, trip.stops[i].place, instant)
 }
 
-// The card takes just the mailing delay to reach each stop in turn, and is never held on the way.
-spec fn follows_the_mail(trip: Itinerary, landings: [Instant]) -> Bool {
+// The card takes just the mailing delay to reach each stop in turn.
+spec fn follows_the_mail(trip: Itinerary, landings: [Landing]) -> Bool {
   landings.size <= trip.stops.size and every i in 0..landings.size {
-    landings[i]
-      == trip.stops[i].mail + if i == 0 { trip.postcard.posted.instant } else { landings[i - 1] }
+    sent = if i == 0 { trip.postcard.posted.instant } else { landings[i - 1].held_until }
+    landings[i].at == sent + trip.stops[i].mail
   }
 }
 
 // This is how the card has to chase her on this trip.
 pub spec fn is_chase_of(chase: Chase, trip: Itinerary) -> Bool {
   follows_the_mail(trip, chase.landings)
+    and (every i, landing in chase.landings { is_held_rightly(trip, i, landing) })
     and is_only_forwarded_if_missed(trip, chase.landings)
     and ends_rightly(trip, chase)
 }
 
-spec fn is_only_forwarded_if_missed(trip: Itinerary, landings: [Instant]) -> Bool {
-  every i in 0..landings.size - 1 { is_missed(trip, i, landings[i]) }
+// A card that's early waits for her, and no other is held.
+spec fn is_held_rightly(trip: Itinerary, i: Int, landing: Landing) -> Bool {
+  stop = trip.stops.get(i) else return false
+  landing.held_until == max(landing.at, stop.arrive.instant)
 }
 
-// She gets the card as it lands, or else as she arrives, and never where she isn't. It's given up
-// only once it has missed her at every stop.
+spec fn is_only_forwarded_if_missed(trip: Itinerary, landings: [Landing]) -> Bool {
+  every i in 0..landings.size - 1 { is_missed(trip, i, landings[i].held_until) }
+}
+
+// She never gets the card where she isn't. It's given up only once it has missed her at every stop.
 spec fn ends_rightly(trip: Itinerary, chase: Chase) -> Bool {
   last = chase.landings.size - 1
-  landed = chase.landings[last]
+  ended = chase.landings[last].held_until
   stop = trip.stops.get(last) else return false
-  if chase.delivered is some(instant) {
-    instant == max(landed, stop.arrive.instant) and is_there(trip, stop.place, instant)
+  if chase.is_delivered {
+    is_there(trip, stop.place, ended)
   } else {
-    last == trip.stops.size - 1 and is_missed(trip, last, landed)
+    last == trip.stops.size - 1 and is_missed(trip, last, ended)
   }
 }
 
@@ -58,25 +72,25 @@ pub fn follow_card(trip: Itinerary) -> Chase {
   claim if succeeds { is_chase_of(result, trip) }
 
   // It's never delivered before it lands, or where she isn't.
-  claim if succeeds and result.delivered is some(instant) {
+  claim if succeeds and result.delivered() is some(instant) {
     last = result.landings.size - 1
-    result.landings[last] <= instant and is_there(trip, trip.stops[last].place, instant)
+    result.landings[last].at <= instant and is_there(trip, trip.stops[last].place, instant)
   }
 
   claim if fails {
     trip.postcard.posted.instant + trip.stops.sum(stop => stop.mail) > clock.last_instant
   }
 
-  var landings = List<Instant>(), sent = trip.postcard.posted.instant
+  var landings = List<Landing>(), sent = trip.postcard.posted.instant
   for stop in trip.stops {
     landed = Instant.of(sent + stop.mail) else fail PastCalendar {}
-    landings.push(landed)
-    if landed < stop.arrive.instant { return Chase { landings, delivered: stop.arrive.instant } }
-    if is_she_at(trip, stop.place, landed) { return Chase { landings, delivered: landed } }
-    sent = landed
+    held_until = max(landed, stop.arrive.instant)
+    landings.push(Landing { at: landed, held_until })
+    if is_she_at(trip, stop.place, held_until) { return Chase { landings, is_delivered: true } }
+    sent = held_until
   }
 
-  Chase { landings, delivered: none }
+  Chase { landings, is_delivered: false }
 }
 
 fn is_she_at(trip: Itinerary, place: Place, instant: Instant) -> Bool {

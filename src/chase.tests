@@ -2,8 +2,8 @@ import ./samples { Plan, Town, date_line, plan_start, trip_of }
 
 fn outcome(text: Str) -> Text {
   chase = follow_card(trip_of(text))
-  landings = chase.landings.map(instant => clock.utc_text(instant)).join(", ")
-  "{landings} -> {chase.delivered.map(instant => clock.utc_text(instant)) else "never"}"
+  landings = chase.landings.map(landing => clock.utc_text(landing.at)).join(", ")
+  "{landings} -> {chase.delivered().map(instant => clock.utc_text(instant)) else "never"}"
 }
 
 test "a card that misses her is forwarded" {
@@ -36,34 +36,38 @@ test "a delay that outlasts the calendar matters only if the card has to take it
   expect outcome(slow.replace("4d", "1d")) == "2027-03-07 22:00 -> 2027-03-07 22:00"
 }
 
-// Plays the plan an hour at a time, with a diary of where she is, and looks for the two together.
+// Where she is in each hour, where she is after those, and the last hour of each visit.
+data Diary { towns: List<Town?>, afterward: Town?, last_hours: List<Int> }
+
+fn Diary.new(plan: Plan) -> Diary {
+  var towns: List<Town?> = [none], last_hours = List<Int>()
+  for visit in plan.visits() {
+    for _ in 0..visit.travel { towns.push(none) }
+    for _ in 0..=visit.stay { towns.push(visit.town) }
+    last_hours.push(towns.size - 1)
+  }
+
+  Diary { towns, afterward: if plan.stays_on { towns[towns.size - 1] } else { none }, last_hours }
+}
+
+fn Diary.town_at(self, hour: Int) -> Town? {
+  if hour < @towns.size { @towns[hour] } else { @afterward }
+}
+
+// Plays the plan an hour at a time, and looks for her and the card together.
 fn play(plan: Plan) -> Chase {
-  visits = plan.visits()
-  var diary: List<Town?> = [none], last_hours = List<Int>()
-  for visit in visits {
-    for _ in 0..visit.travel { diary.push(none) }
-    for _ in 0..=visit.stay { diary.push(visit.town) }
-    last_hours.push(diary.size - 1)
+  diary = Diary(plan)
+  var landings = List<Landing>(), hour: Int = plan.posted
+  for address, visit in plan.visits() {
+    hour += visit.mail * 2 + 1
+    landed = plan_start + hour * 3600
+    while diary.town_at(hour) != visit.town and hour < diary.last_hours[address] { hour += 1 }
+
+    landings.push(Landing { at: landed, held_until: plan_start + hour * 3600 })
+    if diary.town_at(hour) == visit.town { return Chase { landings, is_delivered: true } }
   }
 
-  afterward: Town? = if plan.stays_on { visits[visits.size - 1].town } else { none }
-  var landings = List<Instant>(), address = 0, hour = plan.posted + visits[0].mail * 2 + 1
-  landings.push(plan_start + hour * 3600)
-  loop {
-    her_town = if hour < diary.size { diary[hour] } else { afterward }
-    if her_town == visits[address].town {
-      return Chase { landings, delivered: plan_start + hour * 3600 }
-    }
-
-    if hour < last_hours[address] {
-      hour += 1
-    } else {
-      address += 1
-      if address == visits.size { return Chase { landings, delivered: none } }
-      hour += visits[address].mail * 2 + 1
-      landings.push(plan_start + hour * 3600)
-    }
-  }
+  Chase { landings, is_delivered: false }
 }
 
 test "the chase matches one played hour by hour" (plan: Plan) {

@@ -35,11 +35,11 @@ fn Take.new(text: Str, limit: Limit, spare_seconds: Int?) -> Take {
 fn legs_of(story: Story) -> List<Leg> {
   var legs = List<Leg>()
   var from = story.trip.postcard.place, start = story.trip.postcard.posted.instant
-  for i, end in story.chase.landings {
+  for i, landing in story.chase.landings {
     to = story.trip.stops[i].place
-    legs.push(Leg { from: from.point(), to: to.point(), start, end })
+    legs.push(Leg { from: from.point(), to: to.point(), start, end: landing.at })
     from = to
-    start = end
+    start = landing.held_until
   }
 
   for i, stop in story.trip.stops[1..] {
@@ -65,7 +65,7 @@ fn due(story: Story, legs: [Leg], now: Int) -> List<Point> {
   mailed = legs[..story.chase.landings.size]
   points.append(mailed.filter(leg => leg.start == now).map(leg => leg.from))
   last = mailed[mailed.size - 1]
-  if last.end <= now <= (story.chase.delivered else now) { points.push(last.to) }
+  if last.end <= now <= (story.chase.delivered() else now) { points.push(last.to) }
   points
 }
 

@@ -23,11 +23,12 @@ pub spec fn happens(event: Event, trip: Itinerary, chase: Chase) -> Bool {
   match event.what {
     :arrives(_) | :leaves(_) => happens_to_her(event, trip.stops)
     :posted => event.at == trip.postcard.posted.instant
-    :forwarded(i) => i < last and event.at == chase.landings[i]
     :waits(i) =>
-      i == last and event.at == chase.landings[i] and chase.delivered is some(at) and at != event.at
-    :delivered(i) => i == last and chase.delivered == event.at
-    :unclaimed(i) => i == last and event.at == chase.landings[i] and chase.delivered is none
+      i <= last and event.at == chase.landings[i].at and event.at != chase.landings[i].held_until
+    :forwarded(i) => i < last and event.at == chase.landings[i].held_until
+    :delivered(i) => i == last and event.at == chase.landings[i].held_until and chase.is_delivered
+    :unclaimed(i) =>
+      i == last and event.at == chase.landings[i].held_until and not chase.is_delivered
   }
 }
 
@@ -101,25 +102,26 @@ fn card_events(trip: Itinerary, chase: Chase) -> List<Event> {
   }
 
   var events: List<Event> = [Event { at: trip.postcard.posted.instant, what: :posted }]
-  last = chase.landings.size - 1
-  for i in 0..last {
+  for i, landing in chase.landings {
     invariant every event: Event {
       events.count_of(event) == once_if(
-        happens(event, trip, chase)
-          and (event.what is :posted or (event.what is :forwarded(stop) and stop < i))
+        happens(event, trip, chase) and match event.what {
+          :arrives(_) | :leaves(_) => false
+          :posted => true
+          :waits(stop) | :forwarded(stop) | :delivered(stop) | :unclaimed(stop) => stop < i
+        }
       )
     }
 
-    events.push(Event { at: chase.landings[i], what: :forwarded(i) })
-  }
-
-  landed = chase.landings[last]
-  if chase.delivered is some(at) {
-    if at != landed { events.push(Event { at: landed, what: :waits(last) }) }
-    events.push(Event { at, what: :delivered(last) })
-  } else {
-    events.push(Event { at: landed, what: :unclaimed(last) })
+    if landing.held_until != landing.at { events.push(Event { at: landing.at, what: :waits(i) }) }
+    events.push(Event { at: landing.held_until, what: outcome(chase, i) })
   }
 
   events
+}
+
+// Returns what becomes of the card at this stop.
+fn outcome(chase: Chase, stop: Size) -> Happening {
+  if stop < chase.landings.size - 1 { return :forwarded(stop) }
+  if chase.is_delivered { :delivered(stop) } else { :unclaimed(stop) }
 }

@@ -162,7 +162,7 @@ fn traveler(scene: Scene, frame: Int) -> List<Sprite> {
 
 fn card(scene: Scene, frame: Int) -> List<Sprite> {
   require 0 <= frame < scene.book.frames
-  claim if scene.story.chase.delivered is some(at) and at <= scene.now(frame) {
+  claim if scene.story.chase.delivered() is some(at) and at <= scene.now(frame) {
     marks(result, scene, frame, scene.routes.her)
   } else {
     marks(result, scene, frame, scene.routes.card)

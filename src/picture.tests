@@ -33,9 +33,14 @@ fn card_halts(story: Story) -> List<Halt> {
   card = story.trip.postcard
   posted = card.posted.instant
   var halts: List<Halt> = [Halt { name: card.name, place: card.place, from: posted, until: posted }]
-  for i, landed in story.chase.landings {
+  for i, landing in story.chase.landings {
     stop = story.trip.stops[i]
-    halts.push(Halt { name: stop.name, place: stop.place, from: landed, until: landed })
+    halts.push(Halt {
+      name: stop.name,
+      place: stop.place,
+      from: landing.at,
+      until: landing.held_until,
+    })
   }
 
   halts[halts.size - 1].until = forever_after
@@ -109,7 +114,7 @@ fn Film.check_journeys(self, frame: Int) {
   expect atlas.flaw_in_lines(still.lines["card-trail"], card.trail) is none
 
   expect atlas.flaw_in_markers(still.positions("'#traveler'"), her.marker) is none
-  if @scene.story.chase.delivered is some(delivered) and delivered <= now {
+  if @scene.story.chase.delivered() is some(delivered) and delivered <= now {
     expect still.positions("'#card-in-hand'") == still.positions("'#traveler'")
     expect still.positions("'#card'").is_empty()
   } else {

@@ -31,7 +31,8 @@ spec fn Route.is_hers(self, stops: [Stop]) -> Bool {
   }
 }
 
-// It has the posting and then each landing. The card leaves each at once, but stays at the last.
+// It has the posting and then each landing. The card leaves each when it's no longer held, but
+// stays at the last.
 spec fn Route.is_the_cards(self, story: Story) -> Bool {
   postcard = story.trip.postcard
   stops = story.trip.stops
@@ -39,11 +40,12 @@ spec fn Route.is_the_cards(self, story: Story) -> Bool {
   @waypoints.size == landings.size + 1
     and @waypoints[0].stands_for(postcard.name, postcard.place)
     and @waypoints[0].arrive == postcard.posted.instant
+    and @waypoints[0].leave == postcard.posted.instant
     and @waypoints[landings.size].leave is none
-    and every i, landed in landings {
-      @waypoints[i].leave == @waypoints[i].arrive
-        and @waypoints[i + 1].stands_for(stops[i].name, stops[i].place)
-        and @waypoints[i + 1].arrive == landed
+    and every i, landing in landings {
+      @waypoints[i + 1].stands_for(stops[i].name, stops[i].place)
+        and @waypoints[i + 1].arrive == landing.at
+        and if i + 1 < landings.size { @waypoints[i + 1].leave == landing.held_until }
     }
 }
 
@@ -78,10 +80,15 @@ fn card_route(story: Story) -> Route {
     Waypoint { name: postcard.name, point: postcard.place.point(), arrive: posted, leave: posted },
   ]
 
-  for i, landed in story.chase.landings {
+  for i, landing in story.chase.landings {
     stop = story.trip.stops[i]
-    leave: Instant? = if i + 1 < story.chase.landings.size { landed } else { none }
-    waypoints.push(Waypoint { name: stop.name, point: stop.place.point(), arrive: landed, leave })
+    leave: Instant? = if i + 1 < story.chase.landings.size { landing.held_until } else { none }
+    waypoints.push(Waypoint {
+      name: stop.name,
+      point: stop.place.point(),
+      arrive: landing.at,
+      leave,
+    })
   }
 
   Route { waypoints }
@@ -147,13 +154,13 @@ pub data Routes { her: Route, card: Route, delivered: Instant? }
 pub spec fn Routes.follow(self, story: Story) -> Bool {
   @her.is_hers(story.trip.stops)
     and @card.is_the_cards(story)
-    and @delivered == story.chase.delivered
+    and @delivered == story.chase.delivered()
 }
 
 pub fn Routes.new(story: Story) -> Routes {
   claim result.follow(story)
 
-  Routes { her: her_route(story), card: card_route(story), delivered: story.chase.delivered }
+  Routes { her: her_route(story), card: card_route(story), delivered: story.chase.delivered() }
 }
 
 pub fn Routes.has_card(self, now: Instant) -> Bool { @delivered is some(at) and at <= now }
@@ -188,20 +195,20 @@ pub proof fn the_card_is_where_the_chase_says(routes: Routes, story: Story, i: S
   spec landings = story.chase.landings
   spec here = routes.card.position(now)
   spec from = if i == 0 { trip.postcard.place } else { trip.stops[i - 1].place }
-  spec sent = if i == 0 { trip.postcard.posted.instant } else { landings[i - 1] }
+  spec sent = if i == 0 { trip.postcard.posted.instant } else { landings[i - 1].held_until }
   claim if now == sent { identical(here, from.point()) }
-  claim if sent < now < landings[i] {
-    identical(here, on_the_way(from, trip.stops[i].place, sent, landings[i], now))
+  claim if sent < now < landings[i].at {
+    identical(here, on_the_way(from, trip.stops[i].place, sent, landings[i].at, now))
   }
 
-  claim if i == landings.size - 1 and landings[i] <= now {
+  claim if landings[i].at <= now and (now <= landings[i].held_until or i == landings.size - 1) {
     identical(here, trip.stops[i].place.point())
   }
 }
 
 // The card doesn't jump across the map as she gets it.
 pub proof fn they_meet_at_the_delivery(routes: Routes, story: Story, now: Instant) {
-  require routes.follow(story), story.chase.delivered == now
+  require routes.follow(story), story.chase.delivered() == now
 
   claim routes.her.whereabouts(now) is :resting(_) and routes.card.whereabouts(now) is :resting(_)
   claim identical(routes.her.position(now), routes.card.position(now))

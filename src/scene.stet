@@ -139,9 +139,12 @@ pub proof fn both_have_arrived(scene: Scene, frame: Int) {
   prove story.events.has(Event { at: story.trip.stops[hers].arrive.instant, what: :arrives(hers) })
 
   cards = story.chase.landings.size - 1
-  if story.chase.delivered is some(at) {
+  if story.chase.delivered() is some(at) {
     prove story.events.has(Event { at, what: :delivered(cards) })
   } else {
-    prove story.events.has(Event { at: story.chase.landings[cards], what: :unclaimed(cards) })
+    prove story.events.has(Event {
+      at: story.chase.landings[cards].held_until,
+      what: :unclaimed(cards),
+    })
   }
 }

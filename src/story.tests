@@ -39,7 +39,7 @@ test "each caption names the right towns and the right length of time" (plan: Pl
         (stops[i].name, "{clock.span_text(event.at - last_left[stops[i].name])} late, {next}")
       }
       :waits(i) => {
-        delivered = story.chase.delivered else panic("a card that waits is delivered")
+        delivered = story.chase.delivered() else panic("a card that waits is delivered")
         (stops[i].name, "{clock.span_text(delivered - event.at)} early")
       }
       :delivered(i) =>
