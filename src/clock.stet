@@ -41,7 +41,7 @@ pub fn parse_local_time(text: Str) -> LocalTime? {
   }
 }
 
-fn parse_hours_and_minutes(text: Str) -> time.TimeOfDay? {
+pub fn parse_hours_and_minutes(text: Str) -> time.TimeOfDay? {
   if text.size == "HH:MM".size { time.TimeOfDay.parse(text) } else { none }
 }
 
