@@ -1,6 +1,6 @@
 // Works out each forwarding of the card, and whether it ever reaches her.
 import ./clock { Instant }
-import ./itinerary { Itinerary }
+import ./itinerary { Itinerary, Stop }
 import ./places { Place }
 
 // The card lands at a stop, and lies there until it's delivered, forwarded or given up.
@@ -14,7 +14,7 @@ pub fn Chase.delivered(self) -> Instant? {
   if @is_delivered { @landings[@landings.size - 1].held_until } else { none }
 }
 
-// The card would still be in the mail when the calendar runs out.
+// The card would still be in the mail, or behind a shut counter, when the calendar runs out.
 pub data PastCalendar {}
 
 // She is at this place at this instant, on any of her visits to it.
@@ -46,10 +46,18 @@ pub spec fn is_chase_of(chase: Chase, trip: Itinerary) -> Bool {
     and ends_rightly(trip, chase)
 }
 
-// A card that's early waits for her, and no other is held.
+// A card that's early waits for her. Once they're both there, it waits just until the counter is
+// open. One that lands after she has left isn't held at all.
 spec fn is_held_rightly(trip: Itinerary, i: Int, landing: Landing) -> Bool {
   stop = trip.stops.get(i) else return false
-  landing.held_until == max(landing.at, stop.arrive.instant)
+  if is_missed(trip, i, landing.at) { return landing.held_until == landing.at }
+  is_first_opening(stop, max(landing.at, stop.arrive.instant), landing.held_until)
+}
+
+spec fn is_first_opening(stop: Stop, from: Int, opening: Int) -> Bool {
+  from <= opening
+    and stop.is_open(opening)
+    and every instant in from..opening { not stop.is_open(instant) }
 }
 
 spec fn is_only_forwarded_if_missed(trip: Itinerary, landings: [Landing]) -> Bool {
@@ -68,29 +76,48 @@ spec fn ends_rightly(trip: Itinerary, chase: Chase) -> Bool {
   }
 }
 
+// All of the mail, and a day at each counter that shuts.
+spec fn slowest_chase(stops: [Stop]) -> Int {
+  stops.sum(stop => stop.mail + if stop.open is none { 0 } else { 86_400 })
+}
+
+// That would run past the year 9999, from the posting or from her arrival at such a counter.
+pub spec fn may_outlast_calendar(trip: Itinerary) -> Bool {
+  latest_start = clock.last_instant - slowest_chase(trip.stops)
+  trip.postcard.posted.instant > latest_start
+    or any stop in trip.stops { stop.open is not none and stop.arrive.instant > latest_start }
+}
+
 pub fn follow_card(trip: Itinerary) -> Chase {
   claim if succeeds { is_chase_of(result, trip) }
 
-  // It's never delivered before it lands, or where she isn't.
+  // It's never delivered before it lands, where she isn't, or at a counter that's shut.
   claim if succeeds and result.delivered() is some(instant) {
     last = result.landings.size - 1
-    result.landings[last].at <= instant and is_there(trip, trip.stops[last].place, instant)
+    result.landings[last].at <= instant
+      and is_there(trip, trip.stops[last].place, instant)
+      and trip.stops[last].is_open(instant)
   }
 
-  claim if fails {
-    trip.postcard.posted.instant + trip.stops.sum(stop => stop.mail) > clock.last_instant
-  }
+  claim if fails { may_outlast_calendar(trip) }
 
   var landings = List<Landing>(), sent = trip.postcard.posted.instant
   for stop in trip.stops {
     landed = Instant.of(sent + stop.mail) else fail PastCalendar {}
-    held_until = max(landed, stop.arrive.instant)
+    held_until = end_of_wait(trip, stop, landed)
     landings.push(Landing { at: landed, held_until })
     if is_she_at(trip, stop.place, held_until) { return Chase { landings, is_delivered: true } }
     sent = held_until
   }
 
   Chase { landings, is_delivered: false }
+}
+
+// Mail is sorted at all hours, so a shut counter only holds a card that she would otherwise get.
+fn end_of_wait(trip: Itinerary, stop: Stop, landed: Instant) -> Instant {
+  due = max(landed, stop.arrive.instant)
+  if not is_she_at(trip, stop.place, due) { return due }
+  Instant.of(due + stop.wait_for_counter(due)) else fail PastCalendar {}
 }
 
 fn is_she_at(trip: Itinerary, place: Place, instant: Instant) -> Bool {

@@ -1,4 +1,4 @@
-import ./samples { Plan, Town, date_line, plan_start, trip_of }
+import ./samples { Plan, Town, date_line, plan_start, rome, then_naples, trip_of }
 
 fn outcome(text: Str) -> Text {
   chase = follow_card(trip_of(text))
@@ -34,6 +34,44 @@ test "a delay that outlasts the calendar matters only if the card has to take it
   slow = date_line.replace("5d", "3000000d")
   expect outcome(slow) fails PastCalendar {}
   expect outcome(slow.replace("4d", "1d")) == "2027-03-07 22:00 -> 2027-03-07 22:00"
+}
+
+test "she gets the card if the counter opens in the minute she leaves, but not in the next" {
+  expect outcome(rome.replace("05-10 09:00", "05-07 09:00"))
+    == "2027-05-06 16:30 -> 2027-05-07 07:00"
+  expect outcome(rome.replace("05-10 09:00", "05-07 08:59")) == "2027-05-06 16:30 -> never"
+}
+
+test "the hours are read at the offset of her arrival, and not of her leaving" {
+  expect outcome(rome.replace("09:00 +02:00", "09:00 +00:00")) == outcome(rome)
+  expect outcome(rome.replace("12:00 +02:00", "12:00 +00:00"))
+    == "2027-05-06 16:30 -> 2027-05-06 16:30"
+}
+
+test "if she has come back, the hours that count are those of the stop that the card was sent to" {
+  away = rome.replace("05-10", "05-03")
+  back = "\nstop Rome\nat 41.90 12.50\nmail 1d\narrive 2027-05-05 12:00 +00:00\n"
+  expect outcome(away + back + each("", "open 06:00 22:00")) == outcome(rome)
+  expect outcome(away.replace("open", "#") + back + "open 09:00 10:00")
+    == "2027-05-06 16:30 -> 2027-05-06 16:30"
+}
+
+test "if she is back when the counter opens, she gets a card that waited, but not one that went on" {
+  back = "\nstop Rome\nat 41.90 12.50\nmail 1d\narrive 2027-05-07 09:00 +02:00\n"
+  expect outcome(rome.replace("05-10 09:00", "05-06 18:30") + back) == outcome(rome)
+  expect outcome(rome.replace("05-10 09:00", "05-06 18:29") + back)
+    == "2027-05-06 16:30, 2027-05-07 16:30 -> 2027-05-07 16:30"
+}
+
+test "a card can wait at one counter after another" {
+  expect outcome(rome.replace("05-10 09:00", "05-07 08:00") + then_naples + "open 14:00 15:00")
+    == "2027-05-06 16:30, 2027-05-08 07:00 -> 2027-05-08 12:00"
+}
+
+test "a counter that doesn't open until after the calendar is a mistake" {
+  last_day = rome.replace("leave", "#").replace("2027-05-01", "9999-12-31")
+  expect outcome(last_day.replace("12:00", "17:00")) == "2027-05-06 16:30 -> 9999-12-31 15:00"
+  expect outcome(last_day.replace("12:00", "17:01")) fails PastCalendar {}
 }
 
 // Where she is in each hour, where she is after those, and the last hour of each visit.

@@ -39,3 +39,7 @@ test "the wait is what someone who watched the local clock would count" (
   while not (opens <= wall_clock(start + offset * minute + waited) <= closes) { waited += minute }
   expect hours.wait_from(start, offset) == waited
 }
+
+test "the local clock may show a day before the calendar starts" {
+  expect OpeningHours { first: 1, last: 785 }.wait_from(-62_167_172_820, -1428) == 0
+}

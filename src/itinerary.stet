@@ -1,5 +1,6 @@
 // What the writer tells us: where the card was posted, and where she was when.
 import ./clock { Delay, Instant, LocalTime }
+import ./counter { OpeningHours }
 import ./places { Place }
 
 // Everything is worked out from `instant`. `local` is only for showing.
@@ -20,7 +21,8 @@ pub data Stop {
   place: Place,
   mail: Delay,  // How long mail takes to get here from the previous stop, or from the sender.
   arrive: Time,
-  leave: Time?,  // This is none if she stays for good.
+  leave: Time?,         // This is none if she stays for good.
+  open: OpeningHours?,  // This is none if the counter never shuts.
 }
 
 pub data Itinerary { title: Text, postcard: Postcard, stops: List<Stop> }
@@ -35,4 +37,14 @@ pub fn Stop.is_left_before(self, instant: Instant) -> Bool {
 // She is here at this instant. A stay includes its first moment and its last.
 pub spec fn Stop.includes(self, instant: Int) -> Bool {
   @arrive.instant <= instant and if @leave is some(leave) { instant <= leave.instant }
+}
+
+// The hours are read at the offset that she arrives by, even if the clocks change during her stay.
+pub spec fn Stop.is_open(self, instant: Int) -> Bool {
+  if @open is some(hours) { hours.include(instant, @arrive.local.offset) }
+}
+
+// Returns how many seconds it is until the counter is open, which is 0 if it's open now.
+pub fn Stop.wait_for_counter(self, now: Instant) -> Int {
+  @open?.wait_from(now, @arrive.local.offset) else 0
 }

@@ -1,7 +1,7 @@
 // These tests run the real main on a simulated machine.
 import file_details
 import server/scenarios { CommandResult, read_file, read_file_bytes, run_command, write_file }
-import ./samples { date_line }
+import ./samples { date_line, rome }
 
 fn with_tool(scene: fn()) {
   scenarios.run(main, autostart: false, files: [("trip", date_line)], scene)
@@ -70,6 +70,18 @@ test "each failure has its message and its exit code" with scenarios {
     expect run_command("trip --seconds 12") == refusal(2, "this story needs at least 13 seconds")
     expect run_command("x") == refusal(2, "\"x\": no such file or folder")
     expect run_command("trip -o no/out") == refusal(3, "\"no/out\": no such file or folder")
+  })
+}
+
+test "opening hours are kept, and wrong ones are refused with their line" with scenarios {
+  with_tool(() => {
+    expect run_command("-o film.svg", input: rome) == CommandResult {}
+    expect read_file("film.svg") is some(svg) and svg.contains(">7 May 2027 · never forwarded<")
+    message =
+      "line 8: expected two times from 00:00 to 23:59, with the earlier first, as in 09:00 17:00"
+    for wrong in ["17:00 09:00", "09:00 24:00"] {
+      expect run_command("--log", input: rome.replace("09:00 17:00", wrong)) == refusal(1, message)
+    }
   })
 }
 
@@ -241,7 +253,7 @@ test "a crash or a failing disk leaves the old output or the new, never a part" 
 }
 
 test "a damaged itinerary is read or refused, with no panic" (position: u16, new_byte: u8?) {
-  var input = copy date_line.bytes
+  var input = copy each(date_line, rome).bytes
   index = Int(position) % input.size
   if new_byte is some(byte) { input[index] = byte } else { input.truncate(index) }
   story = Story(reading.read_itinerary(input.utf8_lossy())) catch _ { return }

@@ -1,5 +1,6 @@
 // Reads an itinerary file, which README.md describes.
 import ./clock
+import ./counter { OpeningHours }
 import ./itinerary { Itinerary, Postcard, Stop, Time }
 import ./places { Place }
 
@@ -69,10 +70,11 @@ fn read_postcard(block: Block) -> Postcard {
 }
 
 fn read_stop(block: Block, previous: Stop?) -> Stop {
-  block.allow_only(["at", "mail", "arrive", "leave"])
+  block.allow_only(["at", "mail", "open", "arrive", "leave"])
   name = block.heading.value
   place = block.required("at").place()
   mail = block.required("mail").delay()
+  open = block.optional("open")?.hours()
   arrive_line = block.required("arrive")
   arrive = arrive_line.time()
   if previous is some(before) {
@@ -85,13 +87,14 @@ fn read_stop(block: Block, previous: Stop?) -> Stop {
     }
   }
 
-  leave_line = block.optional("leave") else return Stop { name, place, mail, arrive, leave: none }
+  leave_line = block.optional("leave")
+    else return Stop { name, place, mail, arrive, leave: none, open }
   leave = leave_line.time()
   if leave.instant < arrive.instant {
     fail leave_line.mistake("she can't leave before she arrives, but {in_utc(leave, arrive)}")
   }
 
-  Stop { name, place, mail, arrive, leave }
+  Stop { name, place, mail, arrive, leave, open }
 }
 
 // Local times that look right can be out of order, so a message about order shows the true ones.
@@ -136,6 +139,12 @@ fn Line.time(self) -> Time {
 fn Line.delay(self) -> clock.Delay {
   clock.parse_delay(@value)
     else fail @mistake("expected a delay from a minute to 10,000 years, as in 6d or 2d 4h 30m")
+}
+
+fn Line.hours(self) -> OpeningHours {
+  counter.parse_hours(@value) else fail @mistake(
+    "expected two times from 00:00 to 23:59, with the earlier first, as in 09:00 17:00"
+  )
 }
 
 fn Line.mistake(self, message: Str) -> Mistake { Mistake { line: @number, message } }

@@ -56,6 +56,15 @@ test "each mistake is reported with its line" {
     == "13: she never leaves Auckland: it needs a `leave` line"
 }
 
+test "a stop can have one `open` line, and nothing else can" {
+  trip = read_itinerary(date_line + "\n\topen\t09:00   17:00 ")
+  expect trip.stops.map(stop => stop.open) == [none, OpeningHours { first: 540, last: 1020 }]
+  line = "\nopen 09:00 17:00"
+  expect mistake_after("4d", "4d" + line + line) == "11: Auckland already has its `open` line"
+  expect mistake_after("Sydney", "Sydney" + line) == "4: a `postcard` has no `open` line"
+  expect mistake_after("4d", "4d\nopen").starts_with("10: expected two times")
+}
+
 expect read_itinerary("") fails Mistake { line: none, message: "there is no `postcard`" }
 
 expect read_itinerary(date_line.cut_text("stop").0) fails Mistake {

@@ -31,6 +31,23 @@ pub const date_line = """
     leave  2027-03-20 08:00 -10:00
   """
 
+// The card lands at 18:30 on 6 May, when the counter is shut.
+pub const rome = """
+  title Roman Holiday
+  postcard London
+    at 51.51 -0.13
+    posted 2027-05-02 10:00 +01:00
+  stop Rome
+    at 41.90 12.50
+    mail 4d 7h 30m
+    open 09:00 17:00
+    arrive 2027-05-01 12:00 +02:00
+    leave 2027-05-10 09:00 +02:00
+  """
+
+// This can follow `rome`, if she leaves there by the morning of 7 May.
+pub const then_naples = "\nstop Naples\nat 40.85 14.27\nmail 1d\narrive 2027-05-07 11:00 +02:00\n"
+
 // Generated trips use a few awkward places and whole hours, so that returns and ties are common.
 pub table Town | at: Str        | offset: Int {
   madrid       | "40.4 -3.7"    | 1

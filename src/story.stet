@@ -1,6 +1,6 @@
 // The whole story of a trip, and the words that tell it.
 import printf
-import ./chase { Chase, follow_card, is_chase_of }
+import ./chase { Chase, follow_card, is_chase_of, may_outlast_calendar }
 import ./clock { Instant }
 import ./events { Event, is_in_order, tells_the_truth, timeline }
 import ./itinerary { Itinerary, Time }
@@ -18,10 +18,7 @@ pub data Caption { headline: Text, detail: Text }
 
 pub fn Story.new(take trip: Itinerary) -> Story {
   claim if succeeds { result.trip == old trip }
-  claim if fails {
-    (old trip).postcard.posted.instant + (old trip).stops.sum(stop => stop.mail)
-      > clock.last_instant
-  }
+  claim if fails { may_outlast_calendar(old trip) }
 
   chase = follow_card(trip)
   events = timeline(trip, chase)
@@ -77,10 +74,7 @@ pub fn Story.caption(self, event: Event) -> Caption {
       "The card misses her in {stops[i].name}",
       "{@lateness(i, event.at)}, on to {stops[i + 1].name}",
     )
-    :waits(i) => (
-      "The card waits in {stops[i].name}",
-      "{clock.span_text(stops[i].arrive.instant - event.at)} early",
-    )
+    :waits(i) => ("The card waits in {stops[i].name}", @reason_to_wait(i))
     :delivered(i) => (
       "She gets the card in {stops[i].name}",
       "{clock.span_text(event.at - postcard.posted.instant)} after posting",
@@ -93,6 +87,17 @@ pub fn Story.caption(self, event: Event) -> Caption {
 }
 
 fn local_clock(time: Time) -> Text { "local time {clock.local_text(time.local)}" }
+
+// A card that's early only says so, even if it then has to wait for the counter too.
+fn Story.reason_to_wait(self, stop: Size) -> Text {
+  landing = @chase.landings[stop]
+  arrival = @trip.stops[stop].arrive.instant
+  if landing.at < arrival {
+    "{clock.span_text(arrival - landing.at)} early"
+  } else {
+    "the counter opens in {clock.span_text(landing.held_until - landing.at)}"
+  }
+}
 
 // Says how long ago she last left this place, which may have been on a later visit.
 fn Story.lateness(self, stop: Size, landed: Instant) -> Text {

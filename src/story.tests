@@ -1,4 +1,4 @@
-import ./samples { Plan, date_line, trip_of }
+import ./samples { Plan, date_line, rome, then_naples, trip_of }
 
 fn log_of(text: Str) -> Text { Story(trip_of(text)).log() }
 
@@ -19,6 +19,113 @@ test "lateness counts from her last visit" {
 
 test "a name can't send commands to a terminal" {
   expect log_of(date_line.replace("Sydney", "\u{1b}[2J")).contains("posted in \u{fffd}[2J:")
+}
+
+test "a card that lands at a shut counter waits for it to open" {
+  expect log_of(rome) == """
+    2027-05-01 10:00 UTC  She reaches Rome: local time Sat 1 May 12:00 (UTC+02:00)
+    2027-05-02 09:00 UTC  The card is posted in London: local time Sun 2 May 10:00 (UTC+01:00)
+    2027-05-06 16:30 UTC  The card waits in Rome: the counter opens in 14 hours 30 minutes
+    2027-05-07 07:00 UTC  She gets the card in Rome: 4 days 22 hours after posting
+    2027-05-10 07:00 UTC  She leaves Rome: local time Mon 10 May 09:00 (UTC+02:00)
+
+    """
+}
+
+test "she gets a card that lands in the counter's last minute, but not in the next" {
+  expect log_of(rome.replace("7h 30m", "6h")) == """
+    2027-05-01 10:00 UTC  She reaches Rome: local time Sat 1 May 12:00 (UTC+02:00)
+    2027-05-02 09:00 UTC  The card is posted in London: local time Sun 2 May 10:00 (UTC+01:00)
+    2027-05-06 15:00 UTC  She gets the card in Rome: 4 days 6 hours after posting
+    2027-05-10 07:00 UTC  She leaves Rome: local time Mon 10 May 09:00 (UTC+02:00)
+
+    """
+  expect log_of(rome.replace("7h 30m", "6h 1m")) == """
+    2027-05-01 10:00 UTC  She reaches Rome: local time Sat 1 May 12:00 (UTC+02:00)
+    2027-05-02 09:00 UTC  The card is posted in London: local time Sun 2 May 10:00 (UTC+01:00)
+    2027-05-06 15:01 UTC  The card waits in Rome: the counter opens in 15 hours 59 minutes
+    2027-05-07 07:00 UTC  She gets the card in Rome: 4 days 22 hours after posting
+    2027-05-10 07:00 UTC  She leaves Rome: local time Mon 10 May 09:00 (UTC+02:00)
+
+    """
+}
+
+const nepal = """
+  postcard Delhi
+    at 28.61 77.21
+    posted 2027-04-01 10:00 +05:30
+  stop Kathmandu
+    at 27.72 85.32
+    mail 3d
+    arrive 2027-04-05 23:20 +05:45
+    leave 2027-04-09 12:00 +05:45
+    open 10:00 16:00
+  """
+
+test "a card that is early says only that, though it waits for the counter too" {
+  expect log_of(nepal) == """
+    2027-04-01 04:30 UTC  The card is posted in Delhi: local time Thu 1 Apr 10:00 (UTC+05:30)
+    2027-04-04 04:30 UTC  The card waits in Kathmandu: 1 day 13 hours 5 minutes early
+    2027-04-05 17:35 UTC  She reaches Kathmandu: local time Mon 5 Apr 23:20 (UTC+05:45)
+    2027-04-06 04:15 UTC  She gets the card in Kathmandu: 4 days 23 hours 45 minutes after posting
+    2027-04-09 06:15 UTC  She leaves Kathmandu: local time Fri 9 Apr 12:00 (UTC+05:45)
+
+    """
+}
+
+const samoa = """
+  title Two Samoas
+  postcard Suva
+    at -18.14 178.44
+    posted 2027-08-02 09:00 +12:00
+  stop Apia
+    at -13.83 -171.76
+    mail 4d
+    open 13:00 16:00
+    arrive 2027-08-01 15:00 +13:00
+    leave 2027-08-05 08:00 +13:00
+  stop Pago Pago
+    at -14.28 -170.70
+    mail 1d 20h
+    open 08:30 15:00
+    arrive 2027-08-04 08:35 -11:00
+  """
+
+test "a card that lands after she has left goes straight on from a shut counter" {
+  expect log_of(samoa) == """
+    2027-08-01 02:00 UTC  She reaches Apia: local time Sun 1 Aug 15:00 (UTC+13:00)
+    2027-08-01 21:00 UTC  The card is posted in Suva: local time Mon 2 Aug 09:00 (UTC+12:00)
+    2027-08-04 19:00 UTC  She leaves Apia: local time Thu 5 Aug 08:00 (UTC+13:00)
+    2027-08-04 19:35 UTC  She reaches Pago Pago: local time Wed 4 Aug 08:35 (UTC-11:00)
+    2027-08-05 21:00 UTC  The card misses her in Apia: 1 day 2 hours late, on to Pago Pago
+    2027-08-07 17:00 UTC  The card waits in Pago Pago: the counter opens in 2 hours 30 minutes
+    2027-08-07 19:30 UTC  She gets the card in Pago Pago: 5 days 22 hours 30 minutes after posting
+
+    """
+}
+
+test "if she leaves while the card waits, it's unclaimed or goes on when the counter opens" {
+  text = rome.replace("05-10 09:00", "05-07 08:00")
+  expect log_of(text).lines()[2..] == [
+    "2027-05-06 16:30 UTC  The card waits in Rome: the counter opens in 14 hours 30 minutes",
+    "2027-05-07 06:00 UTC  She leaves Rome: local time Fri 7 May 08:00 (UTC+02:00)",
+    "2027-05-07 07:00 UTC  The card is unclaimed in Rome: 1 hour late, with no next stop",
+  ]
+
+  expect log_of(text + then_naples).lines()[4..] == [
+    "2027-05-07 07:00 UTC  The card misses her in Rome: 1 hour late, on to Naples",
+    "2027-05-07 09:00 UTC  She reaches Naples: local time Fri 7 May 11:00 (UTC+02:00)",
+    "2027-05-08 07:00 UTC  She gets the card in Naples: 5 days 22 hours after posting",
+  ]
+}
+
+test "even a card that is early misses her, if the counter is shut for all of her stay" {
+  expect log_of(nepal.replace("04-09 12:00", "04-06 09:59")).lines()[1..] == [
+    "2027-04-04 04:30 UTC  The card waits in Kathmandu: 1 day 13 hours 5 minutes early",
+    "2027-04-05 17:35 UTC  She reaches Kathmandu: local time Mon 5 Apr 23:20 (UTC+05:45)",
+    "2027-04-06 04:14 UTC  She leaves Kathmandu: local time Tue 6 Apr 09:59 (UTC+05:45)",
+    "2027-04-06 04:15 UTC  The card is unclaimed in Kathmandu: 1 minute late, with no next stop",
+  ]
 }
 
 test "each caption names the right towns and the right length of time" (plan: Plan) {
