@@ -1,4 +1,4 @@
-import ./samples { Plan, Town, date_line, plan_start, rome, then_naples, trip_of }
+import ./samples { Plan, Town, Visit, date_line, plan_start, rome, then_naples, trip_of }
 
 fn outcome(text: Str) -> Text {
   chase = follow_card(trip_of(text))
@@ -92,6 +92,12 @@ fn Diary.town_at(self, hour: Int) -> Town? {
   if hour < @towns.size { @towns[hour] } else { @afterward }
 }
 
+// Hour 0 is 20:00 in UTC.
+fn is_shut(visit: Visit, hour: Int) -> Bool {
+  on_the_wall = (20 + hour + visit.town.offset) % 24
+  visit.counter is some(counter) and (on_the_wall < counter.opens or on_the_wall > counter.closes)
+}
+
 // Plays the plan an hour at a time, and looks for her and the card together.
 fn play(plan: Plan) -> Chase {
   diary = Diary(plan)
@@ -100,6 +106,10 @@ fn play(plan: Plan) -> Chase {
     hour += visit.mail * 2 + 1
     landed = plan_start + hour * 3600
     while diary.town_at(hour) != visit.town and hour < diary.last_hours[address] { hour += 1 }
+
+    if diary.town_at(hour) == visit.town {
+      while is_shut(visit, hour) { hour += 1 }
+    }
 
     landings.push(Landing { at: landed, held_until: plan_start + hour * 3600 })
     if diary.town_at(hour) == visit.town { return Chase { landings, is_delivered: true } }

@@ -63,7 +63,11 @@ fn due(story: Story, legs: [Leg], now: Int) -> List<Point> {
   }
 
   mailed = legs[..story.chase.landings.size]
-  points.append(mailed.filter(leg => leg.start == now).map(leg => leg.from))
+  for i, leg in mailed {
+    since = if i == 0 { leg.start } else { mailed[i - 1].end }
+    if since <= now <= leg.start { points.push(leg.from) }
+  }
+
   last = mailed[mailed.size - 1]
   if last.end <= now <= (story.chase.delivered() else now) { points.push(last.to) }
   points

@@ -20,6 +20,7 @@ test "within one minute she arrives, gets the card and then leaves" {
 test "read in order, the events make sense" (plan: Plan) {
   trip = trip_of(plan.text())
   var her_stop: Size? = none, stops_seen = 0, card_stop: Size? = none, endings = 0
+  var last_wait: Size? = none
   for what in happenings(plan.text()) {
     match what {
       :arrives(i) => {
@@ -33,7 +34,14 @@ test "read in order, the events make sense" (plan: Plan) {
         expect card_stop == i and i < stops_seen and her_stop != i
         card_stop = i + 1
       }
-      :waits(i) => expect card_stop == i and her_stop is none and i == stops_seen
+      :waits(i) => {
+        expect card_stop == i and replace(edit last_wait, i) != i
+        if her_stop is some(hers) {
+          expect trip.stops[hers].place == trip.stops[i].place and trip.stops[i].open is not none
+        } else {
+          expect i == stops_seen
+        }
+      }
       :delivered(i) => {
         expect card_stop == i
         expect her_stop is some(hers) and trip.stops[hers].place == trip.stops[i].place

@@ -1,4 +1,4 @@
-import ./samples { Plan, Ramble, Visit, date_line, trip_of }
+import ./samples { Plan, Ramble, Visit, date_line, rome, then_naples, trip_of }
 import ./story { Story }
 import ./viewer { quoted_after }
 
@@ -21,6 +21,29 @@ test "she and the card are drawn only once they have set out, and meet at the de
 
   expect counts == [(1, 0), (1, 1), (1, 1)]
   expect card(scene, scene.reel.cues[5])[0].at == traveler(scene, scene.reel.cues[5])[0].at
+}
+
+// From the event at which the card starts to wait, to just before this one, it's at rest in Rome.
+fn check_lies_in_rome(scene: Scene, until: Int) {
+  expect scene.story.events[2].what == :waits(0)
+  for frame in scene.reel.cues[2]..scene.reel.cues[until] {
+    lying = pinned(scene, frame, scene.story.trip.stops[0].place.point(), "<use href='#card'/>")
+    expect lying.size == 1 and card(scene, frame) == lying
+  }
+}
+
+test "the card lies in Rome overnight, and is in her hand from when the counter opens" {
+  scene = scene_of(rome)
+  check_lies_in_rome(scene, until: 3)
+  for frame in scene.reel.cues[3]..scene.book.frames {
+    expect card(scene, frame)[0].picture.text() == "<use href='#card-in-hand'/>"
+  }
+}
+
+test "it stays there if she leaves before then" {
+  scene = scene_of(rome.replace("05-10 09:00", "05-06 20:00") + each("", then_naples))
+  expect scene.story.events[3].what == :leaves(0)
+  check_lies_in_rome(scene, until: 4)
 }
 
 test "a card posted exactly opposite her can't be seen together with her" {

@@ -1,4 +1,4 @@
-import ./samples { date_line, trip_of }
+import ./samples { date_line, rome, trip_of }
 
 fn postmark_of(text: Str) -> Text {
   story = Story(trip_of(text))
@@ -14,6 +14,12 @@ test "the postmark appears at the delivery, and not before" {
 test "a card that waited is stamped with the day she got it, not the day it landed" {
   svg = postmark_of(date_line.replace("4d", "3d").replace("5d", "1h"))
   expect svg.contains(">10 Mar 2027 · 1 forwarding<")
+}
+
+test "one that waited for the counter isn't stamped until that opens" {
+  svg = postmark_of(rome)
+  expect svg.contains(">7 May 2027 · never forwarded<")
+  expect svg.contains("keyTimes='0.00000;0.45455' values='none;inline'")  // That's 5 seconds of 11.
 }
 
 test "a card that never reaches her isn't marked as delivered" {

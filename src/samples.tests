@@ -61,7 +61,12 @@ pub table Town | at: Str        | offset: Int {
 
 pub type Hours = Int where 0 <= it <= 6
 
-pub data Visit { town: Town, travel: Hours, stay: Hours, mail: Hours }
+// The first and last hours on the town's clock at which its counter is open.
+pub data Counter { opens: Int, closes: Int } where 0 <= opens < closes <= 23
+
+fn Counter.line(self) -> Text { "open {@opens.zero_pad(2)}:00 {@closes.zero_pad(2)}:00\n" }
+
+pub data Visit { town: Town, travel: Hours, stay: Hours, mail: Hours, counter: Counter? = none }
 
 pub data Plan { sender: Town, posted: Hours, first: Visit, later: List<Visit>, stays_on: Bool }
 
@@ -81,6 +86,7 @@ pub fn Plan.text(self) -> Text {
     hour += visit.travel + 1
     text += "stop {visit.town.name}\nat {visit.town.at}\nmail {visit.mail * 2 + 1}h\n"
     text += "arrive {visit.town.local_time(hour)}\n"
+    if visit.counter is some(counter) { text += counter.line() }
     hour += visit.stay
     if index < @later.size or not @stays_on { text += "leave {visit.town.local_time(hour)}\n" }
   }
@@ -133,7 +139,7 @@ pub type FewStops = Int where 1 <= it <= 9
 
 // A trip whose legs are of every size, from nothing to half way round, and often like the one
 // before. The card may be posted before she sets out, or after she has gone, and many events tie.
-pub data Ramble { start: Spot, stops: FewStops, seed: u32 }
+pub data Ramble { start: Spot, stops: FewStops, seed: u32, has_counters: Bool = false }
 
 pub fn Ramble.text(self) -> Text {
   var rng = random.new(@seed), here = @start.point(), hour = 0, scale = rng.below(8)
@@ -143,6 +149,11 @@ pub fn Ramble.text(self) -> Text {
   for stop in 1..=@stops {
     text += "stop Town {stop}\nat {coordinates(here)}\nmail {1 + rng.below(5)}h\n"
     text += "arrive {utc_time(hour)}\n"
+    if @has_counters and rng.below(4) > 0 {
+      opens = rng.below(18)
+      text += Counter { opens, closes: opens + 1 + rng.below(6) }.line()
+    }
+
     hour += rng.below(5)
     if stop < @stops or rng.below(2) == 0 { text += "leave {utc_time(hour)}\n" }
     hour += 1 + rng.below(3)

@@ -132,7 +132,7 @@ test "each caption names the right towns and the right length of time" (plan: Pl
   story = Story(trip_of(plan.text()))
   (card, stops) = (story.trip.postcard, story.trip.stops)
   var last_left = Map<Text, Int>()
-  for event in story.events {
+  for position, event in story.events {
     caption = story.caption(event)
     (town, detail) = match event.what {
       :arrives(i) => (stops[i].name, local_clock(stops[i].arrive))
@@ -146,8 +146,13 @@ test "each caption names the right towns and the right length of time" (plan: Pl
         (stops[i].name, "{clock.span_text(event.at - last_left[stops[i].name])} late, {next}")
       }
       :waits(i) => {
-        delivered = story.chase.delivered() else panic("a card that waits is delivered")
-        (stops[i].name, "{clock.span_text(delivered - event.at)} early")
+        later = story.events[position + 1..]
+        if later.first_where(next => next.what == :arrives(i)) is some(arrival) {
+          (stops[i].name, "{clock.span_text(arrival.at - event.at)} early")
+        } else {
+          opening = later.first_where(next => not next.what.is_hers()) else panic("a wait ends")
+          (stops[i].name, "the counter opens in {clock.span_text(opening.at - event.at)}")
+        }
       }
       :delivered(i) =>
         (stops[i].name, "{clock.span_text(event.at - card.posted.instant)} after posting")
