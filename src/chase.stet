@@ -81,11 +81,15 @@ spec fn slowest_chase(stops: [Stop]) -> Int {
   stops.sum(stop => stop.mail + if stop.open is none { 0 } else { 86_400 })
 }
 
-// That would run past the year 9999, from the posting or from her arrival at such a counter.
+// A card that's early is only forwarded from a counter that shuts, so its delays add up from the
+// posting or from her arrival at such a counter. One of those is no earlier than this.
+spec fn may_start_from(trip: Itinerary, instant: Int) -> Bool {
+  instant <= trip.postcard.posted.instant
+    or any stop in trip.stops { stop.open is not none and instant <= stop.arrive.instant }
+}
+
 pub spec fn may_outlast_calendar(trip: Itinerary) -> Bool {
-  latest_start = clock.last_instant - slowest_chase(trip.stops)
-  trip.postcard.posted.instant > latest_start
-    or any stop in trip.stops { stop.open is not none and stop.arrive.instant > latest_start }
+  may_start_from(trip, clock.last_instant + 1 - slowest_chase(trip.stops))
 }
 
 pub fn follow_card(trip: Itinerary) -> Chase {
@@ -99,10 +103,21 @@ pub fn follow_card(trip: Itinerary) -> Chase {
       and trip.stops[last].is_open(instant)
   }
 
+  // At a stop with no hours, it's only ever held for her to arrive, and then she gets it.
+  claim if succeeds {
+    every i, landing in result.landings {
+      if trip.stops[i].open is none and landing.held_until != landing.at {
+        i == result.landings.size - 1 and result.delivered() == trip.stops[i].arrive.instant
+      }
+    }
+  }
+
   claim if fails { may_outlast_calendar(trip) }
 
   var landings = List<Landing>(), sent = trip.postcard.posted.instant
-  for stop in trip.stops {
+  for i, stop in trip.stops {
+    invariant may_start_from(trip, sent - slowest_chase(trip.stops[..i]))
+
     landed = Instant.of(sent + stop.mail) else fail PastCalendar {}
     held_until = end_of_wait(trip, stop, landed)
     landings.push(Landing { at: landed, held_until })
