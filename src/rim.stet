@@ -128,8 +128,9 @@ pub fn crop_loop(corners: [Flat]) -> List<Flat>? {
     hidden_sweep = if is_inside(to) { 0 } else { sweep(end, to) }
   }
 
-  // A loop that stays outside either surrounds the map or misses it.
-  exit = edge.last() else return if hidden_sweep.abs() > pi { along_rim(0, tau) } else { none }
+  // A loop that stays outside fills the map if it goes round an odd number of times.
+  is_odd = (hidden_sweep / tau).round().floor_mod(2) == 1
+  exit = edge.last() else return if is_odd { along_rim(0, tau) } else { none }
   if is_inside(corners[0]) { return edge }
   edge + along_rim(bearing(exit), hidden_sweep + first_sweep)[1..]
 }
