@@ -131,8 +131,9 @@ pub fn follow_card(trip: Itinerary) -> Chase {
 // Mail is sorted at all hours, so a shut counter only holds a card that she would otherwise get.
 fn end_of_wait(trip: Itinerary, stop: Stop, landed: Instant) -> Instant {
   due = max(landed, stop.arrive.instant)
-  if not is_she_at(trip, stop.place, due) { return due }
-  Instant.of(due + stop.wait_for_counter(due)) else fail PastCalendar {}
+  wait = stop.wait_for_counter(due)
+  if wait == 0 or not is_she_at(trip, stop.place, due) { return due }
+  Instant.of(due + wait) else fail PastCalendar {}
 }
 
 fn is_she_at(trip: Itinerary, place: Place, instant: Instant) -> Bool {
