@@ -234,6 +234,23 @@ test "a draft is kept, but notes and an old log are replaced" with scenarios {
   })
 }
 
+// The text has to be ASCII.
+fn in_utf16(text: Str, is_big_endian: Bool) -> List<u8> {
+  var bytes = List<u8>()
+  for unit in [u16(0xfeff)] + text.bytes.map(byte => u16(byte)) {
+    if is_big_endian { bytes.put_be16(unit) } else { bytes.put_le16(unit) }
+  }
+
+  bytes
+}
+
+test "an itinerary that was saved as UTF-16 is kept, though it can't be read" with scenarios {
+  with_tool(() => {
+    check_is_kept(in_utf16(porto, is_big_endian: each(true, false)), "trip")
+    expect run_command("out") == refusal(1, "the itinerary isn't UTF-8 text")
+  })
+}
+
 test "a file that can be written but not read is kept, unless it's empty" with scenarios {
   with_tool(() => {
     contents = each(porto, "")

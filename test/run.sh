@@ -55,6 +55,17 @@ for way in by_name by_redirection by_pipe by_named_pipe edited another; do
   done
 done
 
+# So is one that was saved as UTF-16, in either byte order.
+ln -s draft draft-link
+for encoding in UTF-16LE UTF-16BE; do
+  { printf '\357\273\277'; cat trip; } | iconv -f UTF-8 -t "$encoding" > draft
+  cp draft original-draft
+  for name in draft draft-link; do
+    expect_exit 3 by_name -o "$name"
+    cmp draft original-draft
+  done
+done
+
 echo old > other.svg
 tr a b < trip > same-size.svg
 for name in other.svg same-size.svg new.svg; do
