@@ -251,6 +251,20 @@ test "an itinerary that was saved as UTF-16 is kept, though it can't be read" wi
   })
 }
 
+test "a file that starts with either UTF-16 mark is kept, whatever follows, and a near miss isn't" (
+  rest: List<u8>,
+  is_log: Bool,
+) with scenarios {
+  with_tool(() => {
+    for mark in [[u8(0xff), 0xfe], [0xfe, 0xff]] {
+      check_is_kept(concat([mark, rest]), if is_log { "trip --log" } else { "trip" })
+      check_is_replaced(mark[..1])
+      check_is_replaced(concat([mark[..1], mark[..1], rest]))
+      check_is_replaced(concat([each(" ", "\u{0}", "\u{feff}"), mark, rest]))
+    }
+  })
+}
+
 test "a file that can be written but not read is kept, unless it's empty" with scenarios {
   with_tool(() => {
     contents = each(porto, "")
