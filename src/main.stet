@@ -42,12 +42,14 @@ fn draw(take story: Story, seconds: Seconds?, limit: Limit) -> Text {
   film.draw(scene)
 }
 
-// A regular file counts if its first word is a heading. A film can be huge, and all on one line, so
-// this reads no farther than it has to.
+// A regular file counts if it's marked as UTF-16, or if its first word is a heading. A film can be
+// huge, and all on one line, so this reads no farther than it has to.
 fn counts_as_itinerary(path: Path) -> Bool {
   found = io.stat(path) else return false
   if found.kind != :file or found.size == 0 { return false }
   var file = io.reader(path)
+  _ = file.fill(2)
+  if file.buffered() is [0xff, 0xfe, ..] | [0xfe, 0xff, ..] { return true }
   skip_to_first_word(edit file)
   _ = file.fill(reading.longest_heading + 1)
   file.buffered().words().first() is some(word) and reading.is_heading(word)
