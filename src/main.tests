@@ -85,6 +85,52 @@ test "opening hours are kept, and wrong ones are refused with their line" with s
   })
 }
 
+const two_romes = """
+  postcard London
+    at 51.51 -0.13
+    posted 2027-05-02 10:00 +01:00
+  stop Rome
+    at 41.90 12.50
+    mail 7d 16h
+    arrive 2027-05-01 12:00 +02:00
+    leave 2027-05-04 09:00 +02:00
+  stop Naples
+    at 40.85 14.27
+    mail 2d
+    arrive 2027-05-04 11:00 +02:00
+    leave 2027-05-08 09:00 +02:00
+  stop Rome
+    at 41.90 12.49
+    mail 2d
+    arrive 2027-05-08 11:00 +02:00
+    leave 2027-05-12 09:00 +02:00
+  """
+
+const two_taveunis = """
+  postcard Suva
+    at -18.14 178.44
+    posted 2027-08-02 09:00 +12:00
+  stop Taveuni
+    at -16.80 179.75
+    mail 4d
+    arrive 2027-08-01 15:00 +12:00
+    leave 2027-08-05 08:00 +12:00
+  stop Taveuni
+    at -16.30 -179.75
+    mail 2d
+    arrive 2027-08-05 11:00 +12:00
+  """
+
+test "a town that's given twice, at nearly the same place, is refused" with scenarios {
+  with_tool(() => {
+    advice = "use the same coordinates or different names"
+    expect run_command(each("--log", ""), input: two_romes)
+      == refusal(1, "line 15: Rome was at 41.90 12.50 before, so {advice}")
+    expect run_command("--log", input: two_taveunis)
+      == refusal(1, "line 10: Taveuni was at -16.80 179.75 before, so {advice}")
+  })
+}
+
 test "a run that fails leaves files alone" with scenarios {
   with_tool(() => {
     expect run_command("trip -o ./trip") == refusal(3, "--out is an itinerary")

@@ -17,6 +17,49 @@ test "lateness counts from her last visit" {
   expect log_of(text).contains("The card misses her in Auckland: 4 hours late")
 }
 
+const namesakes = """
+  postcard Rome
+    at 41.91 12.49
+    posted 2027-05-02 10:00 +02:00
+  stop Rome
+    at 41.90 12.50
+    mail 3d
+    arrive 2027-05-01 12:00 +02:00
+    leave 2027-05-04 09:00 +02:00
+  stop Vatican City
+    at 41.90 12.45
+    mail 1d
+    arrive 2027-05-04 10:00 +02:00
+    leave 2027-05-04 18:00 +02:00
+  stop Rome
+    at 42.41 12.50
+    mail 1d
+    arrive 2027-05-04 20:00 +02:00
+    leave 2027-05-06 09:00 +02:00
+  stop Rome
+    at 41.9 12.500
+    mail 1d
+    arrive 2027-05-06 11:00 +02:00
+  """
+
+test "namesakes that are farther apart, neighbors and the sender are places of their own" {
+  expect log_of(namesakes) == """
+    2027-05-01 10:00 UTC  She reaches Rome: local time Sat 1 May 12:00 (UTC+02:00)
+    2027-05-02 08:00 UTC  The card is posted in Rome: local time Sun 2 May 10:00 (UTC+02:00)
+    2027-05-04 07:00 UTC  She leaves Rome: local time Tue 4 May 09:00 (UTC+02:00)
+    2027-05-04 08:00 UTC  She reaches Vatican City: local time Tue 4 May 10:00 (UTC+02:00)
+    2027-05-04 16:00 UTC  She leaves Vatican City: local time Tue 4 May 18:00 (UTC+02:00)
+    2027-05-04 18:00 UTC  She reaches Rome: local time Tue 4 May 20:00 (UTC+02:00)
+    2027-05-05 08:00 UTC  The card misses her in Rome: 1 day 1 hour late, on to Vatican City
+    2027-05-06 07:00 UTC  She leaves Rome: local time Thu 6 May 09:00 (UTC+02:00)
+    2027-05-06 08:00 UTC  The card misses her in Vatican City: 1 day 16 hours late, on to Rome
+    2027-05-06 09:00 UTC  She reaches Rome: local time Thu 6 May 11:00 (UTC+02:00)
+    2027-05-07 08:00 UTC  The card misses her in Rome: 1 day 1 hour late, on to Rome
+    2027-05-08 08:00 UTC  She gets the card in Rome: 6 days after posting
+
+    """
+}
+
 test "a name can't send commands to a terminal" {
   expect log_of(date_line.replace("Sydney", "\u{1b}[2J")).contains("posted in \u{fffd}[2J:")
 }
