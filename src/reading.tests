@@ -65,6 +65,78 @@ test "a stop can have one `open` line, and nothing else can" {
   expect mistake_after("4d", "4d\nopen").starts_with("10: expected two times")
 }
 
+// Each of these is in millionths of a degree. Stops are drawn close to a middle, and to the limit.
+table Middle | north: Int  | east: Int {
+  rome       | 41_900_000  | 12_500_000
+  zero       | 0           | 0
+  date_line  | -16_800_000 | 180_000_000
+  north_pole | 89_750_000  | 45_000_000
+  south_pole | -89_750_000 | -179_750_000
+}
+
+table Nudge | amount: Int {
+  nothing   | 0
+  least     | 1
+  back      | -250_000
+  past_back | -250_001
+  forward   | 250_000
+}
+
+table Name   | text: Str {
+  rome       | "Rome"
+  lower_case | "rome"
+  longer     | "Rome East"
+}
+
+data Lookup { name: Name, north: Nudge, east: Nudge }
+data Written { name: Text, north: Int, east: Int }
+
+fn Lookup.near(self, middle: Middle) -> Written {
+  east = middle.east + @east.amount
+  Written {
+    name: @name.text,
+    north: max(middle.north + @north.amount, -90_000_000),
+    east: if east.abs() > 180_000_000 { east - east.sign() * 360_000_000 } else { east },
+  }
+}
+
+fn Written.at(self) -> Text {
+  "{(F64(@north) / 1e6).to_fixed(6)} {(F64(@east) / 1e6).to_fixed(6)}"
+}
+
+fn are_confusable(a: Written, b: Written) -> Bool {
+  ways_round = [-360_000_000, 0, 360_000_000].map(lap => (a.east - b.east + lap).abs())
+  is_same_place = a.north == b.north and (ways_round.has(0) or a.north.abs() == 90_000_000)
+  a.name == b.name
+    and not is_same_place
+    and (a.north - b.north).abs() <= 500_000
+    and ways_round.any(way => way <= 500_000)
+}
+
+fn line_of_mistake(text: Str) -> Int? {
+  _ = read_itinerary(text) catch e { return e.line else 0 }
+  none
+}
+
+test "a stop is refused just if an earlier one has its name, and nearly but not quite its place" (
+  middle: Middle,
+  first: Lookup,
+  later: List<Lookup>,
+) {
+  stops = ([first] + later).map(lookup => lookup.near(middle))
+  var text = "postcard Rome\nat {stops[0].at()}\nposted 2027-01-01 00:00 +00:00\n"
+  for i, stop in stops {
+    time = "{2027 + i}-01-01 00:00 +00:00"
+    text += "stop {stop.name}\nmail 1d\nat {stop.at()}\narrive {time}\nleave {time}\n"
+    if stops[..i].any(earlier => are_confusable(earlier, stop)) {
+      expect line_of_mistake(text) == 6 + 5 * i
+      return
+    }
+
+    expect line_of_mistake(text) is none
+  }
+}
+
 expect read_itinerary("") fails Mistake { line: none, message: "there is no `postcard`" }
 
 expect read_itinerary(date_line.cut_text("stop").0) fails Mistake {
