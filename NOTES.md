@@ -45,6 +45,8 @@ The owner has settled these:
 
 ## Other rules that a user would notice
 - Two stops are the same place if their coordinates agree to a millionth of a degree. Names don't count.
+- Namesakes that are too near each other are reported at the later stop's `at` line. Longitudes are
+  compared the short way round, and a pole's as it's written. The sender's name isn't compared.
 - If the card lands in a place that she has come back to, she gets it there, by the hours and the offset
   of the stop that it was sent to. If she isn't back yet, it's forwarded at once, even from a shut counter.
 - The card can't be delivered while it's in the mail, even if she is in the town where it was posted.

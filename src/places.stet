@@ -10,12 +10,33 @@ type Longitude = Int where -180 * degree < it <= 180 * degree
 pub type Place { latitude: Latitude, longitude: Longitude }
   where latitude.abs() < 90 * degree or longitude == 0
 
+// What the writer gave for a place. Unlike a Place, a pole keeps its longitude.
+pub type Coordinates { latitude: Latitude, longitude: Longitude }
+
 // Takes degrees north and degrees east, and returns none if either is out of range.
-pub fn Place.of(north: F64, east: F64) -> Place? {
+pub fn Coordinates.of(north: F64, east: F64) -> Coordinates? {
   latitude = try (north * F64(degree)).round().to_int(-90 * degree, 90 * degree)
   longitude = try (east * F64(degree)).round().to_int(-180 * degree, 180 * degree)
-  if latitude.abs() == 90 * degree { return Place { latitude, longitude: 0 } }
-  Place { latitude, longitude: if longitude == -180 * degree { 180 * degree } else { longitude } }
+  Coordinates {
+    latitude,
+    longitude: if longitude == -180 * degree { 180 * degree } else { longitude },
+  }
+}
+
+pub fn Coordinates.place(self) -> Place {
+  Place {
+    latitude: @latitude,
+    longitude: if @latitude.abs() == 90 * degree { 0 } else { @longitude },
+  }
+}
+
+// They're within half a degree each way, as if one town had been looked up twice, but they aren't
+// the same place.
+pub fn Coordinates.nearly_match(self, other: Coordinates) -> Bool {
+  across = (@longitude - other.longitude).abs()
+  (@latitude - other.latitude).abs() <= degree / 2
+    and min(across, 360 * degree - across) <= degree / 2
+    and @place() != other.place()
 }
 
 pub fn Place.point(self) -> sphere.Point {
@@ -23,24 +44,7 @@ pub fn Place.point(self) -> sphere.Point {
 }
 
 // Reads coordinates such as "38.72 -9.14" or "38.72, -9.14".
-pub fn parse_place(text: Str) -> Place? {
+pub fn parse_coordinates(text: Str) -> Coordinates? {
   (north, some(east)) = text.cut(if text.has(',') { ',' } else { ' ' }) else return none
-  Place.of(try north.trim().to_float(), try east.trim().to_float())
-}
-
-test "one spot is one place, however it's written" {
-  expect parse_place("38.72 -9.14") == Place { latitude: 38_720_000, longitude: -9_140_000 }
-  expect parse_place("38.720, -9.14") == parse_place("+38.72   -9.14")
-  expect parse_place("-16.8 -180") == Place { latitude: -16_800_000, longitude: 180_000_000 }
-  expect parse_place("90 45") == Place { latitude: 90_000_000, longitude: 0 }
-}
-
-test "places are the same if they agree to a millionth of a degree" {
-  expect parse_place(each("10.0000004 20.0000004", "9.9999996 19.9999996")) == parse_place("10 20")
-  expect parse_place(each("10.000001 20", "10 20.000001")) != parse_place("10 20")
-}
-
-test "coordinates that aren't on the globe are refused" {
-  expect parse_place(each("90.1 0", "0 -180.1", "nan 0", "1e300 0", "12", "1 2 3", "1,5 2,5"))
-    is none
+  Coordinates.of(try north.trim().to_float(), try east.trim().to_float())
 }

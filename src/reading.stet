@@ -2,7 +2,7 @@
 import ./clock
 import ./counter { OpeningHours }
 import ./itinerary { Itinerary, Postcard, Stop, Time }
-import ./places { Place }
+import ./places { Coordinates }
 
 // `line` is none if the mistake is in the file as a whole.
 pub data Mistake { line: Int?, message: Text }
@@ -22,8 +22,12 @@ data Line { number: Int, keyword: Text, value: Text }
 // A line that starts with title, postcard or stop, and the lines that belong to it.
 data Block { heading: Line, details: List<Line> }
 
+// Where a stop is said to be, and the words that say so.
+data Mention { coordinates: Coordinates, written: Text }
+
 pub fn read_itinerary(text: Str) -> Itinerary {
   var title: Text? = none, postcard: Postcard? = none, stops = List<Stop>()
+  var mentions = Map<Text, List<Mention>>()
   for block in read_blocks(text) {
     match block.heading.keyword {
       "title" if title is none => {
@@ -31,7 +35,10 @@ pub fn read_itinerary(text: Str) -> Itinerary {
         title = block.heading.value
       }
       "postcard" if postcard is none => postcard = read_postcard(block)
-      "stop" => stops.push(read_stop(block, stops.last()))
+      "stop" => {
+        stops.push(read_stop(block, stops.last()))
+        add_mention(edit mentions.get_or_insert(block.heading.value, []), block)
+      }
       else => fail block.heading.mistake("there can be only one `{block.heading.keyword}`")
     }
   }
@@ -64,7 +71,7 @@ fn read_postcard(block: Block) -> Postcard {
   block.allow_only(["at", "posted"])
   Postcard {
     name: block.heading.value,
-    place: block.required("at").place(),
+    place: block.required("at").coordinates().place(),
     posted: block.required("posted").time(),
   }
 }
@@ -72,7 +79,7 @@ fn read_postcard(block: Block) -> Postcard {
 fn read_stop(block: Block, previous: Stop?) -> Stop {
   block.allow_only(["at", "mail", "open", "arrive", "leave"])
   name = block.heading.value
-  place = block.required("at").place()
+  place = block.required("at").coordinates().place()
   mail = block.required("mail").delay()
   open = block.optional("open")?.hours()
   arrive_line = block.required("arrive")
@@ -95,6 +102,21 @@ fn read_stop(block: Block, previous: Stop?) -> Stop {
   }
 
   Stop { name, place, mail, arrive, leave, open }
+}
+
+// Takes the earlier stops of the same name. If one is nearly in this place, the card could seem to
+// miss her in the town that she's in.
+fn add_mention(edit namesakes: List<Mention>, stop: Block) {
+  at = stop.required("at")
+  coordinates = at.coordinates()
+  if namesakes.first_where(other => other.coordinates.nearly_match(coordinates)) is some(other) {
+    fail at.mistake(
+      "{stop.heading.value} was at {other.written} before,"
+        + " so use the same coordinates or different names"
+    )
+  }
+
+  namesakes.push_unique(Mention { coordinates, written: at.value })
 }
 
 // Local times that look right can be out of order, so a message about order shows the true ones.
@@ -123,8 +145,8 @@ fn Block.required(self, keyword: Str) -> Line {
   @optional(keyword) else fail @heading.mistake("{@heading.value} has no `{keyword}` line")
 }
 
-fn Line.place(self) -> Place {
-  places.parse_place(@value) else fail @mistake(
+fn Line.coordinates(self) -> Coordinates {
+  places.parse_coordinates(@value) else fail @mistake(
     "expected a latitude from -90 to 90 and a longitude from -180 to 180, as in 38.72 -9.14"
   )
 }

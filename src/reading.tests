@@ -12,7 +12,7 @@ test "an itinerary is read, with its times in UTC" {
   expect trip.postcard.name == "Sydney"
   expect clock.utc_text(trip.postcard.posted.instant) == "2027-03-06 22:00"
   expect trip.stops.map(stop => stop.name) == ["Auckland", "Honolulu"]
-  expect trip.stops[1].place == Place.of(21.31, -157.86)
+  expect trip.stops[1].place == Coordinates.of(21.31, -157.86)?.place()
   expect trip.stops[1].mail == 5 * 86_400
   expect clock.utc_text(trip.stops[1].arrive.instant) == "2027-03-10 05:45"
 }
