@@ -131,6 +131,13 @@ test "a town that's given twice, at nearly the same place, is refused" with scen
   })
 }
 
+test "the journal says when she left before the counter opened" with scenarios {
+  with_tool(() => {
+    expect run_command("", input: rome.replace("05-10 09:00", "05-07 08:00")).stdout
+      .contains(">she left 1 hour before the counter opened, with no next stop</text>")
+  })
+}
+
 test "a run that fails leaves files alone" with scenarios {
   with_tool(() => {
     expect run_command("trip -o ./trip") == refusal(3, "--out is an itinerary")

@@ -152,11 +152,13 @@ test "if she leaves while the card waits, it's unclaimed or goes on when the cou
   expect log_of(text).lines()[2..] == [
     "2027-05-06 16:30 UTC  The card waits in Rome: the counter opens in 14 hours 30 minutes",
     "2027-05-07 06:00 UTC  She leaves Rome: local time Fri 7 May 08:00 (UTC+02:00)",
-    "2027-05-07 07:00 UTC  The card is unclaimed in Rome: 1 hour late, with no next stop",
+    "2027-05-07 07:00 UTC  The card is unclaimed in Rome:"
+      + " she left 1 hour before the counter opened, with no next stop",
   ]
 
   expect log_of(text + then_naples).lines()[4..] == [
-    "2027-05-07 07:00 UTC  The card misses her in Rome: 1 hour late, on to Naples",
+    "2027-05-07 07:00 UTC  The card misses her in Rome:"
+      + " she left 1 hour before the counter opened, on to Naples",
     "2027-05-07 09:00 UTC  She reaches Naples: local time Fri 7 May 11:00 (UTC+02:00)",
     "2027-05-08 07:00 UTC  She gets the card in Naples: 5 days 22 hours after posting",
   ]
@@ -167,8 +169,64 @@ test "even a card that is early misses her, if the counter is shut for all of he
     "2027-04-04 04:30 UTC  The card waits in Kathmandu: 1 day 13 hours 5 minutes early",
     "2027-04-05 17:35 UTC  She reaches Kathmandu: local time Mon 5 Apr 23:20 (UTC+05:45)",
     "2027-04-06 04:14 UTC  She leaves Kathmandu: local time Tue 6 Apr 09:59 (UTC+05:45)",
-    "2027-04-06 04:15 UTC  The card is unclaimed in Kathmandu: 1 minute late, with no next stop",
+    "2027-04-06 04:15 UTC  The card is unclaimed in Kathmandu:"
+      + " she left 1 minute before the counter opened, with no next stop",
   ]
+}
+
+const overnight = """
+  postcard London
+    at 51.51 -0.13
+    posted 2027-05-02 10:00 +01:00
+  stop Rome
+    at 41.90 12.50
+    mail 1d
+    open 09:00 17:00
+    arrive 2027-05-06 18:00 +02:00
+    leave 2027-05-07 08:00 +02:00
+  """
+
+test "a card that came days early isn't called late, when she only stays overnight" {
+  expect log_of(overnight) == """
+    2027-05-02 09:00 UTC  The card is posted in London: local time Sun 2 May 10:00 (UTC+01:00)
+    2027-05-03 09:00 UTC  The card waits in Rome: 3 days 7 hours early
+    2027-05-06 16:00 UTC  She reaches Rome: local time Thu 6 May 18:00 (UTC+02:00)
+    2027-05-07 06:00 UTC  She leaves Rome: local time Fri 7 May 08:00 (UTC+02:00)
+    2027-05-07 07:00 UTC  The card is unclaimed in Rome: she left 1 hour before the counter opened, with no next stop
+
+    """
+}
+
+const on_to_naples = """
+  postcard London
+    at 51.51 -0.13
+    posted 2027-05-02 10:00 +01:00
+  stop Rome
+    at 41.90 12.50
+    mail 4d 7h 30m
+    open 09:00 17:00
+    arrive 2027-05-01 12:00 +02:00
+    leave 2027-05-07 06:45 +02:00
+  stop Naples
+    at 40.85 14.27
+    mail 2d 12h
+    open 09:00 17:00
+    arrive 2027-05-07 08:00 +02:00
+    leave 2027-05-09 19:00 +02:00
+  """
+
+test "one that waited in Rome is still late in Naples, if it lands after she has left" {
+  expect log_of(on_to_naples) == """
+    2027-05-01 10:00 UTC  She reaches Rome: local time Sat 1 May 12:00 (UTC+02:00)
+    2027-05-02 09:00 UTC  The card is posted in London: local time Sun 2 May 10:00 (UTC+01:00)
+    2027-05-06 16:30 UTC  The card waits in Rome: the counter opens in 14 hours 30 minutes
+    2027-05-07 04:45 UTC  She leaves Rome: local time Fri 7 May 06:45 (UTC+02:00)
+    2027-05-07 06:00 UTC  She reaches Naples: local time Fri 7 May 08:00 (UTC+02:00)
+    2027-05-07 07:00 UTC  The card misses her in Rome: she left 2 hours 15 minutes before the counter opened, on to Naples
+    2027-05-09 17:00 UTC  She leaves Naples: local time Sun 9 May 19:00 (UTC+02:00)
+    2027-05-09 19:00 UTC  The card is unclaimed in Naples: 2 hours late, with no next stop
+
+    """
 }
 
 test "each caption names the right towns and the right length of time" (plan: Plan) {
