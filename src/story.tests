@@ -1,4 +1,4 @@
-import ./samples { Plan, date_line, rome, then_naples, trip_of }
+import ./samples { Plan, Ramble, date_line, rome, then_naples, trip_of }
 
 fn log_of(text: Str) -> Text { Story(trip_of(text)).log() }
 
@@ -244,7 +244,12 @@ test "each caption names the right towns and the right length of time" (plan: Pl
       :posted => (card.name, local_clock(card.posted))
       :forwarded(i) | :unclaimed(i) => {
         next = stops.get(i + 1).map(stop => "on to {stop.name}") else "with no next stop"
-        (stops[i].name, "{clock.span_text(event.at - last_left[stops[i].name])} late, {next}")
+        span = clock.span_text(event.at - last_left[stops[i].name])
+        if story.events.any(other => other.what == :waits(i)) {
+          (stops[i].name, "she left {span} before the counter opened, {next}")
+        } else {
+          (stops[i].name, "{span} late, {next}")
+        }
       }
       :waits(i) => {
         later = story.events[position + 1..]
@@ -260,5 +265,23 @@ test "each caption names the right towns and the right length of time" (plan: Pl
     }
 
     expect caption.headline.ends_with(" {town}") and caption.detail == detail
+  }
+}
+
+// This reads the log alone, as the writer would. Each of a ramble's stops has a name of its own.
+test "a card that has waited is never called late, and the counter is blamed only as it opens" (
+  ramble: Ramble,
+) {
+  text = Ramble { ..ramble, has_counters: true }.text()
+  lines = log_of(text).lines()
+  for line in lines.filter(line => line.contains(" misses her ") or line.contains(" unclaimed ")) {
+    town = line.cut_text(" in ").1?.cut(':').0 else panic("it happens in a town")
+    has_waited = lines.any(other => other.contains("The card waits in {town}:"))
+    expect line.contains(" late, ") == not has_waited
+    expect line.contains(" before the counter opened, ") == has_waited
+    if has_waited {
+      stop = text.split_text("stop ").first_where(stop => stop.starts_with("{town}\n")) else ""
+      expect stop.contains("\nopen {line[11..16]} ")  // A ramble's clocks are all on UTC.
+    }
   }
 }
