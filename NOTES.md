@@ -1,16 +1,14 @@
 # Notes
 
 ## Open questions about the spec
-- **What becomes of a card if she leaves while it's waiting for the counter to open?** It's taken to
-  wait until the counter opens, as the log has said it would. Then it misses her, and goes on or is
-  unclaimed, unless she is back in that place. So even a card that came early can be "late", counted
-  from her leaving to the opening. It could instead go on in the minute that she leaves.
+None.
 
 The owner has settled these:
 - A card that gets to a stop before she does waits there for her.
 - A late card goes to the stop after the one where it missed her, however far ahead she is.
 - If the card lands in the very minute that she leaves, she gets it. A stay includes its first minute
   and its last.
+- If she leaves before the counter opens, the card waits for it to open, and misses her then.
 - The one calendar is UTC's.
 - When the two are far apart, the globe shows one well. If their hops start and end in the very same
   minutes, it follows hers, and the card may be seen only at each end. The camera's rule and rule 5

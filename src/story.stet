@@ -1,7 +1,7 @@
 // The whole story of a trip, and the words that tell it.
 import printf
-import ./chase { Chase, follow_card, is_chase_of, may_outlast_calendar }
-import ./clock { Instant }
+import ./chase { Chase, Landing, follow_card, is_chase_of, may_outlast_calendar }
+import ./clock
 import ./events { Event, is_in_order, tells_the_truth, timeline }
 import ./itinerary { Itinerary, Time }
 
@@ -70,17 +70,15 @@ pub fn Story.caption(self, event: Event) -> Caption {
       ("She leaves {stops[i].name}", local_clock(leave))
     }
     :posted => ("The card is posted in {postcard.name}", local_clock(postcard.posted))
-    :forwarded(i) => (
-      "The card misses her in {stops[i].name}",
-      "{@lateness(i, event.at)}, on to {stops[i + 1].name}",
-    )
+    :forwarded(i) =>
+      ("The card misses her in {stops[i].name}", "{@reason_for_miss(i)}, on to {stops[i + 1].name}")
     :waits(i) => ("The card waits in {stops[i].name}", @reason_to_wait(i))
     :delivered(i) => (
       "She gets the card in {stops[i].name}",
       "{clock.span_text(event.at - postcard.posted.instant)} after posting",
     )
     :unclaimed(i) =>
-      ("The card is unclaimed in {stops[i].name}", "{@lateness(i, event.at)}, with no next stop")
+      ("The card is unclaimed in {stops[i].name}", "{@reason_for_miss(i)}, with no next stop")
   }
 
   Caption { headline, detail }
@@ -99,10 +97,13 @@ fn Story.reason_to_wait(self, stop: Size) -> Text {
   }
 }
 
-// Says how long ago she last left this place, which may have been on a later visit.
-fn Story.lateness(self, stop: Size, landed: Instant) -> Text {
+// Says how long ago she last left this place, which may have been on a later visit. A card that was
+// held can only miss her because the counter was shut.
+fn Story.reason_for_miss(self, stop: Size) -> Text {
   place = @trip.stops[stop].place
-  visit = @trip.stops.last_where(visit => visit.place == place and visit.is_left_before(landed))
+  Landing { at: landed, held_until: missed } = @chase.landings[stop]
+  visit = @trip.stops.last_where(visit => visit.place == place and visit.is_left_before(missed))
   left = visit?.leave else panic("the card only misses her in a place that she has left")
-  "{clock.span_text(landed - left.instant)} late"
+  span = clock.span_text(missed - left.instant)
+  if missed == landed { "{span} late" } else { "she left {span} before the counter opened" }
 }
