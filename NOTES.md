@@ -9,7 +9,8 @@ The owner has settled these:
 - If the card lands in the very minute that she leaves, she gets it. A stay includes its first minute
   and its last.
 - If she leaves before the counter opens, the card waits for it to open, and misses her then.
-- The one calendar is UTC's.
+- Two visits to one place may have different hours.
+- The one calendar is UTC's, and so is the postmark's date.
 - When the two are far apart, the globe shows one well. If their hops start and end in the very same
   minutes, it follows hers, and the card may be seen only at each end. The camera's rule and rule 5
   stand as worded below, up to the closing view.
