@@ -65,3 +65,17 @@ test "the globe is painted from the sea up, with the markers on top" {
       and not rest.contains(layers[i - 1])
   }
 }
+
+const berlin: [u8] = embed "../examples/berlin.txt"
+
+test "Berlin is crowded, but is named for the last two seconds, and in the still" {
+  set_time_limit(120s)
+  scene = Scene(Story(trip_of(berlin.utf8_lossy())), none)
+  svg = draw(scene)
+  frames = scene.book.frames
+  stills = List.filled_by(50, i => Still(svg, scene.book, frames - 50 + i))
+  for still in stills + [Still(without_animations(svg), scene.book, 0)] {
+    named = still.find("<text class='town").filter(label => label.words() == ["Berlin"])
+    expect named.map(label => label.at) == [still.positions("'#traveler'")[0]]
+  }
+}
