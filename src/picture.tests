@@ -138,7 +138,15 @@ fn Film.check_journeys(self, frame: Int) {
     expect atlas.flaw_in_markers([label.at], named.map(town => town.site())) is none
   }
 
-  check_names(still, towns, atlas, is_ending: frame >= @scene.book.frames - 50)
+  is_ending = frame >= @scene.book.frames - 50
+  check_names(still, towns, atlas, is_ending)
+  check_leaders(still, if is_ending { her.towns.last()?.name } else { none })
+  if is_ending
+      and her.towns.last() is some(last_stop)
+      and atlas.clearance(last_stop.site()) > 1e-9 {
+    expect names_in(still).has(last_stop.name)
+  }
+
   check_scale_bar(still, atlas)
 
   (shades, rims) = (still.positions("'shade'"), still.positions("'rim'"))
@@ -190,6 +198,37 @@ fn patch_of(label: Figure) -> Patch {
   Patch { middle: label.at + vec2(x + shift, y - 0.35 * size), reach: vec2(half, 0.57 * size) }
 }
 
+// Returns specks along the line from a name's dot to the name, or nothing if it has no line.
+fn leader_of(label: Figure) -> List<Patch> {
+  [some(x1), some(y1), some(x2), some(y2)] = ["x1='", "y1='", "x2='", "y2='"].map(
+    name => (try quoted_after(label.source, name)).to_float()
+  ) else return []
+  List.filled_by(101, step => Patch {
+    middle: label.at + vec2(x1, y1).mix(vec2(x2, y2), F64(step) / 100),
+    reach: vec2(0.0, 0.0),
+  })
+}
+
+// A name is beside its dot, or is joined to it by a line that no name lies on. Only one may need
+// that.
+fn check_leaders(still: Still, may_have_one: Str?) {
+  labels = still.find("<text class='town")
+  for label in labels {
+    name = patch_of(label)
+    [first, .., last] = leader_of(label) else {
+      expect name.touches(Patch { middle: label.at, reach: vec2(19.5, 10.0) })
+      continue
+    }
+
+    expect label.words()[0] == may_have_one
+    expect (first.middle - label.at).length() < 5.1 and name.touches(last, margin: 2.5)
+    expect (last.middle - first.middle).length() > 10
+    for speck in leader_of(label) {
+      expect not labels.any(other => speck.touches(patch_of(other)))
+    }
+  }
+}
+
 fn check_names(still: Still, towns: [Halt], atlas: Atlas, is_ending: Bool) {
   labels = still.find("<text class='town")
   written = labels.map(label => patch_of(label))
@@ -206,7 +245,7 @@ fn check_names(still: Still, towns: [Halt], atlas: Atlas, is_ending: Bool) {
   expect not written.any(name => bar.any(other => name.touches(other)))
 
   // A name is left out only if something is in the way on all four sides.
-  taken = written + dots + markers + bar
+  taken = written + dots + markers + bar + labels.flat_map(label => leader_of(label))
   for town in towns.filter(town => atlas.clearance(town.site()) > 1e-9) {
     at = atlas.pixel(town.site())
     if labels.any(label => (label.at - at).length() < 0.08) { continue }
@@ -289,6 +328,14 @@ test "so has that of any long trip, wherever the card catches her" (tour: LongTo
   set_time_limit(120s)
   film = Film(tour.text())
   film.check_journeys(film.scene.book.frames - 1)
+}
+
+type CrowdedTour = Tour where 5 <= it.stops <= 10 and 2 <= it.reach <= 8
+
+test "however crowded the last frame is, it names her last stop" (tour: CrowdedTour) {
+  set_time_limit(120s)
+  film = Film(tour.text(), limit: 1)
+  for from_end in [50, 1] { film.check_journeys(film.scene.book.frames - from_end) }
 }
 
 test "a place that has a new name at each visit ends with one dot, and its latest name" {
