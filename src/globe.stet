@@ -95,7 +95,7 @@ fn max_legs(scene: Scene, frame: Int) -> Size {
   if frame < scene.reel.closing_view_start() { trail_legs } else { scene.story.trip.stops.size }
 }
 
-spec fn is_in_last_two_seconds(scene: Scene, frame: Int) -> Bool {
+fn is_in_last_two_seconds(scene: Scene, frame: Int) -> Bool {
   scene.book.frames - 50 <= frame < scene.book.frames
 }
 
@@ -302,8 +302,12 @@ fn labels(scene: Scene, frame: Int) -> List<Sprite> {
   require 0 <= frame < scene.book.frames
   claim every sprite in result { is_on_a_town(sprite, scene, frame) }
 
-  in_view = towns(scene, frame).filter_map(town => {
-    names.Town { name: town.name, at: to_pixel(try scene.views[frame].locate(town.point)) }
+  // In the end her last stop is the first of the towns, so all the others give way to it.
+  last_stop = scene.story.trip.stops[scene.story.trip.stops.size - 1].place.point()
+  in_view = towns(scene, frame).filter_map(town => names.Town {
+    name: town.name,
+    at: to_pixel(try scene.views[frame].locate(town.point)),
+    must_be_named: is_in_last_two_seconds(scene, frame) and town.point == last_stop,
   })
 
   names.place(in_view, obstacles(scene, frame))

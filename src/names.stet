@@ -1,7 +1,9 @@
 // Finds room for the towns' names on the map.
 import markup
+import math { tau }
+import vectors { vec2 }
 import ./flipbook { Pixel }
-import ./lettering
+import ./lettering { Lettering }
 
 const font_size = 15.0
 const max_width = 220.0
@@ -10,9 +12,11 @@ const max_width = 220.0
 const half_height = 9.0
 const outline = 2.0  // Each letter has a pale edge.
 
-// A name stays between the paper's border and the calendar.
+// A name stays between the paper's border, the calendar and the ruler.
 const leftmost = 14.0
 const rightmost = 712.0
+const topmost = 14.0
+const bottommost = 642.0
 
 // The space that something takes up, in pixels.
 pub data Plot { left: F64, right: F64, top: F64, bottom: F64 }
@@ -23,6 +27,23 @@ pub fn Plot.moved(self, by: Pixel) -> Plot {
 
 pub fn Plot.overlaps(self, other: Plot) -> Bool {
   @left < other.right and other.left < @right and @top < other.bottom and other.top < @bottom
+}
+
+// Returns the share of the line between these two pixels that's inside the plot.
+fn Plot.share_of_line(self, from: Pixel, to: Pixel) -> F64 {
+  across = shares_between(@left, @right, from.x, to.x)
+  down = shares_between(@top, @bottom, from.y, to.y)
+  max(min(min(across.1, down.1), 1) - max(max(across.0, down.0), 0), 0)
+}
+
+// Returns how far along the way from `from` to `to` it enters the range, and how far it leaves it.
+fn shares_between(low: F64, high: F64, from: F64, to: F64) -> (F64, F64) {
+  if from == to {
+    return (0, if low < from < high { 1 } else { 0 })
+  }
+
+  (a, b) = ((low - from) / (to - from), (high - from) / (to - from))
+  (min(a, b), max(a, b))
 }
 
 // These are tried in order. A name beside its dot is clear of the card, and below comes before
@@ -48,12 +69,13 @@ fn Side.plot(self, width: F64) -> Plot {
   }
 }
 
-pub data Town { name: Text, at: Pixel }
+pub data Town { name: Text, at: Pixel, must_be_named: Bool = false }
 
-// The picture is drawn around the town's dot.
-pub data Label { picture: Html, at: Pixel, plot: Plot }
+// The picture is drawn around the town's dot. A name that's away from the dot has a leader, which
+// is a line from there to `leader_end`.
+pub data Label { picture: Html, at: Pixel, plot: Plot, leader_end: Pixel? = none }
 
-// Earlier towns choose first, and a name that has no free side is left out.
+// Earlier towns choose first. A name that has no free side is left out, unless it must be named.
 pub fn place(towns: [Town], obstacles: [Plot]) -> List<Label> {
   claim every label in result {
     any town in towns { identical(label.at, town.at) }
@@ -72,10 +94,13 @@ pub fn place(towns: [Town], obstacles: [Plot]) -> List<Label> {
     name = lettering.fit(town.name, font_size, max_width)
     width = name.width()
     free = Side.all.filter(side => is_free(side.plot(width).moved(town.at), obstacles, labels))
-    side =
-      free.first_where(side => not is_misleading(side, town, towns)) else free.first() else continue
-    picture = name.at(side.class, side.x, side.y + 5)
-    labels.push(Label { picture, at: town.at, plot: side.plot(width).moved(town.at) })
+    clear = free.first_where(side => not is_misleading(side, town, towns))
+    if (clear else free.first()) is some(side) {
+      picture = name.at(side.class, side.x, side.y + 5)
+      labels.push(Label { picture, at: town.at, plot: side.plot(width).moved(town.at) })
+    } else if town.must_be_named and find_spot(town.at, width, obstacles, labels) is some(spot) {
+      labels.push(spot.label(name, town.at))
+    }
   }
 
   labels
@@ -84,8 +109,14 @@ pub fn place(towns: [Town], obstacles: [Plot]) -> List<Label> {
 fn is_free(plot: Plot, obstacles: [Plot], labels: [Label]) -> Bool {
   leftmost < plot.left
     and plot.right < rightmost
-    and not labels.any(label => plot.overlaps(label.plot))
+    and topmost < plot.top
+    and plot.bottom < bottommost
+    and not labels.any(label => label.is_in_the_way_of(plot))
     and not obstacles.any(obstacle => plot.overlaps(obstacle))
+}
+
+fn Label.is_in_the_way_of(self, plot: Plot) -> Bool {
+  plot.overlaps(@plot) or (@leader_end is some(end) and plot.share_of_line(@at, end) > 0)
 }
 
 // Another dot lies between the name and its own.
@@ -94,4 +125,67 @@ fn is_misleading(side: Side, town: Town, towns: [Town]) -> Bool {
     offset = other.at - town.at
     0 < offset.x / side.x < 1 and offset.y.abs() < half_height
   })
+}
+
+const dot_radius = 4.0
+const min_leader = 6    // This just clears the dot.
+const max_leader = 940  // This reaches from corner to corner.
+
+// Some of a leader this long shows even if the card lies on the dot.
+const plain_leader = 24.0
+
+// A leader may be this much longer than it has to be, to be easier to see.
+const max_detour = 40
+
+// A place for a name at the end of a leader, which is at `end` from the dot. The name goes on from
+// there toward `side`.
+data Spot { end: Pixel, side: Side, plot: Plot }
+
+// Looks in wider and wider rings round the dot, and returns none only if there's no free space.
+fn find_spot(dot: Pixel, width: F64, obstacles: [Plot], labels: [Label]) -> Spot? {
+  claim if result is some(spot) { is_free(spot.plot, obstacles, labels) }
+
+  var free = List<Spot>()
+  for length in min_leader..max_leader by 2 {
+    if free.first() is some(nearest) and F64(length - max_detour) > nearest.end.length() { break }
+    free.append(
+      ring_of_spots(dot, width, length).filter(spot => is_free(spot.plot, obstacles, labels))
+    )
+  }
+
+  // A leader that runs under a marker is hard to follow, and one over a dot seems to start there.
+  free.min_by(spot => {
+    hidden = obstacles.sum(obstacle => obstacle.share_of_line(dot, dot + spot.end))
+    length = spot.end.length()
+    (length < plain_leader, length * (1 + 4 * hidden))
+  })
+}
+
+// The spots are about two pixels apart. Each name leads away from the dot, clear of its own leader.
+fn ring_of_spots(dot: Pixel, width: F64, length: Int) -> List<Spot> {
+  var spots = List<Spot>()
+  for step in 0..3 * length {
+    angle = tau * F64(step) / F64(3 * length)
+    end = vec2((F64(length) * angle.cos()).round(), (F64(length) * angle.sin()).round())
+    for side in [Side.right, :left, :below, :above] {
+      if side.x * end.x + side.y * end.y <= 0 { continue }
+      spots.push(Spot { end, side, plot: side.plot(width).moved(dot + end - side.near_edge()) })
+    }
+  }
+
+  spots
+}
+
+// Returns the middle of the edge that faces the dot, for a name straight beside, below or above it.
+fn Side.near_edge(self) -> Pixel {
+  plot = @plot(0)
+  vec2(0.0.clamp(plot.left, plot.right), 0.0.clamp(plot.top, plot.bottom))
+}
+
+fn Spot.label(self, name: Lettering, dot: Pixel) -> Label {
+  shift = @end - @side.near_edge()
+  start = @end.scale(dot_radius / @end.length())
+  words = name.at(@side.class, @side.x + shift.x, @side.y + shift.y + 5)
+  leader: Html = "<line class='leader' x1='{start.x.round_to(1)}' y1='{start.y.round_to(1)}' x2='{@end.x}' y2='{@end.y}'/>"
+  Label { picture: Html.join([words, leader]), at: dot, plot: @plot, leader_end: dot + @end }
 }

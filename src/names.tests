@@ -25,3 +25,64 @@ test "a name would rather not reach past another town's dot" {
   expect pictures([town("Lisbon", 300, 300), town("Madrid", 311, 305)])[0]
     == "<text class='town end' x='-19' y='5'"
 }
+
+const oslo = Town { name: "Oslo", at: vec2(300.0, 300.0), must_be_named: true }
+
+// This blocks every side of a name in Oslo.
+const crowd = Plot { left: 270, right: 330, top: 275, bottom: 320 }
+
+test "a name that must be shown has a leader only if it has no free side, and it's a short one" {
+  expect place([oslo], []).map(label => label.leader_end) == [none]
+  expect place([Town { ..oslo, must_be_named: false }], [crowd]).is_empty()
+  expect place([oslo], [crowd]).map(label => copy label.picture.text()) == [
+    "<text class='town middle' x='0' y='38' font-size='15'>Oslo</text>"
+      + "<line class='leader' x1='0' y1='4' x2='0' y2='24'/>",
+  ]
+}
+
+test "a leader keeps clear of another dot" {
+  dot = Plot { left: 295, right: 305, top: 307, bottom: 317 }
+  [label] = place([oslo], [crowd, dot]) else panic("it's named")
+  drawn = Plot { left: 296, right: 304, top: 308, bottom: 316 }
+  expect label.leader_end is some(end) and drawn.share_of_line(oslo.at, end) == 0
+}
+
+test "another name gives way to a leader" {
+  leader = Label { picture: "", at: oslo.at, plot: crowd, leader_end: vec2(each(300.0, 320), 400) }
+  across = Plot { left: 280, right: 340, top: 340, bottom: 358 }
+  expect not is_free(across, [], [leader])
+  expect is_free(across.moved(vec2(each(-45.0, 35), 0)), [], [leader])
+  expect is_free(across.moved(vec2(0.0, 61)), [], [leader])
+}
+
+// All of the paper is taken, except for this.
+fn all_but(hole: Plot) -> List<Plot> {
+  paper = Plot { left: 0, right: 1280, top: 0, bottom: 720 }
+  [
+    Plot { ..paper, right: hole.left },
+    Plot { ..paper, left: hole.right },
+    Plot { ..paper, bottom: hole.top },
+    Plot { ..paper, top: hole.bottom },
+  ]
+}
+
+type Across = Int where 15 <= it <= 665
+type Down = Int where 15 <= it <= 619
+
+// The name needs 43 pixels by 18, and the dot's own space isn't free.
+test "it finds the only free space, wherever that is" (x: Across, y: Down) {
+  set_time_limit(120s)
+  hole = Plot { left: 0, right: 46, top: 0, bottom: 22 }.moved(vec2(F64(x), F64(y)))
+  if hole.overlaps(Plot { left: 294.5, right: 305.5, top: 294.5, bottom: 305.5 }) { return }
+  expect place([oslo], all_but(hole)).size == 1
+}
+
+test "that may be too near the dot for a full leader" {
+  expect place([oslo], all_but(Plot { left: 235, right: 281, top: 282, bottom: 304 })).size == 1
+}
+
+test "it's left out if the map has no free space, and doesn't stray onto the calendar or the ruler" {
+  calendar = Plot { left: 690, right: 1280, top: 0, bottom: 720 }
+  ruler = Plot { left: 0, right: 1280, top: 630, bottom: 720 }
+  expect place([oslo], all_but(each(calendar, ruler))).is_empty()
+}

@@ -222,7 +222,7 @@ fn check_leaders(still: Still, may_have_one: Str?) {
 
     expect label.words()[0] == may_have_one
     expect (first.middle - label.at).length() < 5.1 and name.touches(last, margin: 2.5)
-    expect (last.middle - first.middle).length() > 10
+    expect (last.middle - label.at).length() > 5
     for speck in leader_of(label) {
       expect not labels.any(other => speck.touches(patch_of(other)))
     }

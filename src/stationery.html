@@ -18,6 +18,7 @@ path { stroke-linejoin: round; stroke-linecap: round }
 text { font-family: Georgia, 'Liberation Serif', serif; fill: #2b3a4a; text-rendering: geometricPrecision }
 .end { text-anchor: end }
 .town { font-weight: bold; stroke: #fffaf0; stroke-opacity: .85; stroke-width: 3.5; stroke-linejoin: round; paint-order: stroke }
+.leader { stroke: #2b3a4a; stroke-width: 1 }
 .middle { text-anchor: middle }
 .title { font-style: italic }
 .note { font-size: 13px; fill: #77705f }

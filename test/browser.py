@@ -95,4 +95,5 @@ if not shutil.which("chromium"):
 
 flaws = [flaw for name in NAMES for flaw in flaws_in(TRIP.format(name=name), 12)]
 flaws += flaws_in((EXAMPLES / "overland.txt").read_text(), 100)
+flaws += flaws_in((EXAMPLES / "berlin.txt").read_text(), 40)
 assert not flaws, "\n".join(flaws)
