@@ -12,7 +12,7 @@ import ./samples { Ramble, ShortPlan, Spot, Tour, date_line, is_filled, trip_of 
 import ./scene { Scene, shoot }
 import ./sphere
 import ./story { Story }
-import ./viewer { Figure, Still, quoted_after }
+import ./viewer { Figure, Still, quoted_after, showings }
 import ./zoom { Limit }
 
 // A time that she or the card spends in one place.
@@ -529,6 +529,42 @@ test "Spain's close-ups show nothing of New Zealand, and it ends on the whole gl
   figures = film.still(last).figures
   expect figures.size == unmagnified.figures.size
   expect unmagnified.figures.all(figure => figures.has(figure))
+}
+
+// In each frame, a name is drawn in some way, which has a number, or isn't drawn.
+data Career { ways: List<Int?> }
+
+// The film's towns must all have different names.
+fn Film.careers(self) -> Map<Text, Career> {
+  var careers = Map<Text, Career>()
+  for way, (label, shown) in showings(@svg, @scene.book, "<text class='town") {
+    edit career = careers.get_or_insert(label.words()[0], Career { ways: shown.map(_ => none) })
+    for frame, is_shown in shown {
+      if is_shown { career.ways[frame] = way }
+    }
+  }
+
+  careers
+}
+
+// It appears, goes or changes sides in this frame.
+fn Career.changes_in(self, frame: Int) -> Bool {
+  frame >= 0 and @ways[frame] != if frame == 0 { none } else { @ways[frame - 1] }
+}
+
+test "in Spain no name changes more than twice in a second, and the ending keeps its names" {
+  set_time_limit(120s)
+  film = Film(spain.utf8_lossy(), is_rushed: false)
+  frames = film.scene.book.frames
+  careers = film.careers()
+  expect careers.size == 8
+  for _, career in careers {
+    changes = List.filled_by(frames - 50, frame => frame).filter(frame => career.changes_in(frame))
+    for i in 2..changes.size { expect changes[i] - changes[i - 2] > 25 }
+  }
+
+  named = names_in(film.still(frames - 1))
+  expect ["Burgos", "Madrid", "Valladolid"].all(name => named.has(name))
 }
 
 test "between the Samoas, her hop crosses the date line in close-up" {

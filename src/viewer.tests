@@ -10,7 +10,7 @@ pub data Still { figures: List<Figure>, lines: Map<Text, List<List<Pixel>>> }
 
 // Pauses the film halfway through this frame.
 pub fn Still.new(svg: Str, book: Flipbook, frame: Int) -> Still {
-  progress = (F64(frame) + 0.5) / F64(book.frames)
+  progress = book.progress(frame)
   var still = Still { figures: [], lines: Map() }
   for group in svg.split_text("<g display='").list()[1..] {
     if figure_in(group, progress) is some(figure) { still.figures.push(figure) }
@@ -40,6 +40,24 @@ pub fn Figure.words(self) -> List<Text> {
     .filter_map(text => { copy (try text.cut('>').1).cut('<').0 })
 }
 
+// Returns each sprite whose source contains this text, with whether it's on show in each frame.
+pub fn showings(svg: Str, book: Flipbook, mark: Str) -> List<(Figure, List<Bool>)> {
+  svg.split_text("<g display='").list()[1..].filter_map(rest => {
+    group = rest.cut_text("</g>\n").0
+    if not group.contains(mark) { return none }
+    display = group.cut_text("<animateTransform").0
+    shown = List.filled_by(book.frames, frame => is_shown(display, book.progress(frame)))
+    (try figure_in(group, book.progress(try shown.find(true))), shown)
+  })
+}
+
+// Returns how much of the film has gone by, halfway through this frame.
+fn Flipbook.progress(self, frame: Int) -> F64 { (F64(frame) + 0.5) / F64(@frames) }
+
+fn is_shown(group: Str, progress: F64) -> Bool {
+  (value_in(group, "display", progress) else group.cut('\'').0) != "none"
+}
+
 pub fn quoted_after(text: Str, label: Str) -> Str? { (try text.cut_text(label).1).cut('\'').0 }
 
 // Returns what a viewer would use for an attribute, or none if it isn't animated.
@@ -52,7 +70,7 @@ pub fn value_in(group: Str, attribute: Str, progress: F64) -> Str? {
 
 fn figure_in(rest: Str, progress: F64) -> Figure? {
   group = rest.cut_text("</g>\n").0
-  if (value_in(group, "display", progress) else group.cut('\'').0) == "none" { return none }
+  if not is_shown(group, progress) { return none }
   fixed = quoted_after(group, "translate(") else panic("a sprite has a position")
   position = value_in(group, "transform", progress) else fixed.trim_suffix(")")
   [x, y] = numbers_in(position) else panic("a position is two numbers")
