@@ -552,6 +552,34 @@ fn Career.changes_in(self, frame: Int) -> Bool {
   frame >= 0 and @ways[frame] != if frame == 0 { none } else { @ways[frame - 1] }
 }
 
+// A second is 25 frames.
+fn Career.has_just_changed(self, frame: Int) -> Bool {
+  List.filled_by(24, age => frame - 1 - age).any(earlier => @changes_in(earlier))
+}
+
+fn Film.check_names_are_steady(self) {
+  for _, career in @careers() {
+    for frame in 0..@scene.book.frames - 50 {
+      if career.changes_in(frame) and career.has_just_changed(frame) {
+        expect career.ways[frame] is none
+      }
+    }
+  }
+}
+
+test "for a second after a name changes it can only go, however the map moves" (
+  ramble: ShortRamble,
+  limit: Limit,
+) {
+  set_time_limit(120s)
+  Film(ramble.text(), limit: limit).check_names_are_steady()
+}
+
+test "so it is among crowded towns" (tour: CrowdedTour, limit: Limit) {
+  set_time_limit(120s)
+  Film(tour.text(), limit: limit).check_names_are_steady()
+}
+
 test "in Spain no name changes more than twice in a second, and the ending keeps its names" {
   set_time_limit(120s)
   film = Film(spain.utf8_lossy(), is_rushed: false)
