@@ -83,6 +83,9 @@ The owner has settled these:
 - A name goes to the right of its dot, to the left, below or above, and is left out if none of those
   is free. The latest towns on each trail choose first. A side with another dot in between is the last
   resort. Until the closing view, a marker may pass over a name.
+- For a second after a name has appeared, gone or changed sides, it can only keep its side or go. Such
+  names choose before all others. Leaving the view counts as going. The last two seconds choose afresh,
+  so a name may jump as they begin.
 - In the last two seconds, her last stop is named whenever its dot is in view. With no free side, the
   name goes in free space nearby, with a thin line to its dot. That can be past the rim, but not on the
   calendar or the ruler. Other names keep off both the name and its line, and are left out if they must.

@@ -95,7 +95,8 @@ fn in_quarters(length: F64) -> Int {
 // One copy of a picture in the file, which is moved about and shown when it's wanted.
 type Actor { picture: Html, position: Track, display: Track, last_frame: Int }
 
-// Draws the sprites that `in_frame` returns for each frame. Those that appear later go on top.
+// Draws the sprites that `in_frame` returns, which is called once for each frame, in order. Those
+// that appear later go on top.
 pub fn Flipbook.sprites(self, in_frame: fn(Int) -> List<Sprite>) -> Html {
   // A picture that's wanted twice in one frame has two actors, so they're numbered.
   var actors = Map<(Text, Int), Actor>()

@@ -4,12 +4,13 @@ import vectors { vec2 }
 import ./clock { Instant }
 import ./earth { Earth }
 import ./flipbook { Pixel, Sprite }
-import ./names { Plot }
+import ./names { Name, Plot }
 import ./rim { Flat }
 import ./routes { Route, Waypoint }
 import ./scale_bar { Bar }
 import ./scene { Scene, both_have_arrived }
 import ./sphere { Point }
+import ./steady { History }
 
 const center: Pixel = vec2(366.0, 330.0)
 const radius = 284.0
@@ -20,6 +21,7 @@ const trail_legs = 16
 
 pub fn draw(scene: Scene) -> Html {
   earth = Earth()
+  var history = History()
   Html.join([
     disk("halo", radius + 14),
     disk("sea", radius),
@@ -38,7 +40,7 @@ pub fn draw(scene: Scene) -> Html {
     scale_bar.draw(scene.book, frame => bar(scene, frame)),
     scene.book.sprites(frame => ripple(scene, frame)),
     scene.book.sprites(frame => dots(scene, frame)),
-    scene.book.sprites(frame => labels(scene, frame)),
+    scene.book.sprites(frame => labels(scene, frame, edit history)),
     scene.book.sprites(frame => traveler(scene, frame)),
     scene.book.sprites(frame => card(scene, frame)),
   ])
@@ -298,20 +300,24 @@ fn obstacles(scene: Scene, frame: Int) -> List<Plot> {
   plots
 }
 
-fn labels(scene: Scene, frame: Int) -> List<Sprite> {
+// Takes each frame in turn, except that the last two seconds choose their names afresh.
+fn labels(scene: Scene, frame: Int, edit history: History) -> List<Sprite> {
   require 0 <= frame < scene.book.frames
   claim every sprite in result { is_on_a_town(sprite, scene, frame) }
 
-  // In the end her last stop is the first of the towns, so all the others give way to it.
-  last_stop = scene.story.trip.stops[scene.story.trip.stops.size - 1].place.point()
   in_view = towns(scene, frame).filter_map(town => names.Town {
-    name: town.name,
+    name: Name { text: town.name, place: town.place },
     at: to_pixel(try scene.views[frame].locate(town.point)),
-    must_be_named: is_in_last_two_seconds(scene, frame) and town.point == last_stop,
   })
 
-  names.place(in_view, obstacles(scene, frame))
-    .map(label => { Sprite { picture: label.picture, at: label.at } })
+  placed = if is_in_last_two_seconds(scene, frame) {
+    // By now her last stop is the first of the towns, so all the others give way to it.
+    names.place(in_view, obstacles(scene, frame), needed: scene.story.trip.stops.last()?.place)
+  } else {
+    history.place(frame, in_view, obstacles(scene, frame))
+  }
+
+  placed.map(label => Sprite { picture: label.picture, at: label.at })
 }
 
 const ripple_frames = 20

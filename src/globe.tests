@@ -139,7 +139,8 @@ test "that holds on opposite sides of the world, however the two overlap in time
 
 fn names_at_end(text: Str) -> List<Text> {
   scene = scene_of(text)
-  labels(scene, scene.book.frames - 1)
+  var history = History()
+  labels(scene, scene.book.frames - 1, edit history)
     .map(label => label.picture.text().cut('>').1 else "")
     .map(rest => rest.trim_suffix("</text>"))
 }
@@ -169,8 +170,9 @@ test "a long name that's crowded out to the left stays on the paper" {
   name = "Llanfair".repeat(9)
   crowded = date_line.replace("-33.87 151.21", "-36.8 174.7").replace("Sydney", name)
   scene = scene_of(crowded.replace("-157.86", "-100"))  // This turns the town off the left rim.
+  var history = History()
   drawn = List
-    .filled_by(scene.book.frames, frame => labels(scene, frame))
+    .filled_by(scene.book.frames, frame => labels(scene, frame, edit history))
     .flat_map(all => all.filter(label => label.picture.text().contains(name)))
   on_the_left = drawn.filter(label => label.picture.text().contains("town end"))
   expect on_the_left.size > 0

@@ -4,6 +4,7 @@ import math { tau }
 import vectors { vec2 }
 import ./flipbook { Pixel }
 import ./lettering { Lettering }
+import ./places { Place }
 
 const font_size = 15.0
 const max_width = 220.0
@@ -48,15 +49,15 @@ fn shares_between(low: F64, high: F64, from: F64, to: F64) -> (F64, F64) {
 
 // These are tried in order. A name beside its dot is clear of the card, and below comes before
 // above, where she stands. `behind` is the share of the name that's to the left of `x`.
-table Side    | class: Str    | x: F64 | y: F64 | behind: F64 {
-  right       | "town"        | 19     | 0      | 0
-  left        | "town end"    | -19    | 0      | 1
-  below       | "town middle" | 0      | 18     | 0.5
-  above       | "town middle" | 0      | -18    | 0.5
-  below_right | "town"        | -4     | 18     | 0
-  below_left  | "town end"    | 4      | 18     | 1
-  above_right | "town"        | -4     | -18    | 0
-  above_left  | "town end"    | 4      | -18    | 1
+pub table Side | class: Str    | x: F64 | y: F64 | behind: F64 {
+  right        | "town"        | 19     | 0      | 0
+  left         | "town end"    | -19    | 0      | 1
+  below        | "town middle" | 0      | 18     | 0.5
+  above        | "town middle" | 0      | -18    | 0.5
+  below_right  | "town"        | -4     | 18     | 0
+  below_left   | "town end"    | 4      | 18     | 1
+  above_right  | "town"        | -4     | -18    | 0
+  above_left   | "town end"    | 4      | -18    | 1
 }
 
 fn Side.plot(self, width: F64) -> Plot {
@@ -69,37 +70,58 @@ fn Side.plot(self, width: F64) -> Plot {
   }
 }
 
-pub data Town { name: Text, at: Pixel, must_be_named: Bool = false }
+// Two places may be called the same, and one place may be called something else on another visit.
+pub data Name { text: Text, place: Place }
+
+// Its name may only go on these sides.
+pub data Town { name: Name, at: Pixel, sides: List<Side> = Side.all }
 
 // The picture is drawn around the town's dot. A name that's away from the dot has a leader, which
 // is a line from there to `leader_end`.
-pub data Label { picture: Html, at: Pixel, plot: Plot, leader_end: Pixel? = none }
+pub data Label {
+  name: Name,
+  side: Side,
+  picture: Html,
+  at: Pixel,
+  plot: Plot,
+  leader_end: Pixel? = none,
+}
 
-// Earlier towns choose first. A name that has no free side is left out, unless it must be named.
-pub fn place(towns: [Town], obstacles: [Plot]) -> List<Label> {
-  claim every label in result {
+// Each label is on a town, and its space overlaps no obstacle and no other label's.
+pub spec fn is_tidy(labels: [Label], towns: [Town], obstacles: [Plot]) -> Bool {
+  (every label in labels {
     any town in towns { identical(label.at, town.at) }
-  }
+  })
+    and (every label in labels {
+      every obstacle in obstacles { not label.plot.overlaps(obstacle) }
+    })
+    and every later in 0..labels.size {
+      every earlier in 0..later { not labels[later].plot.overlaps(labels[earlier].plot) }
+    }
+}
 
-  claim every label in result {
-    every obstacle in obstacles { not label.plot.overlaps(obstacle) }
-  }
-
-  claim every later in 0..result.size {
-    every earlier in 0..later { not result[later].plot.overlaps(result[earlier].plot) }
+// Earlier towns choose first. A name that has no free side is left out, unless it's `needed`.
+pub fn place(towns: [Town], obstacles: [Plot], needed: Place? = none) -> List<Label> {
+  claim is_tidy(result, towns, obstacles)
+  claim if needed is none {
+    every label in result {
+      any town in towns { label.name == town.name and town.sides.has(label.side) }
+    }
   }
 
   var labels = List<Label>()
   for town in towns {
-    name = lettering.fit(town.name, font_size, max_width)
-    width = name.width()
-    free = Side.all.filter(side => is_free(side.plot(width).moved(town.at), obstacles, labels))
+    words = lettering.fit(town.name.text, font_size, max_width)
+    width = words.width()
+    free = town.sides.filter(side => is_free(side.plot(width).moved(town.at), obstacles, labels))
     clear = free.first_where(side => not is_misleading(side, town, towns))
     if (clear else free.first()) is some(side) {
-      picture = name.at(side.class, side.x, side.y + 5)
-      labels.push(Label { picture, at: town.at, plot: side.plot(width).moved(town.at) })
-    } else if town.must_be_named and find_spot(town.at, width, obstacles, labels) is some(spot) {
-      labels.push(spot.label(name, town.at))
+      picture = words.at(side.class, side.x, side.y + 5)
+      plot = side.plot(width).moved(town.at)
+      labels.push(Label { name: town.name, side, picture, at: town.at, plot })
+    } else if town.name.place == needed
+        and find_spot(town.at, width, obstacles, labels) is some(spot) {
+      labels.push(spot.label(town, words))
     }
   }
 
@@ -182,10 +204,17 @@ fn Side.near_edge(self) -> Pixel {
   vec2(0.0.clamp(plot.left, plot.right), 0.0.clamp(plot.top, plot.bottom))
 }
 
-fn Spot.label(self, name: Lettering, dot: Pixel) -> Label {
+fn Spot.label(self, town: Town, words: Lettering) -> Label {
   shift = @end - @side.near_edge()
   start = @end.scale(dot_radius / @end.length())
-  words = name.at(@side.class, @side.x + shift.x, @side.y + shift.y + 5)
+  text = words.at(@side.class, @side.x + shift.x, @side.y + shift.y + 5)
   leader: Html = "<line class='leader' x1='{start.x.round_to(1)}' y1='{start.y.round_to(1)}' x2='{@end.x}' y2='{@end.y}'/>"
-  Label { picture: Html.join([words, leader]), at: dot, plot: @plot, leader_end: dot + @end }
+  Label {
+    name: town.name,
+    side: @side,
+    picture: Html.join([text, leader]),
+    at: town.at,
+    plot: @plot,
+    leader_end: town.at + @end,
+  }
 }

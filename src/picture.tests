@@ -4,7 +4,7 @@ import ./atlas { Atlas, Site, coasts, is_land, strokes_of, touches }
 import ./clock
 import ./closeup { Shot }
 import ./earth { Earth }
-import ./flipbook { Pixel }
+import ./flipbook { Flipbook, Pixel }
 import ./globe
 import ./lettering { Lettering }
 import ./places { Place }
@@ -81,14 +81,15 @@ fn progress(halts: [Halt], now: Int, is_whole: Bool) -> Progress {
   Progress { marker, trail, towns: latest }
 }
 
-data Film { scene: Scene, svg: Text, shots: List<Shot>, limit: Limit }
+data Film { scene: Scene, svg: Text, shots: List<Shot>, limit: Limit, careers: Map<Text, Career> }
 
 // A rushed film is the shortest that the story allows.
 fn Film.new(text: Str, is_rushed: Bool = true, limit: Limit = 20) -> Film {
   story = Story(trip_of(text))
   scene = Scene(story, if is_rushed { story.events.size + 6 } else { none }, limit)
   shots = shoot(scene.story, scene.routes, scene.reel, limit)
-  Film { scene, svg: globe.draw(scene).text(), shots, limit }
+  svg: Text = globe.draw(scene).text()
+  Film { scene, svg, shots, limit, careers: careers_in(svg, scene.book) }
 }
 
 fn Film.still(self, frame: Int) -> Still { Still(@svg, @scene.book, frame) }
@@ -139,7 +140,11 @@ fn Film.check_journeys(self, frame: Int) {
   }
 
   is_ending = frame >= @scene.book.frames - 50
-  check_names(still, towns, atlas, is_ending)
+  due = towns.filter(town => {
+    is_ending or not (@careers.get(town.name)?.has_just_changed(frame) else false)
+  })
+
+  check_names(still, due, atlas, is_ending)
   check_leaders(still, if is_ending { her.towns.last()?.name } else { none })
   if is_ending
       and her.towns.last() is some(last_stop)
@@ -229,7 +234,8 @@ fn check_leaders(still: Still, may_have_one: Str?) {
   }
 }
 
-fn check_names(still: Still, towns: [Halt], atlas: Atlas, is_ending: Bool) {
+// The names of the towns that are `due` have to be shown if there's room.
+fn check_names(still: Still, due: [Halt], atlas: Atlas, is_ending: Bool) {
   labels = still.find("<text class='town")
   written = labels.map(label => patch_of(label))
   dots = patches(still, "'#town'", vec2(0.0, 0.0), vec2(5.0, 5.0))
@@ -246,7 +252,7 @@ fn check_names(still: Still, towns: [Halt], atlas: Atlas, is_ending: Bool) {
 
   // A name is left out only if something is in the way on all four sides.
   taken = written + dots + markers + bar + labels.flat_map(label => leader_of(label))
-  for town in towns.filter(town => atlas.clearance(town.site()) > 1e-9) {
+  for town in due.filter(town => atlas.clearance(town.site()) > 1e-9) {
     at = atlas.pixel(town.site())
     if labels.any(label => (label.at - at).length() < 0.08) { continue }
     half = Lettering { text: town.name, size: 15 }.width() / 2
@@ -305,6 +311,10 @@ test "until the closing view, each trail has just its latest 16 legs and their t
   for cue in film.scene.reel.cues.last_items(18) { film.check_journeys(cue + 9) }
 }
 
+fn all_but_names(still: Still) -> List<Figure> {
+  still.figures.filter(figure => not figure.source.starts_with("<text class='town"))
+}
+
 const overland: [u8] = embed "../examples/overland.txt"
 
 test "the last frame of thirty stops has all of both trails that's on the near side" {
@@ -315,7 +325,11 @@ test "the last frame of thirty stops has all of both trails that's on the near s
   still = film.still(last)
   expect still.positions("'#town'").size == 31
   expect still.lines["her-trail"].size == 29 and still.lines["card-trail"].size == 30
-  expect film.still(last - 50) == still
+  expect film.still(last - 49) == still
+
+  // The map has stopped a frame before the last two seconds, which choose their names afresh.
+  before = film.still(last - 50)
+  expect before.lines == still.lines and all_but_names(before) == all_but_names(still)
 
   named = still.find("<text class='town").flat_map(label => label.words())
   expect named.size >= 24 and named.has("Tokyo")
@@ -535,9 +549,9 @@ test "Spain's close-ups show nothing of New Zealand, and it ends on the whole gl
 data Career { ways: List<Int?> }
 
 // The film's towns must all have different names.
-fn Film.careers(self) -> Map<Text, Career> {
+fn careers_in(svg: Str, book: Flipbook) -> Map<Text, Career> {
   var careers = Map<Text, Career>()
-  for way, (label, shown) in showings(@svg, @scene.book, "<text class='town") {
+  for way, (label, shown) in showings(svg, book, "<text class='town") {
     edit career = careers.get_or_insert(label.words()[0], Career { ways: shown.map(_ => none) })
     for frame, is_shown in shown {
       if is_shown { career.ways[frame] = way }
@@ -558,11 +572,10 @@ fn Career.has_just_changed(self, frame: Int) -> Bool {
 }
 
 fn Film.check_names_are_steady(self) {
-  for _, career in @careers() {
+  for _, career in @careers {
     for frame in 0..@scene.book.frames - 50 {
-      if career.changes_in(frame) and career.has_just_changed(frame) {
-        expect career.ways[frame] is none
-      }
+      takes_a_side = career.changes_in(frame) and career.ways[frame] is not none
+      expect not (takes_a_side and career.has_just_changed(frame))
     }
   }
 }
@@ -584,9 +597,8 @@ test "in Spain no name changes more than twice in a second, and the ending keeps
   set_time_limit(120s)
   film = Film(spain.utf8_lossy(), is_rushed: false)
   frames = film.scene.book.frames
-  careers = film.careers()
-  expect careers.size == 8
-  for _, career in careers {
+  expect film.careers.size == 8
+  for _, career in film.careers {
     changes = List.filled_by(frames - 50, frame => frame).filter(frame => career.changes_in(frame))
     for i in 2..changes.size { expect changes[i] - changes[i - 2] > 25 }
   }

@@ -5,7 +5,7 @@ import ./places { Place }
 import ./sphere { Arc, Point }
 import ./story { Story }
 
-pub data Waypoint { name: Text, point: Point, arrive: Instant, leave: Instant? }
+pub data Waypoint { name: Text, place: Place, point: Point, arrive: Instant, leave: Instant? }
 
 pub type Route { pub readonly waypoints: List<Waypoint> }
   claim @waypoints.size > 0
@@ -63,6 +63,7 @@ fn her_route(story: Story) -> Route {
   Route {
     waypoints: story.trip.stops.map(stop => Waypoint {
       name: stop.name,
+      place: stop.place,
       point: stop.place.point(),
       arrive: stop.arrive.instant,
       leave: stop.leave?.instant,
@@ -77,7 +78,13 @@ fn card_route(story: Story) -> Route {
   postcard = story.trip.postcard
   posted = postcard.posted.instant
   var waypoints: List<Waypoint> = [
-    Waypoint { name: postcard.name, point: postcard.place.point(), arrive: posted, leave: posted },
+    Waypoint {
+      name: postcard.name,
+      place: postcard.place,
+      point: postcard.place.point(),
+      arrive: posted,
+      leave: posted,
+    },
   ]
 
   for i, landing in story.chase.landings {
@@ -85,6 +92,7 @@ fn card_route(story: Story) -> Route {
     leave: Instant? = if i + 1 < story.chase.landings.size { landing.held_until } else { none }
     waypoints.push(Waypoint {
       name: stop.name,
+      place: stop.place,
       point: stop.place.point(),
       arrive: landing.at,
       leave,

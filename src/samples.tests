@@ -2,12 +2,17 @@
 import random
 import ./clock
 import ./itinerary { Itinerary }
+import ./places { Coordinates, Place }
 import ./reading
 import ./rim { Flat }
 import ./sphere
 
 pub fn trip_of(text: Str) -> Itinerary {
   reading.read_itinerary(text) catch e { panic("a sample has a mistake: {e.message}") }
+}
+
+pub fn place_at(east: Int) -> Place {
+  Coordinates.of(0, F64(east))?.place() else panic("that's a longitude")
 }
 
 // She lands in Honolulu on the day before she left Auckland, by the local calendars.
