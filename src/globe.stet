@@ -5,6 +5,7 @@ import ./clock { Instant }
 import ./earth { Earth }
 import ./flipbook { Pixel, Sprite }
 import ./names { Name, Plot }
+import ./pacing { frames_per_second }
 import ./rim { Flat }
 import ./routes { Route, Waypoint }
 import ./scale_bar { Bar }
@@ -97,7 +98,7 @@ fn max_legs(scene: Scene, frame: Int) -> Size {
   if frame < scene.reel.closing_view_start() { trail_legs } else { scene.story.trip.stops.size }
 }
 
-fn is_in_last_two_seconds(scene: Scene, frame: Int) -> Bool {
+spec fn is_in_last_two_seconds(scene: Scene, frame: Int) -> Bool {
   scene.book.frames - 50 <= frame < scene.book.frames
 }
 
@@ -310,7 +311,7 @@ fn labels(scene: Scene, frame: Int, edit history: History) -> List<Sprite> {
     at: to_pixel(try scene.views[frame].locate(town.point)),
   })
 
-  placed = if is_in_last_two_seconds(scene, frame) {
+  placed = if frame >= scene.book.frames - 2 * frames_per_second {
     // By now her last stop is the first of the towns, so all the others give way to it.
     names.place(in_view, obstacles(scene, frame), needed: scene.story.trip.stops.last()?.place)
   } else {

@@ -169,6 +169,8 @@ fn find_spot(dot: Pixel, width: F64, obstacles: [Plot], labels: [Label]) -> Spot
 
   var free = List<Spot>()
   for length in min_leader..max_leader by 2 {
+    invariant every spot in free { is_free(spot.plot, obstacles, labels) }
+
     if free.first() is some(nearest) and F64(length - max_detour) > nearest.end.length() { break }
     free.append(
       ring_of_spots(dot, width, length).filter(spot => is_free(spot.plot, obstacles, labels))

@@ -8,46 +8,76 @@ pub type History { sides: Map<Name, Side>, changed_in: Map<Name, Int> }
 
 pub fn History.new() -> History { History { sides: Map(), changed_in: Map() } }
 
-// Takes each frame in turn. For a second after a name has changed, it can only keep its side or go.
-// Those names choose first, so that one only goes if it must.
+// Nothing appears or changes sides within 25 frames of its last change.
+spec fn History.allows(self, frame: Int, name: Name, side: Side) -> Bool {
+  if @changed_in.get(name) is some(changed) and frame < changed + 25 { @sides.get(name) == side }
+}
+
+// It has the sides of just these labels.
+spec fn History.shows(self, labels: [Label]) -> Bool {
+  (every label in labels { @sides.has(label.name) }) and every name, side in @sides {
+    any label in labels { label.name == name and label.side == side }
+  }
+}
+
+// It misses no change in this frame, and makes none up.
+spec fn History.follows(self, before: History, frame: Int) -> Bool {
+  every name: Name {
+    is_same = @sides.get(name) == before.sides.get(name)
+    @changed_in.get(name) == if is_same { before.changed_in.get(name) } else { frame }
+  }
+}
+
+// Takes each frame in turn.
 pub fn History.place(edit self, frame: Int, towns: [Town], obstacles: [Plot]) -> List<Label> {
   claim names.is_tidy(result, towns, obstacles)
+  claim every label in result { (old self).allows(frame, label.name, label.side) }
+  claim @shows(result) and @follows(old self, frame)
 
-  // Nothing appears or changes sides within 25 frames of its last change.
-  claim every label in result {
-    if (old @changed_in).get(label.name) is some(changed) and frame < changed + 25 {
-      (old @sides).get(label.name) == label.side
-    }
+  labels = names.place(@hold(frame, towns), obstacles)
+  @record(frame, labels)
+  labels
+}
+
+// For a second after a name has changed, it can only keep its side or go. Those names choose first,
+// so that one only goes if it must.
+fn History.hold(self, frame: Int, towns: [Town]) -> List<Town> {
+  claim every town in result {
+    any given in towns { identical(town.at, given.at) }
   }
 
-  // The history misses no change, and makes none up.
-  claim every name: Name {
-    is_same = @sides.get(name) == (old @sides).get(name)
-    @changed_in.get(name) == if is_same { (old @changed_in).get(name) } else { frame }
+  claim every town in result {
+    every side in town.sides { @allows(frame, town.name, side) }
   }
-
-  claim every name, side in @sides {
-    any label in result { label.name == name and label.side == side }
-  }
-
-  claim every label in result { @sides.has(label.name) }
 
   var held = List<Town>(), others = List<Town>()
   for town in towns {
     if @changed_in.get(town.name) is some(changed) and frame < changed + frames_per_second {
-      held.push(Town { ..town, sides: Side.all.filter(side => @sides.get(town.name) == side) })
+      held.push(Town {
+        ..town,
+        sides: if @sides.get(town.name) is some(side) { [side] } else { [] },
+      })
     } else {
       others.push(town)
     }
   }
 
-  labels = names.place(held + others, obstacles)
-  @record(frame, Map.of(labels, label => (label.name, label.side)))
-  labels
+  held + others
 }
 
-fn History.record(edit self, frame: Int, take sides: Map<Name, Side>) {
-  for name in @sides.keys() + sides.keys() {
+fn History.record(edit self, frame: Int, labels: [Label]) {
+  claim @shows(labels) and @follows(old self, frame)
+
+  var sides = Map<Name, Side>()
+  for label in labels { sides[label.name] = label.side }
+
+  shown = @sides.keys() + sides.keys()
+  for i, name in shown {
+    invariant every other: Name {
+      is_changed = shown[..i].has(other) and sides.get(other) != @sides.get(other)
+      @changed_in.get(other) == if is_changed { frame } else { (old @changed_in).get(other) }
+    }
+
     if sides.get(name) != @sides.get(name) { @changed_in[name] = frame }
   }
 
