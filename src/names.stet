@@ -100,7 +100,8 @@ pub spec fn is_tidy(labels: [Label], towns: [Town], obstacles: [Plot]) -> Bool {
     }
 }
 
-// Earlier towns choose first. A name that has no free side is left out, unless it's `needed`.
+// Earlier towns choose first. A name that has no free side is left out, except that the one at the
+// `needed` place gets a leader.
 pub fn place(towns: [Town], obstacles: [Plot], needed: Place? = none) -> List<Label> {
   claim is_tidy(result, towns, obstacles)
   claim if needed is none {
@@ -181,7 +182,7 @@ fn find_spot(dot: Pixel, width: F64, obstacles: [Plot], labels: [Label]) -> Spot
   free.min_by(spot => {
     hidden = obstacles.sum(obstacle => obstacle.share_of_line(dot, dot + spot.end))
     length = spot.end.length()
-    (length < plain_leader, length * (1 + 4 * hidden))
+    (length < plain_leader, spot.is_askew(), length * (1 + 4 * hidden))
   })
 }
 
@@ -206,11 +207,15 @@ fn Side.near_edge(self) -> Pixel {
   vec2(0.0.clamp(plot.left, plot.right), 0.0.clamp(plot.top, plot.bottom))
 }
 
+// The leader runs along the name's edge more than it points at the name.
+fn Spot.is_askew(self) -> Bool { (@end.x.abs() < @end.y.abs()) == (@side.y == 0) }
+
 fn Spot.label(self, town: Town, words: Lettering) -> Label {
   shift = @end - @side.near_edge()
   start = @end.scale(dot_radius / @end.length())
   text = words.at(@side.class, @side.x + shift.x, @side.y + shift.y + 5)
-  leader: Html = "<line class='leader' x1='{start.x.round_to(1)}' y1='{start.y.round_to(1)}' x2='{@end.x}' y2='{@end.y}'/>"
+  (x, y) = (start.x.round_to(1), start.y.round_to(1))
+  leader: Html = "<line class='leader' x1='{x}' y1='{y}' x2='{@end.x}' y2='{@end.y}'/>"
   Label {
     name: town.name,
     side: @side,

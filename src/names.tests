@@ -54,6 +54,13 @@ test "a leader keeps clear of another dot" {
   expect label.leader_end is some(end) and drawn.share_of_line(oslo.at, end) == 0
 }
 
+test "a leader points at its name, even if one along the name's edge would be shorter" {
+  wall = Plot { left: 0, right: 301, top: 0, bottom: 720 }
+  [label] = place_oslo([crowd, wall]) else panic("it's named")
+  end = (label.leader_end else panic("it has a leader")) - oslo.at
+  expect if label.side == :right { end.x >= end.y.abs() } else { end.y.abs() >= end.x }
+}
+
 test "another name gives way to a leader" {
   leader = Label {
     name: oslo.name,
