@@ -1,7 +1,9 @@
 # Notes
 
 ## Open questions about the spec
-None.
+- **Should other names keep away from her marker in the last two seconds?** They're taken to give way
+  only to her last stop's name and its line. So in berlin.txt, "Berlin" is on a line below her, and
+  "Budapest" is still to her right, above its own dot. Clearing that space would leave out more names.
 
 The owner has settled these:
 - A card that gets to a stop before she does waits there for her.
@@ -82,7 +84,7 @@ The owner has settled these:
 - A trail shows its latest 16 legs, and their towns, until the closing view.
 - A name goes to the right of its dot, to the left, below or above, and is left out if none of those
   is free. The latest towns on each trail choose first. A side with another dot in between is the last
-  resort. Until the closing view, a marker may pass over a name.
+  resort. Until the closing view, a marker may pass over a name. The next two rules come before this.
 - For a second after a name has appeared, gone or changed sides, it can only keep its side or go. Such
   names choose before all others. Leaving the view counts as going. The last two seconds choose afresh,
   so a name may jump as they begin.
