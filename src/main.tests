@@ -138,6 +138,152 @@ test "the journal says when she left before the counter opened" with scenarios {
   })
 }
 
+const rome_and_roma = """
+  postcard London
+    at 51.51, -0.13
+    posted 2027-05-02 10:00 +01:00
+  stop Rome
+    at 41.90, 12.50
+    mail 7d
+    arrive 2027-05-01 12:00 +02:00
+    leave 2027-05-04 09:00 +02:00
+  stop Naples
+    at 40.85,14.27
+    mail 2d
+    arrive 2027-05-04 11:00 +02:00
+    leave 2027-05-08 09:00 +02:00
+  stop Roma
+    at 41.9 12.5
+    mail 2d
+    arrive 2027-05-08 11:00 +02:00
+  """
+
+test "a place is the same however its coordinates are written, and whatever it's called"
+    with scenarios {
+  with_tool(() => {
+    log = """
+      2027-05-01 10:00 UTC  She reaches Rome: local time Sat 1 May 12:00 (UTC+02:00)
+      2027-05-02 09:00 UTC  The card is posted in London: local time Sun 2 May 10:00 (UTC+01:00)
+      2027-05-04 07:00 UTC  She leaves Rome: local time Tue 4 May 09:00 (UTC+02:00)
+      2027-05-04 09:00 UTC  She reaches Naples: local time Tue 4 May 11:00 (UTC+02:00)
+      2027-05-08 07:00 UTC  She leaves Naples: local time Sat 8 May 09:00 (UTC+02:00)
+      2027-05-08 09:00 UTC  She reaches Roma: local time Sat 8 May 11:00 (UTC+02:00)
+      2027-05-09 09:00 UTC  She gets the card in Rome: 7 days after posting
+
+      """
+    expect run_command("--log", input: rome_and_roma) == CommandResult { stdout: log }
+  })
+}
+
+const basel = """
+  postcard Paris
+    at 48.86 2.35
+    posted 2027-09-01 08:15 +02:00
+  stop Basel
+    at 47.56 7.59
+    mail 1d 6h
+    arrive 2027-09-02 14:15 +02:00
+    leave 2027-09-02 14:15 +02:00
+  """
+
+test "a stay of no time is long enough to get the card, and its events take a second each"
+    with scenarios {
+  with_tool(() => {
+    write_file("basel.txt", basel)
+    log = """
+      2027-09-01 06:15 UTC  The card is posted in Paris: local time Wed 1 Sep 08:15 (UTC+02:00)
+      2027-09-02 12:15 UTC  She reaches Basel: local time Thu 2 Sep 14:15 (UTC+02:00)
+      2027-09-02 12:15 UTC  She gets the card in Basel: 1 day 6 hours after posting
+      2027-09-02 12:15 UTC  She leaves Basel: local time Thu 2 Sep 14:15 (UTC+02:00)
+
+      """
+    expect run_command("basel.txt --log") == CommandResult { stdout: log }
+    expect run_command("basel.txt --seconds 9")
+      == refusal(2, "this story needs at least 10 seconds")
+  })
+}
+
+test "an itinerary with two byte order marks, CR LF and tabs is read, and is kept" with scenarios {
+  with_tool(() => {
+    oslo = "\u{feff}\u{feff}# Saved twice\r\n\r\n"
+      + "postcard Leith\r\n\tat\t55.98 -3.17\r\nposted 2027-02-26 17:00 +00:00\r\n"
+      + "stop Oslo\r\n\tat\t59.91 10.75\r\nmail 36h\r\narrive 2027-03-01 07:30 +01:00\r\n"
+    log = """
+      2027-02-26 17:00 UTC  The card is posted in Leith: local time Fri 26 Feb 17:00 (UTC+00:00)
+      2027-02-28 05:00 UTC  The card waits in Oslo: 1 day 1 hour 30 minutes early
+      2027-03-01 06:30 UTC  She reaches Oslo: local time Mon 1 Mar 07:30 (UTC+01:00)
+      2027-03-01 06:30 UTC  She gets the card in Oslo: 2 days 13 hours 30 minutes after posting
+
+      """
+    expect run_command("--log", input: oslo) == CommandResult { stdout: log }
+    check_is_kept(oslo, "", input: basel)
+  })
+}
+
+const pole = """
+  postcard Hobart
+    at -42.88 147.33
+    posted 2027-12-01 11:00 +11:00
+  stop Pole
+    at -90 139
+    mail 9d
+    arrive 2027-12-02 13:00 +13:00
+    leave 2027-12-04 13:00 +13:00
+  stop McMurdo
+    at -77.85 166.67
+    mail 2d
+    arrive 2027-12-04 16:00 +13:00
+    leave 2027-12-09 10:00 +13:00
+  stop Pole
+    at -90 139.2
+    mail 2d
+    arrive 2027-12-09 13:00 +13:00
+  """
+
+test "a pole is one place at any longitude, but a namesake just off it is refused" with scenarios {
+  with_tool(() => {
+    log = """
+      2027-12-01 00:00 UTC  The card is posted in Hobart: local time Wed 1 Dec 11:00 (UTC+11:00)
+      2027-12-02 00:00 UTC  She reaches Pole: local time Thu 2 Dec 13:00 (UTC+13:00)
+      2027-12-04 00:00 UTC  She leaves Pole: local time Sat 4 Dec 13:00 (UTC+13:00)
+      2027-12-04 03:00 UTC  She reaches McMurdo: local time Sat 4 Dec 16:00 (UTC+13:00)
+      2027-12-08 21:00 UTC  She leaves McMurdo: local time Thu 9 Dec 10:00 (UTC+13:00)
+      2027-12-09 00:00 UTC  She reaches Pole: local time Thu 9 Dec 13:00 (UTC+13:00)
+      2027-12-10 00:00 UTC  She gets the card in Pole: 9 days after posting
+
+      """
+    expect run_command("--log", input: pole) == CommandResult { stdout: log }
+    expect run_command("--log", input: pole.replace("-90 139.2", "-89.9 139.2")) == refusal(
+      1,
+      "line 15: Pole was at -90 139 before, so use the same coordinates or different names",
+    )
+  })
+}
+
+const westward = """
+  postcard Sydney
+    at -33.87 151.21
+    posted 2027-03-07 09:00 +11:00
+  stop Honolulu
+    at 21.31 -157.86
+    mail 5d
+    arrive 2027-03-05 12:00 -10:00
+    leave 2027-03-10 10:00 -10:00
+  stop Auckland
+    at -36.85 174.76
+    mail 4d
+    arrive 2027-03-10 19:00 +13:00
+  """
+
+test "a hop west over the date line is refused if only its local times are in order"
+    with scenarios {
+  with_tool(() => {
+    message = "line 12: she must arrive after she leaves Honolulu,"
+      + " but in UTC she leaves at 2027-03-10 20:00 and arrives at 2027-03-10 06:00"
+    expect run_command("--log", input: westward) == refusal(1, message)
+  })
+}
+
 test "a run that fails leaves files alone" with scenarios {
   with_tool(() => {
     expect run_command("trip -o ./trip") == refusal(3, "--out is an itinerary")

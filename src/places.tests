@@ -16,3 +16,7 @@ test "coordinates that aren't on the globe are refused" {
   expect parse_place(each("90.1 0", "0 -180.1", "nan 0", "1e300 0", "12", "1 2 3", "1,5 2,5"))
     is none
 }
+
+test "a comma parts the latitude from the longitude, and is never a decimal point" {
+  expect parse_coordinates("41,90") == Coordinates.of(41, 90)
+}
