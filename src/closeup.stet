@@ -64,8 +64,8 @@ pub fn Script.new(events: [Event], routes: Routes, reel: Reel, limit: Limit) -> 
     span_of.push(spans.size - 1)
   }
 
-  last_cue = reel.cues[reel.cues.size - 1]
-  Script { spans, span_of, limit, last_cue, chase_frames: reel.closing_view_start() + 1 }
+  last_cue = reel.start_of(:last_event)
+  Script { spans, span_of, limit, last_cue, chase_frames: reel.start_of(:closing_view) + 1 }
 }
 
 fn Span.add(edit self, route: Route, now: Int) {

@@ -2,12 +2,11 @@
 import ./camera { Aim }
 import ./closeup { Shot, closest, marker_room }
 import ./itinerary { Itinerary }
-import ./pacing { Reel }
+import ./pacing { Reel, Stage }
 import ./sphere { Point }
 import ./zoom { Limit }
 
-// This leaves the globe standing still for just over two seconds.
-const turn_frames = 55
+const turn_frames = Stage.end_of_glide.delay - Stage.closing_view.delay
 
 // A point's height is the cosine of its angle from the view's center, so it's 0 at the rim.
 const min_town_height = 0.08716   // Past 85 degrees, a town can't be told from the rim.
@@ -30,17 +29,15 @@ pub fn add_turn(
   limit: Limit,
 ) -> List<Shot> {
   claim result.size == shots.size
-
-  // Nothing changes until half a second into the last five.
   claim every frame, shot in shots {
-    if frame <= reel.instants.size - 125 + 13 { identical(result[frame], shot) }
+    if frame < reel.start_of(:closing_view) { identical(result[frame], shot) }
   }
 
-  start = reel.closing_view_start()
+  start = reel.start_of(:closing_view)
   goal = final_shot(trip, shots[start].aim, whole_globe[start], limit)
   List.filled_by(shots.size, frame => {
     if frame < start { return shots[frame] }
-    if frame >= start + turn_frames { return goal }
+    if frame >= reel.start_of(:end_of_glide) { return goal }
     on_the_way(shots[start], goal, frame - start)
   })
 }

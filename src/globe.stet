@@ -5,7 +5,6 @@ import ./clock { Instant }
 import ./earth { Earth }
 import ./flipbook { Pixel, Sprite }
 import ./names { Name, Plot }
-import ./pacing { frames_per_second }
 import ./rim { Flat }
 import ./routes { Route, Waypoint }
 import ./scale_bar { Bar }
@@ -95,17 +94,13 @@ fn waypoints_in_play(route: Route, now: Instant) -> Size {
 }
 
 fn max_legs(scene: Scene, frame: Int) -> Size {
-  if frame < scene.reel.closing_view_start() { trail_legs } else { scene.story.trip.stops.size }
-}
-
-spec fn is_in_last_two_seconds(scene: Scene, frame: Int) -> Bool {
-  scene.book.frames - 50 <= frame < scene.book.frames
+  if scene.has_reached(frame, :closing_view) { scene.story.trip.stops.size } else { trail_legs }
 }
 
 // Returns the latest legs, as far as they have been traveled.
 fn trail(scene: Scene, route: Route, frame: Int) -> List<List<Point>> {
   // In the last two seconds, it has each leg, all the way to the arrival.
-  claim if is_in_last_two_seconds(scene, frame)
+  claim if scene.has_reached(frame, :last_two_seconds)
       and (identical(route, scene.routes.her) or identical(route, scene.routes.card)) {
     result.size == route.waypoints.size - 1 and every i in 1..route.waypoints.size {
       degrees = route.degrees_covered(i, route.waypoints[i].arrive)
@@ -207,7 +202,7 @@ fn towns(scene: Scene, frame: Int) -> List<Waypoint> {
     }
   }
 
-  claim if is_in_last_two_seconds(scene, frame) {
+  claim if scene.has_reached(frame, :last_two_seconds) {
     every visit in scene.routes.her.waypoints + scene.routes.card.waypoints { lists(result, visit) }
   }
 
@@ -248,7 +243,7 @@ fn dots(scene: Scene, frame: Int) -> List<Sprite> {
 
   // In the last two seconds, each town on the near side has one. Visits to one place share it.
   spec visits = scene.routes.her.waypoints + scene.routes.card.waypoints
-  claim if is_in_last_two_seconds(scene, frame) {
+  claim if scene.has_reached(frame, :last_two_seconds) {
     every visit in visits {
       any town in visits {
         is_same_place(town, visit) and has_dot(result, scene, frame, town)
@@ -259,7 +254,7 @@ fn dots(scene: Scene, frame: Int) -> List<Sprite> {
   found = towns(scene, frame)
   var sprites = List<Sprite>()
   for i, town in found {
-    invariant if is_in_last_two_seconds(scene, frame) {
+    invariant if scene.has_reached(frame, :last_two_seconds) {
       every done in found[..i] { has_dot(sprites, scene, frame, done) }
     }
 
@@ -284,7 +279,7 @@ spec fn includes(plots: [Plot], plot: Plot) -> Bool {
 fn obstacles(scene: Scene, frame: Int) -> List<Plot> {
   require 0 <= frame < scene.book.frames
   claim every dot in dots(scene, frame) { includes(result, dot_plot.moved(dot.at)) }
-  claim if is_in_last_two_seconds(scene, frame) {
+  claim if scene.has_reached(frame, :last_two_seconds) {
     cards = if scene.routes.has_card(scene.now(frame)) { card_in_hand_plot } else { card_plot }
     (every marker in traveler(scene, frame) { includes(result, traveler_plot.moved(marker.at)) })
       and every marker in card(scene, frame) { includes(result, cards.moved(marker.at)) }
@@ -292,7 +287,7 @@ fn obstacles(scene: Scene, frame: Int) -> List<Plot> {
 
   var plots = dots(scene, frame).map(dot => dot_plot.moved(dot.at))
   if bar(scene, frame) is not none { plots.push(scale_bar.plot) }
-  if frame >= scene.reel.closing_view_start() {
+  if scene.has_reached(frame, :closing_view) {
     cards = if scene.routes.has_card(scene.now(frame)) { card_in_hand_plot } else { card_plot }
     plots.append(traveler(scene, frame).map(marker => traveler_plot.moved(marker.at)))
     plots.append(card(scene, frame).map(marker => cards.moved(marker.at)))
@@ -311,7 +306,7 @@ fn labels(scene: Scene, frame: Int, edit history: History) -> List<Sprite> {
     at: to_pixel(try scene.views[frame].locate(town.point)),
   })
 
-  placed = if frame >= scene.book.frames - 2 * frames_per_second {
+  placed = if scene.has_reached(frame, :last_two_seconds) {
     // By now her last stop is the first of the towns, so all the others give way to it.
     names.place(in_view, obstacles(scene, frame), needed: scene.story.trip.stops.last()?.place)
   } else {

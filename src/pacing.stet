@@ -11,10 +11,16 @@ const min_gap_frames = frames_per_second
 
 // The calendar stands still before the first event and after the last.
 pub const opening_frames = 2 * frames_per_second
-const closing_frames = 5 * frames_per_second
+const ending_frames = 5 * frames_per_second
 
-// The last event keeps the globe for just over half a second, before the closing view.
-const lingering_frames = 15
+// The ending's timetable. Each stage starts this many frames after the last event.
+pub table Stage    | delay: Int {
+  last_event       | 0   // Its place stays in view for just over half a second.
+  closing_view     | 15  // The trails become whole, and the map glides away from this frame's shot.
+  end_of_glide     | 70  // The map has arrived, though its magnification may still be catching up.
+  standstill       | 74  // Every later frame repeats this one's shot, so none of them has moved.
+  last_two_seconds | 75  // The names are chosen afresh, and her last stop is named.
+}
 
 pub type Seconds = Int where 1 <= it <= 3600
 type Weight = Int where it >= 1
@@ -22,8 +28,16 @@ type Weight = Int where it >= 1
 // Frame f shows `instants[f]`, and event i happens at frame `cues[i]`.
 pub data Reel { instants: List<Instant>, cues: List<Size> }
 
-// Returns the first frame of the closing view.
-pub fn Reel.closing_view_start(self) -> Int { @instants.size - closing_frames + lingering_frames }
+// Returns the stage's first frame.
+pub fn Reel.start_of(self, stage: Stage) -> Int {
+  // Other claims name these stages, so this holds them to the times that the user is promised:
+  // five seconds from the end, just over half a second after that, and two seconds from the end.
+  claim if stage == :last_event { result == @instants.size - 5 * 25 }
+  claim if stage == :closing_view { result == @instants.size - 5 * 25 + 15 }
+  claim if stage == :last_two_seconds { result == @instants.size - 2 * 25 }
+
+  @instants.size - ending_frames + stage.delay
+}
 
 pub data TooShort { seconds_needed: Int }
 
@@ -32,12 +46,14 @@ pub fn pace(events: [Event], routes: Routes, seconds: Seconds?) -> Reel {
   require events.size >= 2, every i in 1..events.size { events[i - 1].at <= events[i].at }
 
   claim if succeeds { result.instants.is_sorted() and shows_each(result, events) }
-  claim if succeeds { result.instants.size == result.cues[events.size - 1] + 125 }
+  claim if succeeds { result.cues[events.size - 1] == result.start_of(:last_event) }
+
+  // A second is 25 frames. The shortest film has a second for each event, and six more.
   claim if succeeds and seconds is some(length) { result.instants.size == length * 25 }
   claim fails == (seconds is some(length) and length < events.size + 6)
 
   weights = List.filled_by(events.size - 1, i => weight(routes, events[i].at, events[i + 1].at))
-  fixed = opening_frames + weights.size * min_gap_frames + closing_frames
+  fixed = opening_frames + weights.size * min_gap_frames + ending_frames
   spare = if seconds is some(length) { length * frames_per_second - fixed } else { weights.sum() }
   if spare < 0 {
     fail TooShort { seconds_needed: fixed.ceil_div(frames_per_second) }
@@ -91,9 +107,9 @@ fn lay_out(events: [Event], extra_frames: [Size]) -> Reel {
   require every i in 1..events.size { events[i - 1].at <= events[i].at }
 
   claim result.instants.is_sorted() and shows_each(result, events)
-  claim result.instants.size == result.cues[events.size - 1] + closing_frames
+  claim result.instants.size == result.cues[events.size - 1] + ending_frames
   claim result.instants.size
-    == opening_frames + extra_frames.size * min_gap_frames + extra_frames.sum() + closing_frames
+    == opening_frames + extra_frames.size * min_gap_frames + extra_frames.sum() + ending_frames
 
   var reel = Reel {
     instants: List.filled(opening_frames + 1, events[0].at),
@@ -108,7 +124,7 @@ fn lay_out(events: [Event], extra_frames: [Size]) -> Reel {
     reel.cues.push(reel.instants.size - 1)
   }
 
-  reel.instants.grow_by(closing_frames - 1, events[events.size - 1].at)
+  reel.instants.grow_by(ending_frames - 1, events[events.size - 1].at)
   reel
 }
 

@@ -6,13 +6,11 @@ import ./closeup { Script, Shot, glides }
 import ./closing
 import ./events { Event }
 import ./flipbook { Flipbook }
-import ./pacing { Reel, Seconds, shows_each }
+import ./pacing { Reel, Seconds, Stage, shows_each }
 import ./routes { Route, Routes }
 import ./story { Story }
 import ./view { View }
 import ./zoom { Limit }
-
-const still_frames = 2 * pacing.frames_per_second + 1
 
 pub type Scene {
   pub readonly story: Story,
@@ -24,10 +22,10 @@ pub type Scene {
   claim @routes.follow(@story)
   claim @reel.instants.is_sorted() and shows_each(@reel, @story.events)
   claim @book.frames == @reel.instants.size == @views.size
-  claim every cue in @reel.cues { cue + 125 <= @book.frames }
+  claim every cue in @reel.cues { cue <= @reel.start_of(:last_event) }
   // The globe stands still for the last two seconds.
   claim every frame, view in @views {
-    if frame >= @views.size - 50 { identical(view, @views[@views.size - 1]) }
+    if frame >= @reel.start_of(:last_two_seconds) { identical(view, @views[@views.size - 1]) }
   }
   claim close_ups_lose_nothing(@views, @routes, @reel)
 
@@ -39,7 +37,7 @@ spec fn close_ups_lose_nothing(views: [View], routes: Routes, reel: Reel) -> Boo
     if view.is_close_up() {
       holds(view, routes.her, now)
         and holds(view, routes.carrier(now), now)
-        and if frame >= views.size - 50 {
+        and if frame >= reel.start_of(:last_two_seconds) {
           every town in routes.her.waypoints + routes.card.waypoints {
             view.has_in_view(town.point)
           }
@@ -67,7 +65,8 @@ fn check_close_ups(views: [View], routes: Routes, reel: Reel) {
       panic("a close-up has lost her or the card")
     }
 
-    if frame >= views.size - 50 and towns.any(town => view.locate(town.point) is none) {
+    if frame >= reel.start_of(:last_two_seconds)
+        and towns.any(town => view.locate(town.point) is none) {
       panic("the closing view has lost a town")
     }
   }
@@ -82,6 +81,8 @@ fn is_lost(view: View, route: Route, now: Instant) -> Bool {
 
 pub fn Scene.new(take story: Story, seconds: Seconds?, limit: Limit = zoom.default_limit) -> Scene {
   claim if succeeds { identical(result.story, old story) }
+
+  // A second is 25 frames. The shortest film has a second for each event, and six more.
   claim if succeeds and seconds is some(length) { result.book.frames == length * 25 }
   claim fails == (seconds is some(length) and length < (old story).events.size + 6)
 
@@ -95,11 +96,13 @@ pub fn Scene.new(take story: Story, seconds: Seconds?, limit: Limit = zoom.defau
 }
 
 pub fn shoot(story: Story, routes: Routes, reel: Reel, limit: Limit) -> List<Shot> {
-  require reel.instants.size >= 125
+  require reel.start_of(:last_event) >= 0
   claim result.size == reel.instants.size
-  claim glides(result, reel.instants.size - 125 + 16)
+
+  // The hold after closing in applies up to the closing view's first frame, and in it.
+  claim glides(result, reel.start_of(:closing_view) + 1)
   claim every frame, shot in result {
-    if frame >= result.size - 50 { identical(shot, result[result.size - 1]) }
+    if frame >= reel.start_of(:last_two_seconds) { identical(shot, result[result.size - 1]) }
   }
 
   script = Script(story.events, routes, reel, limit)
@@ -107,10 +110,15 @@ pub fn shoot(story: Story, routes: Routes, reel: Reel, limit: Limit) -> List<Sho
   shots = script.restrain(
     closing.add_turn(script.shots(targets), camera.follow(targets), story.trip, reel, limit)
   )
-  List.filled_by(reel.instants.size, frame => shots[min(frame, reel.instants.size - still_frames)])
+  List.filled_by(reel.instants.size, frame => shots[min(frame, reel.start_of(:standstill))])
 }
 
 pub fn Scene.now(self, frame: Int) -> Instant { @reel.instants[frame] }
+
+// The frame is in this stage of the ending, or a later one.
+pub fn Scene.has_reached(self, frame: Int, stage: Stage) -> Bool {
+  @reel.start_of(stage) <= frame < @book.frames
+}
 
 // Returns how many of the story's events have happened by this frame.
 pub fn Scene.events_told(self, frame: Int) -> Size {
@@ -130,7 +138,7 @@ pub fn Scene.events_told(self, frame: Int) -> Size {
 
 // From the last event on, neither of them has a leg left to travel.
 pub proof fn both_have_arrived(scene: Scene, frame: Int) {
-  claim if max(scene.book.frames - 125, 0) <= frame < scene.book.frames {
+  claim if max(scene.reel.start_of(:last_event), 0) <= frame < scene.book.frames {
     scene.routes.her.is_done_by(scene.now(frame)) and scene.routes.card.is_done_by(scene.now(frame))
   }
 
