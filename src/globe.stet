@@ -4,13 +4,14 @@ import vectors { vec2 }
 import ./clock { Instant }
 import ./earth { Earth }
 import ./flipbook { Pixel, Sprite }
-import ./names { Name, Plot }
+import ./names { Name }
 import ./rim { Flat }
 import ./routes { Route, Waypoint }
 import ./scale_bar { Bar }
 import ./scene { Scene, both_have_arrived }
 import ./sphere { Point }
 import ./steady { History }
+import ./plots { Plot }
 
 const center: Pixel = vec2(366.0, 330.0)
 const radius = 284.0

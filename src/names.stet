@@ -5,6 +5,7 @@ import vectors { vec2 }
 import ./flipbook { Pixel }
 import ./lettering { Lettering }
 import ./places { Place }
+import ./plots { Plot }
 
 const font_size = 15.0
 const max_width = 220.0
@@ -18,34 +19,6 @@ const leftmost = 14.0
 const rightmost = 712.0
 const topmost = 14.0
 const bottommost = 642.0
-
-// The space that something takes up, in pixels.
-pub data Plot { left: F64, right: F64, top: F64, bottom: F64 }
-
-pub fn Plot.moved(self, by: Pixel) -> Plot {
-  Plot { left: @left + by.x, right: @right + by.x, top: @top + by.y, bottom: @bottom + by.y }
-}
-
-pub fn Plot.overlaps(self, other: Plot) -> Bool {
-  @left < other.right and other.left < @right and @top < other.bottom and other.top < @bottom
-}
-
-// Returns the share of the line between these two pixels that's inside the plot.
-fn Plot.share_of_line(self, from: Pixel, to: Pixel) -> F64 {
-  across = shares_between(@left, @right, from.x, to.x)
-  down = shares_between(@top, @bottom, from.y, to.y)
-  max(min(min(across.1, down.1), 1) - max(max(across.0, down.0), 0), 0)
-}
-
-// Returns how far along the way from `from` to `to` it enters the range, and how far it leaves it.
-fn shares_between(low: F64, high: F64, from: F64, to: F64) -> (F64, F64) {
-  if from == to {
-    return (0, if low < from < high { 1 } else { 0 })
-  }
-
-  (a, b) = ((low - from) / (to - from), (high - from) / (to - from))
-  (min(a, b), max(a, b))
-}
 
 // These are tried in order. A name beside its dot is clear of the card, and below comes before
 // above, where she stands. `behind` is the share of the name that's to the left of `x`.

@@ -2,7 +2,7 @@
 import markup
 import vectors { vec2 }
 import ./flipbook { Flipbook, Pixel, Sprite }
-import ./names { Plot }
+import ./plots { Plot }
 
 const earth_radius_km = 6371.0
 const min_magnification = 2.0

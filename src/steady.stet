@@ -1,6 +1,7 @@
 // Keeps the towns' names from flickering as the map moves.
-import ./names { Label, Name, Plot, Side, Town }
+import ./names { Label, Name, Side, Town }
 import ./pacing { frames_per_second }
+import ./plots { Plot }
 
 // The side that each name was on in the frame before, if it was shown, and the latest frame in
 // which it appeared, went or changed sides.
