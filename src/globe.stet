@@ -4,7 +4,8 @@ import vectors { vec2 }
 import ./clock { Instant }
 import ./earth { Earth }
 import ./flipbook { Pixel, Sprite }
-import ./names { Name }
+import ./labels { Name, Town }
+import ./names
 import ./rim { Flat }
 import ./routes { Route, Waypoint }
 import ./scale_bar { Bar }
@@ -41,7 +42,7 @@ pub fn draw(scene: Scene) -> Html {
     scale_bar.draw(scene.book, frame => bar(scene, frame)),
     scene.book.sprites(frame => ripple(scene, frame)),
     scene.book.sprites(frame => dots(scene, frame)),
-    scene.book.sprites(frame => labels(scene, frame, edit history)),
+    scene.book.sprites(frame => town_names(scene, frame, edit history)),
     scene.book.sprites(frame => traveler(scene, frame)),
     scene.book.sprites(frame => card(scene, frame)),
   ])
@@ -298,11 +299,11 @@ fn obstacles(scene: Scene, frame: Int) -> List<Plot> {
 }
 
 // Takes each frame in turn, except that the last two seconds choose their names afresh.
-fn labels(scene: Scene, frame: Int, edit history: History) -> List<Sprite> {
+fn town_names(scene: Scene, frame: Int, edit history: History) -> List<Sprite> {
   require 0 <= frame < scene.book.frames
   claim every sprite in result { is_on_a_town(sprite, scene, frame) }
 
-  in_view = towns(scene, frame).filter_map(town => names.Town {
+  in_view = towns(scene, frame).filter_map(town => Town {
     name: Name { text: town.name, place: town.place },
     at: to_pixel(try scene.views[frame].locate(town.point)),
   })

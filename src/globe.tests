@@ -140,7 +140,7 @@ test "that holds on opposite sides of the world, however the two overlap in time
 fn names_at_end(text: Str) -> List<Text> {
   scene = scene_of(text)
   var history = History()
-  labels(scene, scene.book.frames - 1, edit history)
+  town_names(scene, scene.book.frames - 1, edit history)
     .map(label => label.picture.text().cut('>').1 else "")
     .map(rest => rest.trim_suffix("</text>"))
 }
@@ -172,7 +172,7 @@ test "a long name that's crowded out to the left stays on the paper" {
   scene = scene_of(crowded.replace("-157.86", "-100"))  // This turns the town off the left rim.
   var history = History()
   drawn = List
-    .filled_by(scene.book.frames, frame => labels(scene, frame, edit history))
+    .filled_by(scene.book.frames, frame => town_names(scene, frame, edit history))
     .flat_map(all => all.filter(label => label.picture.text().contains(name)))
   on_the_left = drawn.filter(label => label.picture.text().contains("town end"))
   expect on_the_left.size > 0

@@ -1,7 +1,9 @@
 // Samples and helpers that several modules' tests share.
 import random
+import vectors { vec2 }
 import ./clock
 import ./itinerary { Itinerary }
+import ./labels { Name }
 import ./places { Coordinates, Place }
 import ./reading
 import ./rim { Flat }
@@ -13,6 +15,11 @@ pub fn trip_of(text: Str) -> Itinerary {
 
 pub fn place_at(east: Int) -> Place {
   Coordinates.of(0, F64(east))?.place() else panic("that's a longitude")
+}
+
+// A town whose dot is at this pixel. Two are in one place unless they differ in `east`.
+pub fn town(text: Str, x: F64, y: F64, east: Int = 0) -> labels.Town {
+  labels.Town { name: Name { text, place: place_at(east) }, at: vec2(x, y) }
 }
 
 // She lands in Honolulu on the day before she left Auckland, by the local calendars.

@@ -1,5 +1,6 @@
 // Keeps the towns' names from flickering as the map moves.
-import ./names { Label, Name, Side, Town }
+import ./labels { Label, Name, Side, Town }
+import ./names
 import ./pacing { frames_per_second }
 import ./plots { Plot }
 

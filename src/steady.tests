@@ -1,12 +1,8 @@
 import random
 import vectors { vec2 }
-import ./samples { place_at }
+import ./samples { town }
 
-fn town(text: Str, east: Int, x: F64, y: F64) -> Town {
-  Town { name: Name { text, place: place_at(east) }, at: vec2(x, y) }
-}
-
-const oslo = town("Oslo", 0, 300, 300)
+const oslo = town("Oslo", 300, 300)
 const on_the_right = Plot { left: 320, right: 330, top: 299, bottom: 301 }
 
 // Returns each frame in which Oslo's name changes, and the side that it takes.
@@ -32,7 +28,7 @@ test "one that can't keep its side goes, and stays away for just a second" {
 test "namesakes are held apart, and so are two names of one place" {
   var history = History()
   _ = history.place(0, [oslo], [])
-  other = each(town("Oslo", 1, 300, 300), town("Christiania", 0, 300, 300))
+  other = each(town("Oslo", 300, 300, east: 1), town("Christiania", 300, 300))
   expect history.place(1, [other], [on_the_right]).map(label => label.side) == [:left]
 }
 
@@ -55,7 +51,7 @@ test "as towns jostle, a held name only goes if it must, and any other is shown 
 ) {
   set_time_limit(120s)
   var rng = random.new(seed), history = History(), film = List<List<Label>>()
-  var towns = List.filled_by(8, i => town("Town {i % 6}", i, 300 + 9 * F64(i), 300))
+  var towns = List.filled_by(8, i => town("Town {i % 6}", 300 + 9 * F64(i), 300, east: i))
   for frame in 0..120 {
     for edit town in towns {
       town.at += vec2(rng.float() - 0.5, rng.float() - 0.5).scale(6)
