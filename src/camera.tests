@@ -1,3 +1,4 @@
+import ./footage { length_of }
 import ./samples { Plan, Spot, date_line, trip_of }
 import ./story { Story }
 
@@ -19,7 +20,7 @@ test "the globe turns the short way across the date line, with no jumps" {
 test "whoever is moving comes into view, even in the shortest film" (plan: Plan, is_rushed: Bool) {
   story = Story(trip_of(plan.text()))
   routes = Routes(story)
-  reel = pacing.pace(story.events, routes, if is_rushed { story.events.size + 6 } else { none })
+  reel = pacing.pace(story.events, routes, length_of(story, if is_rushed { 0 } else { none }))
   path = aims(story.events, routes, reel)
   is_her = each(true, false)
   (mover, other) = if is_her { (routes.her, routes.card) } else { (routes.card, routes.her) }

@@ -1,36 +1,10 @@
 // Checks the ticket's rules for close-ups, frame by frame, from the story's own times and places.
-import ./pacing { Seconds }
-import ./samples { Plan, Ramble, Spot, Tour, trip_of }
+import ./footage { Footage }
+import ./samples { Plan, Ramble, Spot, Tour }
 import ./scene
 import ./story { Story }
 
 data Leg { from: Point, to: Point, start: Int, end: Int }
-
-// A film's camera, with each frame's instant.
-data Take {
-  story: Story,
-  reel: Reel,
-  limit: Limit,
-  aims: List<Aim>,
-  whole_globe: List<Aim>,
-  times: List<F64>,  // how many times it's magnified
-}
-
-fn Take.new(text: Str, limit: Limit, spare_seconds: Int?) -> Take {
-  story = Story(trip_of(text))
-  routes = Routes(story)
-  seconds = spare_seconds.map(spare => Seconds(story.events.size + 6 + spare))
-  reel = pacing.pace(story.events, routes, seconds)
-  shots = scene.shoot(story, routes, reel, limit)
-  Take {
-    story,
-    reel,
-    limit,
-    aims: shots.map(shot => shot.aim),
-    whole_globe: scene.shoot(story, routes, reel, 1).map(shot => shot.aim),
-    times: shots.map(shot => zoom.magnification_of(shot.level, limit)),
-  }
-}
 
 fn legs_of(story: Story) -> List<Leg> {
   var legs = List<Leg>()
@@ -91,63 +65,67 @@ fn most_times(points: [Point]) -> F64 {
   1 / least.to_radians().sin()
 }
 
-fn Take.pixels_off(self, frame: Int, point: Point) -> F64 {
-  degrees = sphere.degrees_between(@aims[frame].center(), point)
-  284 * @times[frame] * min(degrees, 90).to_radians().sin()
+fn Footage.pixels_off(self, frame: Int, point: Point) -> F64 {
+  degrees = sphere.degrees_between(@shots[frame].aim.center(), point)
+  284 * @times(frame) * min(degrees, 90).to_radians().sin()
 }
 
-fn Take.check_glides(self) {
-  expect @times[..4].all(times => times == 1) and @aims[0].east != @aims[1].east
-  expect @times.all(times => 1 <= times <= F64(@limit))
+fn Footage.check_glides(self) {
+  expect @shots[0].aim.east != @shots[1].aim.east
+  for frame in 0..@shots.size {
+    expect 1 <= @times(frame) <= if frame < 4 { 1 } else { F64(@limit) }
+  }
+
   var closed_in = -1000
-  for frame in 1..@times.size {
-    (before, after) = (@times[frame - 1], @times[frame])
+  for frame in 1..@shots.size {
+    (before, after) = (@times(frame - 1), @times(frame))
     expect max(before, after) / min(before, after) <= 1.1
     if max(before, after) > 1 {
-      expect @pixels_off(frame, @aims[frame - 1].center()) <= 40
-      expect @pixels_off(frame - 1, @aims[frame].center()) <= 40
+      expect @pixels_off(frame, @shots[frame - 1].aim.center()) <= 40
+      expect @pixels_off(frame - 1, @shots[frame].aim.center()) <= 40
     }
 
     if after > before { closed_in = frame }
-    if after < before and frame <= @times.size - 110 { expect frame - closed_in > 75 }
+    if after < before and frame <= @closing_view() { expect frame - closed_in > 75 }
   }
 }
 
-fn Take.check_ending(self) {
-  last = @times.size - 1
-  for frame in last - 50..last {
-    expect (@aims[frame], @times[frame]) == (@aims[last], @times[last])
+fn Footage.check_ending(self, whole_globe: [Shot]) {
+  last = @last_frame()
+  for frame in @last_two_seconds() - 1..last {
+    expect (@shots[frame].aim, @times(frame)) == (@shots[last].aim, @times(last))
   }
 
   var towns = List.filled(1, @story.trip.postcard.place.point())
   for stop in @story.trip.stops { towns.push_unique(stop.place.point()) }
-  if @times[last] > 1 {
+  if @times(last) > 1 {
     expect towns.all(town => @pixels_off(last, town) < 284 - 10)
   } else {
-    expect sphere.degrees_between(@aims[last].center(), @whole_globe[last].center()) < 1e-6
+    expect sphere.degrees_between(@shots[last].aim.center(), whole_globe[last].aim.center()) < 1e-6
   }
 
   // The markers take at most a fifth of the radius.
-  expect @times[last] >= min(0.79 * most_times(towns), F64(@limit))
+  expect @times(last) >= min(0.79 * most_times(towns), F64(@limit))
 }
 
-fn Take.check(self) {
+fn Footage.check(self) {
+  whole_globe = scene.shoot(@story, @routes, @reel, 1)
   @check_glides()
-  @check_ending()
+  @check_ending(whole_globe)
   legs = legs_of(@story)
   dues = @reel.instants.map(now => due(@story, legs, now))
   var nearby = List<Point>(), best = 1.0
   for frame, now in @reel.instants {
-    times = @times[frame]
+    times = @times(frame)
     if times > 1 {
       expect dues[frame].all(point => @pixels_off(frame, point) < 284 - 55)
     }
 
-    if frame > @times.size - 125 { continue }
+    if frame > @last_event() { continue }
     if (frame == 0 or dues[frame] != dues[frame - 1] or frame % 9 == 0)
         and not dues[frame].is_empty()
         and most_times(dues[frame]) < 1.2 {
-      off = sphere.degrees_between(@aims[frame].center(), @whole_globe[frame].center())
+      off = sphere.degrees_between(@shots[frame].aim.center(), whole_globe[frame].aim.center())
       expect times == 1 and off < 1e-6
     }
 
@@ -177,17 +155,17 @@ test "close-ups keep every rule, on legs of any size and at any length" (
   spare: u8?,
 ) {
   set_time_limit(120s)
-  Take(ramble.text(), limit, spare.map(seconds => Int(seconds) / 8)).check()
+  Footage(ramble.text(), limit, spare.map(seconds => Int(seconds) / 8)).check()
 }
 
 test "so they do at the closest, in the shortest film" (ramble: Ramble) {
   set_time_limit(120s)
-  Take(ramble.text(), 30, 0).check()
+  Footage(ramble.text(), 30, 0).check()
 }
 
 test "and with poles, opposites, returns and ties" (plan: Plan, limit: Limit, spare: u8?) {
   set_time_limit(120s)
-  Take(plan.text(), limit, spare.map(seconds => Int(seconds) / 8)).check()
+  Footage(plan.text(), limit, spare.map(seconds => Int(seconds) / 8)).check()
 }
 
 type SmallTour = Tour where it.stops <= 12 and it.reach <= 70
@@ -197,19 +175,21 @@ test "and with a journey that ends in a close-up, or only just doesn't" (
   limit: Limit,
 ) {
   set_time_limit(120s)
-  Take(tour.text(), limit, 0).check()
+  Footage(tour.text(), limit, 0).check()
 }
 
 test "a card that's posted far away, soon after she has gone, doesn't spoil her last hop" {
-  Take(Ramble { start: Spot { north: 0, east: 179 }, stops: 2, seed: 372 }.text(), 30, 6).check()
+  Footage(Ramble { start: Spot { north: 0, east: 179 }, stops: 2, seed: 372 }.text(), 30, 6).check()
 }
 
 test "after a close-up, the whole globe takes a turn of just 180 degrees the way that it always did" {
-  Take(Ramble { start: Spot { north: 0, east: 179 }, stops: 6, seed: 5640 }.text(), 30, 5).check()
+  Footage(Ramble { start: Spot { north: 0, east: 179 }, stops: 6, seed: 5640 }.text(), 30, 5)
+    .check()
 }
 
 test "pulling back for a wide ending doesn't start too soon after closing in" {
-  Take(Ramble { start: Spot { north: 0, east: 179 }, stops: 6, seed: 29958 }.text(), 30, 2).check()
+  Footage(Ramble { start: Spot { north: 0, east: 179 }, stops: 6, seed: 29958 }.text(), 30, 2)
+    .check()
 }
 
 // The first event starts a short hop, and a far one follows.
@@ -232,28 +212,29 @@ test "it closes in, holds and pulls back in time, though a long leg starts just 
   set_time_limit(120s)
   far = each("-40.4 176.3", "0 -78.5", "4 -3.7", "20 -3.7", "33 -3.7", "90 0")
   text = hasty_start.replace("FAR", far).replace("DAY", each("01", "02", "09", "30"))
-  Take(text, 30, each(0..8)).check()
+  Footage(text, 30, each(0..8)).check()
 }
 
 test "the opening turn doesn't hold that back" {
-  Take(Ramble { start: Spot { north: 0, east: 179 }, stops: 4, seed: 575832 }.text(), 30, 1).check()
+  Footage(Ramble { start: Spot { north: 0, east: 179 }, stops: 4, seed: 575832 }.text(), 30, 1)
+    .check()
 }
 
 test "nor does a swing round a pole for the long leg" {
-  Take(Ramble { start: Spot { north: 89, east: 179 }, stops: 5, seed: 207057 }.text(), 30, 1)
+  Footage(Ramble { start: Spot { north: 89, east: 179 }, stops: 5, seed: 207057 }.text(), 30, 1)
     .check()
 }
 
 test "nor does a long leg right over the pole" {
   text = hasty_start.replace("40.4 -3.7", "60 10").replace("39.9 -4", "60 10")
-  Take(text.replace("FAR", "48 -170").replace("DAY", each("02", "09", "30")), 30, each(0..8))
+  Footage(text.replace("FAR", "48 -170").replace("DAY", each("02", "09", "30")), 30, each(0..8))
     .check()
 }
 
 test "when there's no hurry, the whole globe shows for the first half second" {
-  opening = Take(hasty_start.replace("FAR", "39 -3").replace("DAY", "09"), each(2, 20, 30), none)
-  expect opening.times[..13].all(times => times == 1)
-    and opening.times[51] >= F64(opening.limit) / 2
+  opening = Footage(hasty_start.replace("FAR", "39 -3").replace("DAY", "09"), each(2, 20, 30), none)
+  for frame in 0..13 { expect opening.times(frame) == 1 }
+  expect opening.times(51) >= F64(opening.limit) / 2
 }
 
 test "there's time too if the card is posted far away just four seconds after her first hop starts" {
@@ -264,7 +245,7 @@ test "there's time too if the card is posted far away just four seconds after he
     .replace("FAR", "39.9 -4")
     .replace("01-DAY 02:00", "01-01 01:00")
     .replace("2027-02-01 00:00", "2027-01-01 01:01")
-  Take(text, 30, each(0..10)).check()
+  Footage(text, 30, each(0..10)).check()
 }
 
 const examples = embed "../examples/"
@@ -272,10 +253,11 @@ const examples = embed "../examples/"
 test "the examples keep every rule, with no jump at longitude 180 between the Samoas" {
   set_time_limit(120s)
   (_, text) = each(examples)
-  Take(text.utf8_lossy(), each(1, 2, 20, 30), each(none, 0, 40)).check()
+  Footage(text.utf8_lossy(), each(1, 2, 20, 30), each(none, 0, 40)).check()
 }
 
 test "so does a film of an hour, in which a hop of one minute takes thousands of frames" {
   set_time_limit(120s)
-  Take(hasty_start.replace("FAR", "39 -3").replace("01-DAY 02:00", "01-31 23:59"), 30, 3588).check()
+  Footage(hasty_start.replace("FAR", "39 -3").replace("01-DAY 02:00", "01-31 23:59"), 30, 3588)
+    .check()
 }

@@ -1,22 +1,16 @@
-import ./pacing { Seconds }
-import ./routes { Routes }
-import ./samples { Plan, Spot, Tour, trip_of }
-import ./scene
-import ./story { Story }
+import ./footage { Footage }
+import ./samples { Plan, Spot, Tour }
 
 // The whole globe's aims from the last event's frame on, with the turn and without it.
 data Ending { trip: Itinerary, aims: List<Aim>, unturned: List<Aim> }
 
 fn Ending.new(text: Str, spare_seconds: u8? = 0) -> Ending {
-  story = Story(trip_of(text))
-  routes = Routes(story)
-  seconds = spare_seconds.map(spare => Seconds(story.events.size + 6 + spare))
-  reel = pacing.pace(story.events, routes, seconds)
-  unturned = camera.follow(camera.targets(story.events, routes, reel))
-  aims = scene.shoot(story, routes, reel, 1).map(shot => shot.aim)
-  last_cue = reel.cues[reel.cues.size - 1]
-  expect aims.size == last_cue + 125 and aims[..last_cue + 14] == unturned[..last_cue + 14]
-  Ending { trip: story.trip, aims: aims[last_cue..], unturned: unturned[last_cue..] }
+  footage = Footage(text, 1, spare_seconds.map(spare => Int(spare)))
+  unturned = camera.follow(camera.targets(footage.story.events, footage.routes, footage.reel))
+  aims = footage.shots.map(shot => shot.aim)
+  (last_cue, glide) = (footage.last_event(), footage.closing_view())
+  expect footage.reel.cues.last() == last_cue and aims[..glide] == unturned[..glide]
+  Ending { trip: footage.story.trip, aims: aims[last_cue..], unturned: unturned[last_cue..] }
 }
 
 fn degrees_off(aim: Aim, point: Point) -> F64 {
@@ -30,24 +24,33 @@ fn Ending.distances(self, aim: Aim) -> List<F64> {
   places.map(place => degrees_off(aim, place.point()))
 }
 
+fn Ending.last_aim(self) -> Aim { @aims[@aims.size - 1] }
+
 fn Ending.towns_seen(self, aim: Aim) -> Int { @distances(aim).count(degrees => degrees < 90) }
+
+// For half a second after the last event, the globe lingers.
+const lingering_frames = 14
 
 fn Ending.check(self) {
   // Whether it's hers or the card's, the last event is at her last stop.
   last_stop = @trip.stops[@trip.stops.size - 1].place.point()
-  expect @aims[..14].all(aim => degrees_off(aim, last_stop) < 85)
+  expect @aims[..lingering_frames].all(aim => degrees_off(aim, last_stop) < 85)
 
   // In degrees a frame, the speed is moderate and never changes with a jolt.
-  for angles in [@aims[14..].map(aim => aim.north), @aims[14..].map(aim => aim.east)] {
+  for angles in [
+    @aims[lingering_frames..].map(aim => aim.north),
+    @aims[lingering_frames..].map(aim => aim.east),
+  ] {
     speeds = List.filled_by(angles.size - 1, i => angles[i + 1] - angles[i])
     expect speeds[0] == 0 and speeds.all(speed => speed.abs() < 5)
     for i in 1..speeds.size { expect (speeds[i] - speeds[i - 1]).abs() < 0.4 }
   }
 
-  last = @aims[124]
-  expect @aims.last_items(51).all(aim => aim == last)
+  // It doesn't move in the last two seconds, even from the frame before them.
+  last = @last_aim()
+  expect @aims.last_items(2 * 25 + 1).all(aim => aim == last)
   expect last.north.abs() <= 90 and degrees_off(last, last_stop) < 85.001
-  expect @towns_seen(last) >= @towns_seen(@unturned[124])
+  expect @towns_seen(last) >= @towns_seen(@unturned[@unturned.size - 1])
 }
 
 test "the globe lingers, turns smoothly and stands still, at any length" (tour: Tour, spare: u8?) {
@@ -63,7 +66,7 @@ test "so it does with poles, opposites, returns and ties" (plan: Plan, spare: u8
 fn check_is_centered(tour: Tour) {
   ending = Ending(tour.text())
   ending.check()
-  expect ending.distances(ending.aims[124]).all(degrees => degrees < F64(tour.reach) + 0.5)
+  expect ending.distances(ending.last_aim()).all(degrees => degrees < F64(tour.reach) + 0.5)
 }
 
 type NarrowTour = Tour where it.reach <= 70
@@ -105,7 +108,7 @@ fn trip_through(spots: [Str]) -> Text {
 fn towns_seen_at_end(spots: [Str]) -> Int {
   ending = Ending(trip_through(spots))
   ending.check()
-  ending.towns_seen(ending.aims[124])
+  ending.towns_seen(ending.last_aim())
 }
 
 test "if the journey doesn't fit, the globe turns to show more, but never loses her last stop" {

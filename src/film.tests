@@ -1,3 +1,4 @@
+import ./footage { scene_of }
 import ./samples { Plan, Town, Visit, date_line, trip_of }
 import ./story { Story }
 import ./viewer { Still }
@@ -32,7 +33,7 @@ fn without_animations(svg: Str) -> Text {
 }
 
 test "a viewer that can't animate shows the last frame, and one that can't draw has the log" {
-  scene = Scene(Story(trip_of(date_line)), 13)
+  scene = scene_of(date_line, spare_seconds: 0)
   svg = draw(scene)
   expect Still(without_animations(svg), scene.book, 0)
     == Still(svg, scene.book, scene.book.frames - 1)
@@ -70,7 +71,7 @@ const berlin: [u8] = embed "../examples/berlin.txt"
 
 test "Berlin is crowded, but is named for the last two seconds, and in the still" {
   set_time_limit(120s)
-  scene = Scene(Story(trip_of(berlin.utf8_lossy())), none)
+  scene = scene_of(berlin.utf8_lossy())
   svg = draw(scene)
   frames = scene.book.frames
   stills = List.filled_by(50, i => Still(svg, scene.book, frames - 50 + i))

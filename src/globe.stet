@@ -6,13 +6,13 @@ import ./earth { Earth }
 import ./flipbook { Pixel, Sprite }
 import ./labels { Name, Town }
 import ./names
+import ./plots { Plot }
 import ./rim { Flat }
 import ./routes { Route, Waypoint }
 import ./scale_bar { Bar }
 import ./scene { Scene, both_have_arrived }
 import ./sphere { Point }
 import ./steady { History }
-import ./plots { Plot }
 
 const center: Pixel = vec2(366.0, 330.0)
 const radius = 284.0

@@ -1,8 +1,7 @@
+import ./footage { scene_of }
 import ./samples { Plan, Ramble, Visit, date_line, rome, then_naples, trip_of }
 import ./story { Story }
 import ./viewer { quoted_after }
-
-fn scene_of(text: Str) -> Scene { Scene(Story(trip_of(text)), none) }
 
 test "a trail ends where its traveler is" (plan: Plan, some_frame: u16) {
   scene = scene_of(plan.text())
@@ -94,8 +93,8 @@ test "the globe turns to each event, from one side of the world to the other" {
 
 // A hop runs from the event that starts it to its owner's next. Half a second is 13 frames.
 fn check_hops_are_seen(text: Str) {
-  story = Story(trip_of(text))
-  scene = Scene(story, each(none, story.events.size + 6))
+  scene = scene_of(text, spare_seconds: each(none, 0))
+  story = scene.story
   for start, event in story.events {
     if event.what is not :leaves(_) | :posted | :forwarded(_) { continue }
     is_hers = event.what.is_hers()

@@ -1,9 +1,7 @@
+import ./footage { scene_of }
 import ./samples { date_line, rome, trip_of }
 
-fn postmark_of(text: Str) -> Text {
-  story = Story(trip_of(text))
-  draw_postmark(Scene(story, story.events.size + 6)).text()
-}
+fn postmark_of(text: Str) -> Text { draw_postmark(scene_of(text, spare_seconds: 0)).text() }
 
 test "the postmark appears at the delivery, and not before" {
   svg = postmark_of(date_line)

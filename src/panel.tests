@@ -3,8 +3,8 @@ import time
 import ./clock { Instant }
 import ./events { Event }
 import ./film
-import ./samples { ShortPlan, date_line, trip_of }
-import ./scene { Scene }
+import ./footage { scene_of }
+import ./samples { ShortPlan, date_line }
 import ./story { Story }
 import ./viewer { Figure, Still, quoted_after }
 
@@ -94,8 +94,8 @@ fn check_playhead(still: Still, story: Story, now: Instant) {
 // Looks at each event's frame, the frame before it, one on the way to the next, and the last of
 // all.
 fn check_film(text: Str) {
-  story = Story(trip_of(text))
-  scene = Scene(story, story.events.size + 6)
+  scene = scene_of(text, spare_seconds: 0)
+  story = scene.story
   svg = film.draw(scene)
   cues = scene.reel.cues
   for frame in cues.flat_map(cue => [cue - 1, cue, cue + 12]) + [scene.book.frames - 1] {

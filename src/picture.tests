@@ -2,14 +2,13 @@
 import vectors { vec2 }
 import ./atlas { Atlas, Site, coasts, is_land, strokes_of, touches }
 import ./clock
-import ./closeup { Shot }
 import ./earth { Earth }
 import ./flipbook { Flipbook, Pixel }
+import ./footage { Footage, scene_of }
 import ./globe
 import ./lettering { Lettering }
 import ./places { Place }
-import ./samples { Ramble, ShortPlan, Spot, Tour, date_line, is_filled, trip_of }
-import ./scene { Scene, shoot }
+import ./samples { Ramble, ShortPlan, Spot, Tour, date_line, is_filled }
 import ./sphere
 import ./story { Story }
 import ./viewer { Figure, Still, quoted_after, showings }
@@ -81,41 +80,45 @@ fn progress(halts: [Halt], now: Int, is_whole: Bool) -> Progress {
   Progress { marker, trail, towns: latest }
 }
 
-data Film { scene: Scene, svg: Text, shots: List<Shot>, limit: Limit, careers: Map<Text, Career> }
+data Film { footage: Footage, book: Flipbook, svg: Text, careers: Map<Text, Career> }
 
 // A rushed film is the shortest that the story allows.
 fn Film.new(text: Str, is_rushed: Bool = true, limit: Limit = 20) -> Film {
-  story = Story(trip_of(text))
-  scene = Scene(story, if is_rushed { story.events.size + 6 } else { none }, limit)
-  shots = shoot(scene.story, scene.routes, scene.reel, limit)
+  spare_seconds: Int? = if is_rushed { 0 } else { none }
+  scene = scene_of(text, limit, spare_seconds)
   svg: Text = globe.draw(scene).text()
-  Film { scene, svg, shots, limit, careers: careers_in(svg, scene.book) }
+  Film {
+    footage: Footage(text, limit, spare_seconds),
+    book: scene.book,
+    svg,
+    careers: careers_in(svg, scene.book),
+  }
 }
 
-fn Film.still(self, frame: Int) -> Still { Still(@svg, @scene.book, frame) }
+fn Film.still(self, frame: Int) -> Still { Still(@svg, @book, frame) }
 
 // The atlas faces where the camera aims, and fills the sea's disk.
 fn Film.atlas(self, frame: Int) -> Atlas {
-  Shot { aim, level } = @shots[frame]
+  aim = @footage.shots[frame].aim
   sea = @svg.cut_text("class='sea'").1 else panic("there's a sea")
   [some(x), some(y), some(radius)] = ["cx='", "cy='", "r='"].map(
     label => (try quoted_after(sea, label)).to_float()
   ) else panic("the sea is a circle")
-  times = zoom.magnification_of(level, @limit)
+  times = @footage.times(frame)
   Atlas { over: Site.from_degrees(aim.north, aim.east), times, middle: vec2(x, y), radius }
 }
 
 fn Film.check_journeys(self, frame: Int) {
   (still, atlas) = (@still(frame), @atlas(frame))
-  now = @scene.reel.instants[frame]
-  is_closing = @scene.reel.cues.all(cue => frame >= cue + 15)
-  her = progress(her_halts(@scene.story), now, is_closing)
-  card = progress(card_halts(@scene.story), now, is_closing)
+  now = @footage.reel.instants[frame]
+  is_closing = frame >= @footage.closing_view()
+  her = progress(her_halts(@footage.story), now, is_closing)
+  card = progress(card_halts(@footage.story), now, is_closing)
   expect atlas.flaw_in_lines(still.lines["her-trail"], her.trail) is none
   expect atlas.flaw_in_lines(still.lines["card-trail"], card.trail) is none
 
   expect atlas.flaw_in_markers(still.positions("'#traveler'"), her.marker) is none
-  if @scene.story.chase.delivered() is some(delivered) and delivered <= now {
+  if @footage.story.chase.delivered() is some(delivered) and delivered <= now {
     expect still.positions("'#card-in-hand'") == still.positions("'#traveler'")
     expect still.positions("'#card'").is_empty()
   } else {
@@ -139,7 +142,7 @@ fn Film.check_journeys(self, frame: Int) {
     expect atlas.flaw_in_markers([label.at], named.map(town => town.site())) is none
   }
 
-  is_ending = frame >= @scene.book.frames - 50
+  is_ending = frame >= @footage.last_two_seconds()
   due = towns.filter(town => {
     is_ending or not (@careers.get(town.name)?.has_just_changed(frame) else false)
   })
@@ -271,7 +274,7 @@ test "every trail, marker and town is where the story puts it, and no other is d
 ) {
   set_time_limit(120s)
   film = Film(plan.text())
-  for frame in Int(start) % 53..film.scene.book.frames by 53 { film.check_journeys(frame) }
+  for frame in Int(start) % 53..film.book.frames by 53 { film.check_journeys(frame) }
 }
 
 type ShortRamble = Ramble where it.stops <= 4
@@ -283,12 +286,12 @@ test "so it is in close-ups, with legs of every size" (
 ) {
   set_time_limit(120s)
   film = Film(ramble.text(), limit: limit)
-  for frame in Int(start) % 29..film.scene.book.frames by 29 { film.check_journeys(frame) }
+  for frame in Int(start) % 29..film.book.frames by 29 { film.check_journeys(frame) }
 }
 
 test "that holds at each event, and in the frames on either side of it" {
   film = Film(date_line.replace("4d", "3d").replace("5d", each("1h", "5d", "20d")))
-  for cue in film.scene.reel.cues {
+  for cue in film.footage.reel.cues {
     for frame in cue - 1..=cue + 1 { film.check_journeys(frame) }
   }
 }
@@ -308,7 +311,7 @@ fn grand_tour() -> Text {
 test "until the closing view, each trail has just its latest 16 legs and their towns" {
   set_time_limit(120s)
   film = Film(grand_tour())
-  for cue in film.scene.reel.cues.last_items(18) { film.check_journeys(cue + 9) }
+  for cue in film.footage.reel.cues.last_items(18) { film.check_journeys(cue + 9) }
 }
 
 fn all_but_names(still: Still) -> List<Figure> {
@@ -320,15 +323,15 @@ const overland: [u8] = embed "../examples/overland.txt"
 test "the last frame of thirty stops has all of both trails that's on the near side" {
   set_time_limit(120s)
   film = Film(overland.utf8_lossy(), is_rushed: each(true, false))
-  last = film.scene.book.frames - 1
+  last = film.footage.last_frame()
   film.check_journeys(last)
   still = film.still(last)
   expect still.positions("'#town'").size == 31
   expect still.lines["her-trail"].size == 29 and still.lines["card-trail"].size == 30
-  expect film.still(last - 49) == still
+  expect film.still(film.footage.last_two_seconds()) == still
 
   // The map has stopped a frame before the last two seconds, which choose their names afresh.
-  before = film.still(last - 50)
+  before = film.still(film.footage.last_two_seconds() - 1)
   expect before.lines == still.lines and all_but_names(before) == all_but_names(still)
 
   named = still.find("<text class='town").flat_map(label => label.words())
@@ -341,7 +344,7 @@ type LongTour = Tour where 17 <= it.stops <= 20
 test "so has that of any long trip, wherever the card catches her" (tour: LongTour) {
   set_time_limit(120s)
   film = Film(tour.text())
-  film.check_journeys(film.scene.book.frames - 1)
+  film.check_journeys(film.footage.last_frame())
 }
 
 type CrowdedTour = Tour where 5 <= it.stops <= 10 and 2 <= it.reach <= 8
@@ -349,13 +352,15 @@ type CrowdedTour = Tour where 5 <= it.stops <= 10 and 2 <= it.reach <= 8
 test "however crowded the last frame is, it names her last stop" (tour: CrowdedTour) {
   set_time_limit(120s)
   film = Film(tour.text(), limit: 1)
-  for from_end in [50, 1] { film.check_journeys(film.scene.book.frames - from_end) }
+  for frame in [film.footage.last_two_seconds(), film.footage.last_frame()] {
+    film.check_journeys(frame)
+  }
 }
 
 test "a place that has a new name at each visit ends with one dot, and its latest name" {
   tour = Tour { middle: Spot { north: 0, east: 0 }, reach: 0, stops: 17, caught_at: 1, seed: 0 }
   film = Film(tour.text())
-  last = film.scene.book.frames - 1
+  last = film.footage.last_frame()
   film.check_journeys(last)
   expect film.still(last).find("<text class='town").flat_map(label => label.words()) == ["Town 17"]
 }
@@ -378,12 +383,13 @@ fn once_round() -> Text {
 test "a trip round the world ends with her last stop, and only the legs that the card was mailed" {
   set_time_limit(120s)
   film = Film(once_round(), is_rushed: false)
-  last = film.scene.book.frames - 1
-  expect card_halts(film.scene.story).last()?.name == "Port 4"
+  last = film.footage.last_frame()
+  expect card_halts(film.footage.story).last()?.name == "Port 4"
   film.check_journeys(last)
   still = film.still(last)
   expect still.find("<text class='town").any(label => label.words() == ["Port 20"])
-  expect still.positions("'#town'").size >= film.still(last - 110).positions("'#town'").size
+  expect still.positions("'#town'").size
+    >= film.still(film.footage.closing_view() - 1).positions("'#town'").size
 }
 
 test "as the globe turns to the closing view, the whole trails stop at the rim" {
@@ -397,16 +403,17 @@ test "as the globe turns to the closing view, the whole trails stop at the rim" 
   }
 
   film = Film(tour.text())
-  last_cue = film.scene.book.frames - 125
-  for age in [0, 14, 15, 30, 45, 60, 75] { film.check_journeys(last_cue + age) }
-  expect film.still(last_cue + 15).positions("'#town'").size < 21
-  expect film.still(last_cue + 75).positions("'#town'").size == 21
+  (start, end) = (film.footage.closing_view(), film.footage.last_two_seconds())
+  for frame in [film.footage.last_event(), start - 1] { film.check_journeys(frame) }
+  for frame in start..=end by 15 { film.check_journeys(frame) }
+  expect film.still(start).positions("'#town'").size < 21
+  expect film.still(end).positions("'#town'").size == 21
 }
 
 test "a ripple spreads from the place of each event, in its owner's color" {
   film = Film(date_line.replace("4d", "3d").replace("5d", each("1h", "20d")))
-  trip = film.scene.story.trip
-  for i, event in film.scene.story.events {
+  trip = film.footage.story.trip
+  for i, event in film.footage.story.events {
     (owner, place) = match event.what {
       :arrives(stop) | :leaves(stop) => ("her", trip.stops[stop].place)
       :posted => ("card", trip.postcard.place)
@@ -414,7 +421,7 @@ test "a ripple spreads from the place of each event, in its owner's color" {
         ("card", trip.stops[stop].place)
     }
 
-    frame = film.scene.reel.cues[i] + 12
+    frame = film.footage.reel.cues[i] + 12
     ripples = film.still(frame).positions("'ripple {owner}'")
     expect film.atlas(frame).flaw_in_markers(ripples, [Site.under(place.point())]) is none
   }
@@ -422,7 +429,7 @@ test "a ripple spreads from the place of each event, in its owner's color" {
 
 fn Film.check_land(self, every_nth: Int) {
   outlines = coasts()
-  for frame in 0..@scene.book.frames by every_nth {
+  for frame in 0..@book.frames by every_nth {
     (atlas, loops) = (@atlas(frame), @still(frame).lines["land"])
     expect loops.all(corners => corners.first() == corners.last())  // Or the coast has a gap.
     edges = strokes_of(loops)
@@ -466,7 +473,7 @@ fn Film.check_grid(self, every_nth: Int) {
     List.filled_by(4, step => Site.under(corners[i].mix(corners[i + 1], F64(step) / 3)))
   })
 
-  for frame in 0..@scene.book.frames by every_nth {
+  for frame in 0..@book.frames by every_nth {
     (still, atlas) = (@still(frame), @atlas(frame))
     expect atlas.flaw_in_lines(still.lines["grid"], grid_lines()) is none
     expect atlas.flaw_in_lines(still.lines["date-line"], stretches) is none
@@ -483,7 +490,7 @@ test "in a close-up, they and the land have the towns' scale" {
   middle =
     each(Spot { north: 60, east: 30 }, Spot { north: 65, east: -169 }, Spot { north: 30, east: 32 })
   film = Film(Tour { middle, reach: 1, stops: 2, caught_at: 2, seed: 0 }.text(), limit: 30)
-  expect film.atlas(film.scene.book.frames - 1).times == 30
+  expect film.atlas(film.footage.last_frame()).times == 30
   film.check_grid(7)
   film.check_land(7)
 }
@@ -493,10 +500,10 @@ const spain: [u8] = embed "../examples/spain.txt"
 const samoa: [u8] = embed "../examples/samoa.txt"
 
 fn Film.frames_of_hop(self, to: Int) -> List<Int> {
-  halts = her_halts(@scene.story)
+  halts = her_halts(@footage.story)
   List
-    .filled_by(@scene.book.frames, frame => frame)
-    .filter(frame => halts[to - 1].until <= @scene.now(frame) <= halts[to].from)
+    .filled_by(@book.frames, frame => frame)
+    .filter(frame => halts[to - 1].until <= @footage.reel.instants[frame] <= halts[to].from)
 }
 
 fn names_in(still: Still) -> List<Text> {
@@ -510,7 +517,7 @@ fn dot_of(still: Still, name: Str) -> Pixel {
 test "in Italy each of her hops is at least 40 pixels long, and the film ends on all seven towns" {
   set_time_limit(120s)
   film = Film(italy.utf8_lossy(), is_rushed: false)
-  halts = her_halts(film.scene.story)
+  halts = her_halts(film.footage.story)
   for to in 1..halts.size {
     for frame in film.frames_of_hop(to) {
       atlas = film.atlas(frame)
@@ -519,8 +526,8 @@ test "in Italy each of her hops is at least 40 pixels long, and the film ends on
     }
   }
 
-  film.check_journeys(film.scene.book.frames - 1)
-  still = film.still(film.scene.book.frames - 1)
+  film.check_journeys(film.footage.last_frame())
+  still = film.still(film.footage.last_frame())
   expect names_in(still).size == 7
   expect (dot_of(still, "London") - dot_of(still, "Rome")).length() >= 400
 }
@@ -535,7 +542,7 @@ test "Spain's close-ups show nothing of New Zealand, and it ends on the whole gl
     expect film.still(frame).lines["land"].size == 1  // This is Iberia.
   }
 
-  last = film.scene.book.frames - 1
+  last = film.footage.last_frame()
   unmagnified = Film(spain.utf8_lossy(), is_rushed: false, limit: 1).still(last)
   expect film.still(last).lines == unmagnified.lines
 
@@ -573,7 +580,7 @@ fn Career.has_just_changed(self, frame: Int) -> Bool {
 
 fn Film.check_names_are_steady(self) {
   for _, career in @careers {
-    for frame in 0..@scene.book.frames - 50 {
+    for frame in 0..@footage.last_two_seconds() {
       takes_a_side = career.changes_in(frame) and career.ways[frame] is not none
       expect not (takes_a_side and career.has_just_changed(frame))
     }
@@ -596,14 +603,15 @@ test "so it is among crowded towns" (tour: CrowdedTour, limit: Limit) {
 test "in Spain no name changes more than twice in a second, and the ending keeps its names" {
   set_time_limit(120s)
   film = Film(spain.utf8_lossy(), is_rushed: false)
-  frames = film.scene.book.frames
   expect film.careers.size == 8
   for _, career in film.careers {
-    changes = List.filled_by(frames - 50, frame => frame).filter(frame => career.changes_in(frame))
+    changes = List
+      .filled_by(film.footage.last_two_seconds(), frame => frame)
+      .filter(frame => career.changes_in(frame))
     for i in 2..changes.size { expect changes[i] - changes[i - 2] > 25 }
   }
 
-  named = names_in(film.still(frames - 1))
+  named = names_in(film.still(film.footage.last_frame()))
   expect ["Burgos", "Madrid", "Valladolid"].all(name => named.has(name))
 }
 

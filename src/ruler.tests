@@ -1,16 +1,16 @@
-import ./samples { Plan, date_line, trip_of }
-import ./story { Story }
+import ./footage { scene_of }
+import ./samples { Plan, date_line }
 import ./viewer { numbers_in, quoted_after }
 
 test "the playhead crosses both edges from left to right" (plan: Plan) {
-  scene = Scene(Story(trip_of(plan.text())), none)
+  scene = scene_of(plan.text())
   corner = each(0, 3)
   positions = List.filled_by(scene.book.frames, frame => rung(scene, frame)[corner].x)
   expect positions.is_sorted() and positions.first() == left and positions.last() == right
 }
 
 test "the bottom edge is true to scale, and the top gives a hop more room" {
-  scene = Scene(Story(trip_of(date_line)), 13)
+  scene = scene_of(date_line, spare_seconds: 0)
   takeoff = rung(scene, scene.reel.cues[2])
   landing = rung(scene, scene.reel.cues[3])
   expect ((landing[3].x - takeoff[3].x) / (right - left) - 8.75 / 379).abs() < 1e-9  // In hours.
@@ -19,7 +19,7 @@ test "the bottom edge is true to scale, and the top gives a hop more room" {
 }
 
 test "there's a wedge from each event to the next, which says what she is doing" (plan: Plan) {
-  scene = Scene(Story(trip_of(plan.text())), none)
+  scene = scene_of(plan.text())
   (cues, events) = (scene.reel.cues, scene.story.events)
   wedges =
     draw(scene).text().lines().filter(line => line.starts_with("<polygon")).map(line => copy line)
@@ -42,7 +42,7 @@ test "there's a wedge from each event to the next, which says what she is doing"
 }
 
 test "the ruler's ends have the first event's date and the last's" {
-  words = legend(Scene(Story(trip_of(date_line)), 13)).text()
+  words = legend(scene_of(date_line, spare_seconds: 0)).text()
   expect words.contains("x='130' y='698'>4 Mar 2027<")
     and words.contains("x='1240' y='698'>20 Mar 2027<")
 }
