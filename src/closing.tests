@@ -1,5 +1,5 @@
 import ./footage { Footage }
-import ./samples { Plan, Spot, Tour }
+import ./samples { Plan, Spot, Tour, trip_through }
 
 // The whole globe's aims from the last event's frame on, with the turn and without it.
 data Ending { trip: Itinerary, aims: List<Aim>, unturned: List<Aim> }
@@ -94,18 +94,7 @@ test "a crowd of towns doesn't pull the center away from a lone one" {
   expect sphere.degrees_between(middle, sphere.point(0, 0)) < 0.1
 }
 
-// The first is the sender's.
-fn trip_through(spots: [Str]) -> Text {
-  var text = "postcard Home\nat {spots[0]}\nposted 2027-01-01 00:00 +00:00\n"
-  for day in 1..spots.size {
-    time = "2027-01-{day.zero_pad(2)} 12:00 +00:00"
-    text += "stop Town\nat {spots[day]}\nmail 1h\narrive {time}\nleave {time}\n"
-  }
-
-  text
-}
-
-fn towns_seen_at_end(spots: [Str]) -> Int {
+fn towns_seen_at_end(spots: [Text]) -> Int {
   ending = Ending(trip_through(spots))
   ending.check()
   ending.towns_seen(ending.last_aim())

@@ -1,5 +1,5 @@
 import ./footage { scene_of }
-import ./samples { Plan, Ramble, Visit, date_line, rome, then_naples, trip_of }
+import ./samples { Plan, Ramble, Visit, date_line, rome, then_naples, trip_of, trip_through }
 import ./story { Story }
 import ./viewer { quoted_after }
 
@@ -155,13 +155,8 @@ test "where names would overlap, the latest towns keep theirs" {
     date_line.replace("-33.87 151.21", "21.3 -157.8").replace("-36.85 174.76", "21.4 -157.7")
   expect names_at_end(crowded) == ["Honolulu", "Auckland", "Sydney"]
 
-  var huddle = "postcard Home\nat 0 0\nposted 2027-01-01 00:00 +00:00\n"
-  for day in 1..=9 {
-    time = "2027-01-0{day} 12:00 +00:00"
-    huddle += "stop Town {day}\nat 0 0.00{day}\nmail 1h\narrive {time}\nleave {time}\n"
-  }
-
   // Town 1 is the latest on the card's trail, and there's no room above, where she stands.
+  huddle = trip_through(List.filled_by(10, i => "0 0.00{i}"))
   expect names_at_end(huddle) == ["Town 9", "Town 1", "Town 8"]
 }
 

@@ -1,14 +1,15 @@
 // Plays the globe's SVG, and compares it with an atlas and with the story.
 import vectors { vec2 }
 import ./atlas { Atlas, Site, coasts, is_land, strokes_of, touches }
-import ./clock
 import ./earth { Earth }
 import ./flipbook { Flipbook, Pixel }
 import ./footage { Footage, scene_of }
 import ./globe
 import ./lettering { Lettering }
 import ./places { Place }
-import ./samples { Ramble, ShortPlan, Spot, Tour, date_line, is_filled }
+import ./samples {
+  Ramble, ShortPlan, Spot, Stay, Tour, date_line, grand_tour, is_filled, itinerary_of,
+}
 import ./sphere
 import ./story { Story }
 import ./viewer { Figure, Still, quoted_after, showings }
@@ -296,18 +297,6 @@ test "that holds at each event, and in the frames on either side of it" {
   }
 }
 
-// She zigzags twice round the world, and nearly to each pole, with the card a day behind.
-fn grand_tour() -> Text {
-  var text = "postcard Home\nat 0 0\nposted 2027-01-01 00:00 +00:00\n"
-  for day in 1..=20 {
-    date = "2027-01-{day.zero_pad(2)}"
-    text += "stop Town {day}\nat {day * 37 % 171 - 85} {day * 41 % 360 - 180}\nmail 1d\n"
-    text += "arrive {date} 06:00 +00:00\nleave {date} 18:00 +00:00\n"
-  }
-
-  text
-}
-
 test "until the closing view, each trail has just its latest 16 legs and their towns" {
   set_time_limit(120s)
   film = Film(grand_tour())
@@ -367,17 +356,15 @@ test "a place that has a new name at each visit ends with one dot, and its lates
 
 // She zigzags along the equator, and gets the card in Port 4.
 fn once_round() -> Text {
-  var text = "title Once Round\npostcard Home\nat 45 -10\nposted 2027-03-02 09:00 +00:00\n"
-  for i in 0..20 {
-    arrive = 1_803_902_400 + 72 * i * clock.hour  // The first is at noon on 1 March 2027.
-    text += "stop Port {i + 1}\nat {i % 2 * 20 - 10} {(17 * i + 180) % 360 - 180}\n"
-    text += "mail {if i == 3 { 1 } else { 3 }}d\narrive {clock.utc_text(arrive)} +00:00\n"
-    if i < 19 {
-      text += "leave {clock.utc_text(arrive + 48 * clock.hour)} +00:00\n"
-    }
-  }
+  stays = List.filled_by(20, i => Stay {
+    name: "Port {i + 1}",
+    at: "{i % 2 * 20 - 10} {(17 * i + 180) % 360 - 180}",
+    mail: if i == 3 { 24 } else { 72 },
+    arrive: 72 * i,
+    leave: if i < 19 { 72 * i + 48 } else { none },
+  })
 
-  text
+  itinerary_of("45 -10", 21, stays)
 }
 
 test "a trip round the world ends with her last stop, and only the legs that the card was mailed" {

@@ -111,6 +111,56 @@ fn Town.local_time(self, hour: Int) -> Text {
   "{clock.utc_text(plan_start + (hour + @offset) * 3600)} {sign}{@offset.abs().zero_pad(2)}:00"
 }
 
+// A stop whose clock is on UTC. Its times are in hours, from `plan_start`.
+pub data Stay {
+  name: Text,
+  at: Text,
+  mail: Int,
+  arrive: Int,
+  leave: Int?,
+  counter: Counter? = none,
+}
+
+// Writes an itinerary, whose card is posted from Home.
+pub fn itinerary_of(home: Str, posted: Int, stays: [Stay]) -> Text {
+  var text = "postcard Home\nat {home}\nposted {utc_time(posted)}\n"
+  for stay in stays {
+    text += "stop {stay.name}\nat {stay.at}\nmail {stay.mail}h\narrive {utc_time(stay.arrive)}\n"
+    if stay.counter is some(counter) { text += counter.line() }
+    if stay.leave is some(leave) { text += "leave {utc_time(leave)}\n" }
+  }
+
+  text
+}
+
+fn utc_time(hour: Int) -> Text { "{clock.utc_text(plan_start + hour * 3600)} +00:00" }
+
+// She spends half of this day in the town, counting from day 1.
+fn day_in_town(day: Int, at: Str, mail: Int) -> Stay {
+  Stay { name: "Town {day}", at, mail, arrive: 24 * day - 18, leave: 24 * day - 6 }
+}
+
+// She zigzags twice round the world, and nearly to each pole, with the card a day behind.
+pub fn grand_tour() -> Text {
+  stays = List.filled_by(20, i => {
+    day = i + 1
+    day_in_town(day, "{day * 37 % 171 - 85} {day * 41 % 360 - 180}", mail: 24)
+  })
+
+  itinerary_of("0 0", 0, stays)
+}
+
+// The first spot is the sender's. She passes through one of the others each noon, and the card is
+// waiting at her first.
+pub fn trip_through(spots: [Text]) -> Text {
+  stays = List.filled_by(spots.size - 1, i => {
+    noon = 24 * i + 12
+    Stay { name: "Town {i + 1}", at: spots[i + 1], mail: 1, arrive: noon, leave: noon }
+  })
+
+  itinerary_of(spots[0], 0, stays)
+}
+
 pub data Spot { north: Int, east: Int } where -90 <= north <= 90, -180 <= east <= 180
 
 pub fn Spot.point(self) -> sphere.Point { sphere.point(F64(@north), F64(@east)) }
@@ -123,16 +173,15 @@ pub type Degrees = Int where 0 <= it <= 180
 pub data Tour { middle: Spot, reach: Degrees, stops: StopCount, caught_at: StopCount, seed: u8 }
 
 pub fn Tour.text(self) -> Text {
-  var rng = random.new(@seed)
-  var text = "postcard Home\nat {@draw_place(edit rng)}\nposted {utc_time(0)}\n"
-  for stop in 1..=@stops {
-    text += "stop Town {stop}\nat {@draw_place(edit rng)}\n"
-    text += "mail {if stop == @caught_at { 12 } else { 24 }}h\n"
-    text += "arrive {utc_time(24 * stop - 18)}\n"
-    text += "leave {utc_time(24 * stop - 6)}\n"
+  var rng = random.new(@seed), stays = List<Stay>()
+  home = @draw_place(edit rng)
+  for day in 1..=@stops {
+    stays.push(
+      day_in_town(day, @draw_place(edit rng), mail: if day == @caught_at { 12 } else { 24 })
+    )
   }
 
-  text
+  itinerary_of(home, 0, stays)
 }
 
 fn Tour.draw_place(self, edit rng: random.Rng) -> Text {
@@ -145,8 +194,6 @@ fn coordinates(point: sphere.Point) -> Text {
   "{sphere.degrees_north(point).to_fixed(6)} {sphere.degrees_east(point).to_fixed(6)}"
 }
 
-fn utc_time(hour: Int) -> Text { "{clock.utc_text(plan_start + hour * 3600)} +00:00" }
-
 pub type FewStops = Int where 1 <= it <= 9
 
 // A trip whose legs are of every size, from nothing to half way round, and often like the one
@@ -157,23 +204,24 @@ pub fn Ramble.text(self) -> Text {
   var rng = random.new(@seed), here = @start.point(), hour = 0, scale = rng.below(8)
   sender = wander(here, rng.below(8), edit rng)
   posted = rng.below(4 * @stops + 12) - 6
-  var text = "postcard Home\nat {coordinates(sender)}\nposted {utc_time(posted)}\n"
+  var stays = List<Stay>()
   for stop in 1..=@stops {
-    text += "stop Town {stop}\nat {coordinates(here)}\nmail {1 + rng.below(5)}h\n"
-    text += "arrive {utc_time(hour)}\n"
+    mail = 1 + rng.below(5)
+    var stay = Stay { name: "Town {stop}", at: coordinates(here), mail, arrive: hour, leave: none }
     if @has_counters and rng.below(4) > 0 {
       opens = rng.below(18)
-      text += Counter { opens, closes: opens + 1 + rng.below(6) }.line()
+      stay.counter = Counter { opens, closes: opens + 1 + rng.below(6) }
     }
 
     hour += rng.below(5)
-    if stop < @stops or rng.below(2) == 0 { text += "leave {utc_time(hour)}\n" }
+    if stop < @stops or rng.below(2) == 0 { stay.leave = hour }
+    stays.push(stay)
     hour += 1 + rng.below(3)
     if rng.below(3) == 0 { scale = rng.below(8) }
     here = wander(here, scale, edit rng)
   }
 
-  text
+  itinerary_of(coordinates(sender), posted, stays)
 }
 
 fn wander(from: sphere.Point, scale: Int, edit rng: random.Rng) -> sphere.Point {
