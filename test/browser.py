@@ -8,7 +8,7 @@ import subprocess
 import sys
 from pathlib import Path
 
-EXAMPLES = Path(__file__).resolve().parent.parent / "examples"
+from helpers import EXAMPLES
 
 NAMES = [
     "MOMBASA–MOSCOW–HAMMAMET–KATHMANDU",

@@ -1,29 +1,18 @@
 #!/usr/bin/env python3
 """Measures the built program's close-ups from the SVG alone, against true distances."""
-import bisect
 import itertools
 import math
 import os
 import re
 import subprocess
 import xml.etree.ElementTree as ET
-from pathlib import Path
 
-SVG = "{http://www.w3.org/2000/svg}"
-EXAMPLES = Path(__file__).resolve().parent.parent / "examples"
+from helpers import EXAMPLES, SVG, value
 
 
 def film_of(name, *options):
     command = [os.environ["PROGRAM"], EXAMPLES / name, *options]
     return subprocess.run(command, capture_output=True, check=True).stdout
-
-
-def value(element, name, progress):
-    for child in element:
-        if child.get("attributeName") == name:
-            times = [float(time) for time in child.get("keyTimes").split(";")]
-            return child.get("values").split(";")[bisect.bisect_right(times, progress) - 1]
-    return element.get(name)
 
 
 def texts(root, kind, progress):

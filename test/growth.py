@@ -2,11 +2,8 @@
 """Checks the size of films whose closing view has many long legs, all in view as the globe turns."""
 import os
 import subprocess
-from datetime import datetime, timedelta
 
-
-def local_time(hours):
-    return f"{datetime(2027, 1, 1) + timedelta(hours=hours):%Y-%m-%d %H:%M} +00:00"
+from helpers import local_time
 
 
 def film_size(stops):

@@ -2,12 +2,8 @@
 """Makes the longest film that --seconds allows, from a trip of 1,000 stops."""
 import os
 import subprocess
-from datetime import datetime, timedelta
 
-
-def local_time(hours):
-    return f"{datetime(2027, 1, 1) + timedelta(hours=hours):%Y-%m-%d %H:%M} +00:00"
-
+from helpers import local_time
 
 trip = f"postcard Home\nat 0 0\nposted {local_time(0)}\n"
 for i in range(1000):

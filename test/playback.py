@@ -1,6 +1,5 @@
 #!/usr/bin/env python3
 """Plays the built program's SVG frame by frame, and checks what a viewer would see."""
-import bisect
 import math
 import os
 import re
@@ -8,7 +7,7 @@ import subprocess
 import xml.etree.ElementTree as ET
 from datetime import datetime, timezone
 
-SVG = "{http://www.w3.org/2000/svg}"
+from helpers import SVG, value
 
 # A hop of one minute, a stay of two years, the date line, a pole and a pair of exact opposites.
 STOPS = [
@@ -25,14 +24,6 @@ TRIP = "postcard Lima\nat -12 -77\nposted 2027-03-01 09:00 -05:00\n" + "".join(
 
 def true_time(text):
     return datetime.strptime(text, "%Y-%m-%d %H:%M %z")
-
-
-def value(element, name, progress):
-    for child in element:
-        if child.get("attributeName") == name:
-            times = [float(time) for time in child.get("keyTimes").split(";")]
-            return child.get("values").split(";")[bisect.bisect_right(times, progress) - 1]
-    return element.get(name)
 
 
 def shown(root, progress):
