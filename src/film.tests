@@ -76,7 +76,7 @@ test "Berlin is crowded, but is named for the last two seconds, and in the still
   frames = scene.book.frames
   stills = List.filled_by(50, i => Still(svg, scene.book, frames - 50 + i))
   for still in stills + [Still(without_animations(svg), scene.book, 0)] {
-    named = still.find("<text class='town").filter(label => label.words() == ["Berlin"])
+    named = still.labels().filter(label => label.words() == ["Berlin"])
     expect named.map(label => label.at) == [still.positions("'#traveler'")[0]]
   }
 }

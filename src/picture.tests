@@ -2,124 +2,25 @@
 import vectors { vec2 }
 import ./atlas { Atlas, Site, coasts, is_land, strokes_of, touches }
 import ./earth { Earth }
-import ./flipbook { Flipbook, Pixel }
-import ./footage { Footage, scene_of }
-import ./globe
+import ./flipbook { Pixel }
+import ./journeys { Halt, Journeys, card_halts, her_halts }
 import ./lettering { Lettering }
-import ./places { Place }
 import ./samples {
   Ramble, ShortPlan, Spot, Stay, Tour, date_line, grand_tour, is_filled, itinerary_of,
 }
-import ./sphere
-import ./story { Story }
-import ./viewer { Figure, Still, quoted_after, showings }
+import ./screening { Film }
+import ./viewer { Figure, Still, name_mark, quoted_after }
 import ./zoom { Limit }
-
-// A time that she or the card spends in one place.
-data Halt { name: Text, place: Place, from: Int, until: Int }
-
-const forever_after = Int.max_value()
-
-fn her_halts(story: Story) -> List<Halt> {
-  story.trip.stops.map(stop => Halt {
-    name: stop.name,
-    place: stop.place,
-    from: stop.arrive.instant,
-    until: if stop.leave is some(leave) { leave.instant } else { forever_after },
-  })
-}
-
-fn card_halts(story: Story) -> List<Halt> {
-  card = story.trip.postcard
-  posted = card.posted.instant
-  var halts: List<Halt> = [Halt { name: card.name, place: card.place, from: posted, until: posted }]
-  for i, landing in story.chase.landings {
-    stop = story.trip.stops[i]
-    halts.push(Halt {
-      name: stop.name,
-      place: stop.place,
-      from: landing.at,
-      until: landing.held_until,
-    })
-  }
-
-  halts[halts.size - 1].until = forever_after
-  halts
-}
-
-fn Halt.site(self) -> Site { Site.under(@place.point()) }
-
-// Returns sites along the way from one halt to the next, as far as it has been traveled.
-fn way_between(start: Halt, end: Halt, now: Int) -> List<Site> {
-  arc = sphere.shortest_arc(start.place.point(), end.place.point())
-  degrees = arc.degrees * F64(min(now, end.from) - start.until) / F64(end.from - start.until)
-  List.filled_by(91, step => Site.under(arc.after(degrees * F64(step) / 90)))
-}
-
-// All that a frame has of one journey. `marker` has at most one site.
-data Progress { marker: List<Site>, trail: List<List<Site>>, towns: List<Halt> }
-
-fn progress(halts: [Halt], now: Int, is_whole: Bool) -> Progress {
-  var marker = List<Site>(), towns = List<Halt>(), trail = List<List<Site>>()
-  for i, halt in halts {
-    if halt.from <= now {
-      towns.push(halt)
-      if now <= halt.until { marker.push(halt.site()) }
-    } else if i > 0 and halts[i - 1].until < now {
-      towns.push(halt)
-      marker.extend(way_between(halts[i - 1], halt, now).last_items(1))
-    }
-  }
-
-  latest = towns.last_items(if is_whole { towns.size } else { 17 })
-  for i in 1..latest.size {
-    if latest[i - 1].place != latest[i].place {
-      trail.push(way_between(latest[i - 1], latest[i], now))
-    }
-  }
-
-  Progress { marker, trail, towns: latest }
-}
-
-data Film { footage: Footage, book: Flipbook, svg: Text, careers: Map<Text, Career> }
-
-// A rushed film is the shortest that the story allows.
-fn Film.new(text: Str, is_rushed: Bool = true, limit: Limit = 20) -> Film {
-  spare_seconds: Int? = if is_rushed { 0 } else { none }
-  scene = scene_of(text, limit, spare_seconds)
-  svg: Text = globe.draw(scene).text()
-  Film {
-    footage: Footage(text, limit, spare_seconds),
-    book: scene.book,
-    svg,
-    careers: careers_in(svg, scene.book),
-  }
-}
-
-fn Film.still(self, frame: Int) -> Still { Still(@svg, @book, frame) }
-
-// The atlas faces where the camera aims, and fills the sea's disk.
-fn Film.atlas(self, frame: Int) -> Atlas {
-  aim = @footage.shots[frame].aim
-  sea = @svg.cut_text("class='sea'").1 else panic("there's a sea")
-  [some(x), some(y), some(radius)] = ["cx='", "cy='", "r='"].map(
-    label => (try quoted_after(sea, label)).to_float()
-  ) else panic("the sea is a circle")
-  times = @footage.times(frame)
-  Atlas { over: Site.from_degrees(aim.north, aim.east), times, middle: vec2(x, y), radius }
-}
 
 fn Film.check_journeys(self, frame: Int) {
   (still, atlas) = (@still(frame), @atlas(frame))
-  now = @footage.reel.instants[frame]
-  is_closing = frame >= @footage.closing_view()
-  her = progress(her_halts(@footage.story), now, is_closing)
-  card = progress(card_halts(@footage.story), now, is_closing)
+  journeys = Journeys(@footage, frame)
+  (her, card, towns) = (journeys.her, journeys.card, journeys.towns())
   expect atlas.flaw_in_lines(still.lines["her-trail"], her.trail) is none
   expect atlas.flaw_in_lines(still.lines["card-trail"], card.trail) is none
 
   expect atlas.flaw_in_markers(still.positions("'#traveler'"), her.marker) is none
-  if @footage.story.chase.delivered() is some(delivered) and delivered <= now {
+  if journeys.is_card_in_hand {
     expect still.positions("'#card-in-hand'") == still.positions("'#traveler'")
     expect still.positions("'#card'").is_empty()
   } else {
@@ -127,18 +28,8 @@ fn Film.check_journeys(self, frame: Int) {
     expect still.positions("'#card-in-hand'").is_empty()
   }
 
-  // A place with several names has the one that's nearest to the end of a trail, hers first.
-  by_age = [her.towns, card.towns].flat_map(halts => {
-    List.filled_by(halts.size, i => (halts.size - i, halts[i]))
-  })
-
-  var towns = List<Halt>()
-  for (_, town) in by_age.sorted_by(((age, _)) => age) {
-    if not towns.any(other => other.place == town.place) { towns.push(town) }
-  }
-
   expect atlas.flaw_in_markers(still.positions("'#town'"), towns.map(town => town.site())) is none
-  for label in still.find("<text class='town") {
+  for label in still.labels() {
     named = towns.filter(town => label.words() == [town.name])
     expect atlas.flaw_in_markers([label.at], named.map(town => town.site())) is none
   }
@@ -153,7 +44,7 @@ fn Film.check_journeys(self, frame: Int) {
   if is_ending
       and her.towns.last() is some(last_stop)
       and atlas.clearance(last_stop.site()) > 1e-9 {
-    expect names_in(still).has(last_stop.name)
+    expect still.names().has(last_stop.name)
   }
 
   check_scale_bar(still, atlas)
@@ -221,7 +112,7 @@ fn leader_of(label: Figure) -> List<Patch> {
 // A name is beside its dot, or is joined to it by a line that no name lies on. Only one may need
 // that.
 fn check_leaders(still: Still, may_have_one: Str?) {
-  labels = still.find("<text class='town")
+  labels = still.labels()
   for label in labels {
     name = patch_of(label)
     [first, .., last] = leader_of(label) else {
@@ -240,7 +131,7 @@ fn check_leaders(still: Still, may_have_one: Str?) {
 
 // The names of the towns that are `due` have to be shown if there's room.
 fn check_names(still: Still, due: [Halt], atlas: Atlas, is_ending: Bool) {
-  labels = still.find("<text class='town")
+  labels = still.labels()
   written = labels.map(label => patch_of(label))
   dots = patches(still, "'#town'", vec2(0.0, 0.0), vec2(5.0, 5.0))
   markers = patches(still, "'#traveler'", vec2(0.0, -21.5), vec2(14.8, 22.3))
@@ -304,7 +195,7 @@ test "until the closing view, each trail has just its latest 16 legs and their t
 }
 
 fn all_but_names(still: Still) -> List<Figure> {
-  still.figures.filter(figure => not figure.source.starts_with("<text class='town"))
+  still.figures.filter(figure => not figure.source.starts_with(name_mark))
 }
 
 const overland: [u8] = embed "../examples/overland.txt"
@@ -323,7 +214,7 @@ test "the last frame of thirty stops has all of both trails that's on the near s
   before = film.still(film.footage.last_two_seconds() - 1)
   expect before.lines == still.lines and all_but_names(before) == all_but_names(still)
 
-  named = still.find("<text class='town").flat_map(label => label.words())
+  named = still.names()
   expect named.size >= 24 and named.has("Tokyo")
 }
 
@@ -351,7 +242,7 @@ test "a place that has a new name at each visit ends with one dot, and its lates
   film = Film(tour.text())
   last = film.footage.last_frame()
   film.check_journeys(last)
-  expect film.still(last).find("<text class='town").flat_map(label => label.words()) == ["Town 17"]
+  expect film.still(last).names() == ["Town 17"]
 }
 
 // She zigzags along the equator, and gets the card in Port 4.
@@ -374,7 +265,7 @@ test "a trip round the world ends with her last stop, and only the legs that the
   expect card_halts(film.footage.story).last()?.name == "Port 4"
   film.check_journeys(last)
   still = film.still(last)
-  expect still.find("<text class='town").any(label => label.words() == ["Port 20"])
+  expect still.names().has("Port 20")
   expect still.positions("'#town'").size
     >= film.still(film.footage.closing_view() - 1).positions("'#town'").size
 }
@@ -493,10 +384,6 @@ fn Film.frames_of_hop(self, to: Int) -> List<Int> {
     .filter(frame => halts[to - 1].until <= @footage.reel.instants[frame] <= halts[to].from)
 }
 
-fn names_in(still: Still) -> List<Text> {
-  still.find("<text class='town").flat_map(label => label.words())
-}
-
 fn dot_of(still: Still, name: Str) -> Pixel {
   still.positions(">{name}</text>").first() else panic("{name} is named")
 }
@@ -515,7 +402,7 @@ test "in Italy each of her hops is at least 40 pixels long, and the film ends on
 
   film.check_journeys(film.footage.last_frame())
   still = film.still(film.footage.last_frame())
-  expect names_in(still).size == 7
+  expect still.names().size == 7
   expect (dot_of(still, "London") - dot_of(still, "Rome")).length() >= 400
 }
 
@@ -525,7 +412,7 @@ test "Spain's close-ups show nothing of New Zealand, and it ends on the whole gl
   for to in 2..7 {
     frame = film.frames_of_hop(to)[9]
     film.check_journeys(frame)
-    expect film.atlas(frame).times == 20 and not names_in(film.still(frame)).has("Wellington")
+    expect film.atlas(frame).times == 20 and not film.still(frame).names().has("Wellington")
     expect film.still(frame).lines["land"].size == 1  // This is Iberia.
   }
 
@@ -537,32 +424,6 @@ test "Spain's close-ups show nothing of New Zealand, and it ends on the whole gl
   figures = film.still(last).figures
   expect figures.size == unmagnified.figures.size
   expect unmagnified.figures.all(figure => figures.has(figure))
-}
-
-// In each frame, a name is drawn in some way, which has a number, or isn't drawn.
-data Career { ways: List<Int?> }
-
-// The film's towns must all have different names.
-fn careers_in(svg: Str, book: Flipbook) -> Map<Text, Career> {
-  var careers = Map<Text, Career>()
-  for way, (label, shown) in showings(svg, book, "<text class='town") {
-    edit career = careers.get_or_insert(label.words()[0], Career { ways: shown.map(_ => none) })
-    for frame, is_shown in shown {
-      if is_shown { career.ways[frame] = way }
-    }
-  }
-
-  careers
-}
-
-// It appears, goes or changes sides in this frame.
-fn Career.changes_in(self, frame: Int) -> Bool {
-  frame >= 0 and @ways[frame] != if frame == 0 { none } else { @ways[frame - 1] }
-}
-
-// A second is 25 frames.
-fn Career.has_just_changed(self, frame: Int) -> Bool {
-  List.filled_by(24, age => frame - 1 - age).any(earlier => @changes_in(earlier))
 }
 
 fn Film.check_names_are_steady(self) {
@@ -598,7 +459,7 @@ test "in Spain no name changes more than twice in a second, and the ending keeps
     for i in 2..changes.size { expect changes[i] - changes[i - 2] > 25 }
   }
 
-  named = names_in(film.still(film.footage.last_frame()))
+  named = film.still(film.footage.last_frame()).names()
   expect ["Burgos", "Madrid", "Valladolid"].all(name => named.has(name))
 }
 

@@ -33,6 +33,13 @@ pub fn Still.find(self, mark: Str) -> List<Figure> {
 
 pub fn Still.positions(self, mark: Str) -> List<Pixel> { @find(mark).map(figure => figure.at) }
 
+// Each town's name starts with this.
+pub const name_mark = "<text class='town"
+
+pub fn Still.labels(self) -> List<Figure> { @find(name_mark) }
+
+pub fn Still.names(self) -> List<Text> { @labels().flat_map(label => label.words()) }
+
 // Returns what each of its <text> elements says.
 pub fn Figure.words(self) -> List<Text> {
   @source.split_text("<text ")
