@@ -1,164 +1,15 @@
 // Plays the globe's SVG, and compares it with an atlas and with the story.
-import vectors { vec2 }
-import ./atlas { Atlas, Site, coasts, is_land, strokes_of, touches }
+import ./atlas { Site, coasts, is_land, strokes_of, touches }
 import ./earth { Earth }
 import ./flipbook { Pixel }
-import ./journeys { Halt, Journeys, card_halts, her_halts }
-import ./lettering { Lettering }
+import ./frame_checks { check_frame }
+import ./journeys { card_halts, her_halts }
 import ./samples {
   Ramble, ShortPlan, Spot, Stay, Tour, date_line, grand_tour, is_filled, itinerary_of,
 }
 import ./screening { Film }
-import ./viewer { Figure, Still, name_mark, quoted_after }
+import ./viewer { Figure, Still, name_mark }
 import ./zoom { Limit }
-
-fn Film.check_journeys(self, frame: Int) {
-  (still, atlas) = (@still(frame), @atlas(frame))
-  journeys = Journeys(@footage, frame)
-  (her, card, towns) = (journeys.her, journeys.card, journeys.towns())
-  expect atlas.flaw_in_lines(still.lines["her-trail"], her.trail) is none
-  expect atlas.flaw_in_lines(still.lines["card-trail"], card.trail) is none
-
-  expect atlas.flaw_in_markers(still.positions("'#traveler'"), her.marker) is none
-  if journeys.is_card_in_hand {
-    expect still.positions("'#card-in-hand'") == still.positions("'#traveler'")
-    expect still.positions("'#card'").is_empty()
-  } else {
-    expect atlas.flaw_in_markers(still.positions("'#card'"), card.marker) is none
-    expect still.positions("'#card-in-hand'").is_empty()
-  }
-
-  expect atlas.flaw_in_markers(still.positions("'#town'"), towns.map(town => town.site())) is none
-  for label in still.labels() {
-    named = towns.filter(town => label.words() == [town.name])
-    expect atlas.flaw_in_markers([label.at], named.map(town => town.site())) is none
-  }
-
-  is_ending = frame >= @footage.last_two_seconds()
-  due = towns.filter(town => {
-    is_ending or not (@careers.get(town.name)?.has_just_changed(frame) else false)
-  })
-
-  check_names(still, due, atlas, is_ending)
-  check_leaders(still, if is_ending { her.towns.last()?.name } else { none })
-  if is_ending
-      and her.towns.last() is some(last_stop)
-      and atlas.clearance(last_stop.site()) > 1e-9 {
-    expect still.names().has(last_stop.name)
-  }
-
-  check_scale_bar(still, atlas)
-
-  (shades, rims) = (still.positions("'shade'"), still.positions("'rim'"))
-  (drawn, left_out) = if atlas.times > 1 { (rims, shades) } else { (shades, rims) }
-  expect drawn == [atlas.middle] and left_out.is_empty()
-}
-
-// A degree of latitude is 111.2 km.
-fn check_scale_bar(still: Still, atlas: Atlas) {
-  (lines, words) = (still.lines["scale-bar"], still.find("'scale'").flat_map(text => text.words()))
-  if atlas.times < 2 {
-    expect lines.is_empty() and words.is_empty()
-    return
-  }
-
-  expect lines.size == 1 and words.size == 1
-  kilometers = words[0].strip_suffix(" km")?.to_int() else panic("it's a number of kilometers")
-  expect kilometers is 100 | 200 | 500 | 1000
-  end = Site { ..atlas.over, north: atlas.over.north + (F64(kilometers) / 111.2).to_radians() }
-  length = lines[0][3].x - lines[0][0].x
-  expect length > 50 and (length / (atlas.pixel(end) - atlas.middle).length() - 1).abs() < 0.01
-  expect lines[0].all(corner => (corner - atlas.middle).length() > atlas.radius + 20)
-}
-
-// A box, by its middle and how far it reaches each way.
-data Patch { middle: Pixel, reach: Pixel }
-
-fn Patch.touches(self, other: Patch, margin: F64 = 0) -> Bool {
-  gap = (@middle - other.middle).abs() - @reach - other.reach
-  gap.x < margin and gap.y < margin
-}
-
-fn patches(still: Still, mark: Str, offset: Pixel, reach: Pixel) -> List<Patch> {
-  still.positions(mark).map(at => Patch { middle: at + offset, reach })
-}
-
-// A line of text rises 0.92 of its size above the baseline, and falls 0.22 below.
-fn patch_of(label: Figure) -> Patch {
-  [some(x), some(y), some(size)] = [" x='", " y='", "font-size='"].map(
-    name => (try quoted_after(label.source, name)).to_float()
-  ) else panic("a name has a position and a size")
-  half = Lettering { text: label.words()[0], size }.width() / 2
-  shift = match quoted_after(label.source, "class='") else "" {
-    "town end" => -half
-    "town middle" => 0.0
-    else => half
-  }
-
-  Patch { middle: label.at + vec2(x + shift, y - 0.35 * size), reach: vec2(half, 0.57 * size) }
-}
-
-// Returns specks along the line from a name's dot to the name, or nothing if it has no line.
-fn leader_of(label: Figure) -> List<Patch> {
-  [some(x1), some(y1), some(x2), some(y2)] = ["x1='", "y1='", "x2='", "y2='"].map(
-    name => (try quoted_after(label.source, name)).to_float()
-  ) else return []
-  List.filled_by(101, step => Patch {
-    middle: label.at + vec2(x1, y1).mix(vec2(x2, y2), F64(step) / 100),
-    reach: vec2(0.0, 0.0),
-  })
-}
-
-// A name is beside its dot, or is joined to it by a line that no name lies on. Only one may need
-// that.
-fn check_leaders(still: Still, may_have_one: Str?) {
-  labels = still.labels()
-  for label in labels {
-    name = patch_of(label)
-    [first, .., last] = leader_of(label) else {
-      expect name.touches(Patch { middle: label.at, reach: vec2(19.5, 10.0) })
-      continue
-    }
-
-    expect label.words()[0] == may_have_one
-    expect (first.middle - label.at).length() < 5.1 and name.touches(last, margin: 2.5)
-    expect (last.middle - label.at).length() > 5
-    for speck in leader_of(label) {
-      expect not labels.any(other => speck.touches(patch_of(other)))
-    }
-  }
-}
-
-// The names of the towns that are `due` have to be shown if there's room.
-fn check_names(still: Still, due: [Halt], atlas: Atlas, is_ending: Bool) {
-  labels = still.labels()
-  written = labels.map(label => patch_of(label))
-  dots = patches(still, "'#town'", vec2(0.0, 0.0), vec2(5.0, 5.0))
-  markers = patches(still, "'#traveler'", vec2(0.0, -21.5), vec2(14.8, 22.3))
-    + patches(still, "'#card'", vec2(0.0, 0.0), vec2(16.2, 11.9))
-    + patches(still, "'#card-in-hand'", vec2(19.0, -32.0), vec2(15.0, 12.9))
-  for i, name in written {
-    expect not (written[..i] + dots).any(other => name.touches(other))
-    expect not (is_ending and markers.any(marker => name.touches(marker)))
-  }
-
-  bar = patches(still, "'scale'", vec2(75.0, -11.5), vec2(78.0, 14.0))
-  expect not written.any(name => bar.any(other => name.touches(other)))
-
-  // A name is left out only if something is in the way on all four sides.
-  taken = written + dots + markers + bar + labels.flat_map(label => leader_of(label))
-  for town in due.filter(town => atlas.clearance(town.site()) > 1e-9) {
-    at = atlas.pixel(town.site())
-    if labels.any(label => (label.at - at).length() < 0.08) { continue }
-    half = Lettering { text: town.name, size: 15 }.width() / 2
-    others = taken.filter(other => (other.middle - at).length() > 0.08 or other.reach.x > 5)
-    for offset in [vec2(19 + half, 0), vec2(-19 - half, 0), vec2(0.0, 18.0), vec2(0.0, -18.0)] {
-      name = Patch { middle: at + offset, reach: vec2(half, 8.5) }
-      is_on_paper = 16 < name.middle.x - half and name.middle.x + half < 710
-      expect not is_on_paper or others.any(other => name.touches(other, margin: 4.2))
-    }
-  }
-}
 
 test "every trail, marker and town is where the story puts it, and no other is drawn" (
   plan: ShortPlan,
@@ -166,7 +17,7 @@ test "every trail, marker and town is where the story puts it, and no other is d
 ) {
   set_time_limit(120s)
   film = Film(plan.text())
-  for frame in Int(start) % 53..film.book.frames by 53 { film.check_journeys(frame) }
+  for frame in Int(start) % 53..film.book.frames by 53 { check_frame(film, frame) }
 }
 
 type ShortRamble = Ramble where it.stops <= 4
@@ -178,20 +29,20 @@ test "so it is in close-ups, with legs of every size" (
 ) {
   set_time_limit(120s)
   film = Film(ramble.text(), limit: limit)
-  for frame in Int(start) % 29..film.book.frames by 29 { film.check_journeys(frame) }
+  for frame in Int(start) % 29..film.book.frames by 29 { check_frame(film, frame) }
 }
 
 test "that holds at each event, and in the frames on either side of it" {
   film = Film(date_line.replace("4d", "3d").replace("5d", each("1h", "5d", "20d")))
   for cue in film.footage.reel.cues {
-    for frame in cue - 1..=cue + 1 { film.check_journeys(frame) }
+    for frame in cue - 1..=cue + 1 { check_frame(film, frame) }
   }
 }
 
 test "until the closing view, each trail has just its latest 16 legs and their towns" {
   set_time_limit(120s)
   film = Film(grand_tour())
-  for cue in film.footage.reel.cues.last_items(18) { film.check_journeys(cue + 9) }
+  for cue in film.footage.reel.cues.last_items(18) { check_frame(film, cue + 9) }
 }
 
 fn all_but_names(still: Still) -> List<Figure> {
@@ -204,7 +55,7 @@ test "the last frame of thirty stops has all of both trails that's on the near s
   set_time_limit(120s)
   film = Film(overland.utf8_lossy(), is_rushed: each(true, false))
   last = film.footage.last_frame()
-  film.check_journeys(last)
+  check_frame(film, last)
   still = film.still(last)
   expect still.positions("'#town'").size == 31
   expect still.lines["her-trail"].size == 29 and still.lines["card-trail"].size == 30
@@ -224,7 +75,7 @@ type LongTour = Tour where 17 <= it.stops <= 20
 test "so has that of any long trip, wherever the card catches her" (tour: LongTour) {
   set_time_limit(120s)
   film = Film(tour.text())
-  film.check_journeys(film.footage.last_frame())
+  check_frame(film, film.footage.last_frame())
 }
 
 type CrowdedTour = Tour where 5 <= it.stops <= 10 and 2 <= it.reach <= 8
@@ -233,7 +84,7 @@ test "however crowded the last frame is, it names her last stop" (tour: CrowdedT
   set_time_limit(120s)
   film = Film(tour.text(), limit: 1)
   for frame in [film.footage.last_two_seconds(), film.footage.last_frame()] {
-    film.check_journeys(frame)
+    check_frame(film, frame)
   }
 }
 
@@ -241,7 +92,7 @@ test "a place that has a new name at each visit ends with one dot, and its lates
   tour = Tour { middle: Spot { north: 0, east: 0 }, reach: 0, stops: 17, caught_at: 1, seed: 0 }
   film = Film(tour.text())
   last = film.footage.last_frame()
-  film.check_journeys(last)
+  check_frame(film, last)
   expect film.still(last).names() == ["Town 17"]
 }
 
@@ -263,7 +114,7 @@ test "a trip round the world ends with her last stop, and only the legs that the
   film = Film(once_round(), is_rushed: false)
   last = film.footage.last_frame()
   expect card_halts(film.footage.story).last()?.name == "Port 4"
-  film.check_journeys(last)
+  check_frame(film, last)
   still = film.still(last)
   expect still.names().has("Port 20")
   expect still.positions("'#town'").size
@@ -282,8 +133,8 @@ test "as the globe turns to the closing view, the whole trails stop at the rim" 
 
   film = Film(tour.text())
   (start, end) = (film.footage.closing_view(), film.footage.last_two_seconds())
-  for frame in [film.footage.last_event(), start - 1] { film.check_journeys(frame) }
-  for frame in start..=end by 15 { film.check_journeys(frame) }
+  for frame in [film.footage.last_event(), start - 1] { check_frame(film, frame) }
+  for frame in start..=end by 15 { check_frame(film, frame) }
   expect film.still(start).positions("'#town'").size < 21
   expect film.still(end).positions("'#town'").size == 21
 }
@@ -396,11 +247,11 @@ test "in Italy each of her hops is at least 40 pixels long, and the film ends on
     for frame in film.frames_of_hop(to) {
       atlas = film.atlas(frame)
       expect (atlas.pixel(halts[to].site()) - atlas.pixel(halts[to - 1].site())).length() >= 40
-      if frame % 5 == 0 { film.check_journeys(frame) }
+      if frame % 5 == 0 { check_frame(film, frame) }
     }
   }
 
-  film.check_journeys(film.footage.last_frame())
+  check_frame(film, film.footage.last_frame())
   still = film.still(film.footage.last_frame())
   expect still.names().size == 7
   expect (dot_of(still, "London") - dot_of(still, "Rome")).length() >= 400
@@ -411,7 +262,7 @@ test "Spain's close-ups show nothing of New Zealand, and it ends on the whole gl
   film = Film(spain.utf8_lossy(), is_rushed: false)
   for to in 2..7 {
     frame = film.frames_of_hop(to)[9]
-    film.check_journeys(frame)
+    check_frame(film, frame)
     expect film.atlas(frame).times == 20 and not film.still(frame).names().has("Wellington")
     expect film.still(frame).lines["land"].size == 1  // This is Iberia.
   }
