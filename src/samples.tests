@@ -172,6 +172,8 @@ pub type Degrees = Int where 0 <= it <= 180
 // far. The card catches her at stop `caught_at`, if she has that many.
 pub data Tour { middle: Spot, reach: Degrees, stops: StopCount, caught_at: StopCount, seed: u8 }
 
+pub type CrowdedTour = Tour where 5 <= it.stops <= 10 and 2 <= it.reach <= 8
+
 pub fn Tour.text(self) -> Text {
   var rng = random.new(@seed), stays = List<Stay>()
   home = @draw_place(edit rng)
@@ -199,6 +201,9 @@ pub type FewStops = Int where 1 <= it <= 9
 // A trip whose legs are of every size, from nothing to half way round, and often like the one
 // before. The card may be posted before she sets out, or after she has gone, and many events tie.
 pub data Ramble { start: Spot, stops: FewStops, seed: u32, has_counters: Bool = false }
+
+// This is for tests that draw a whole film.
+pub type ShortRamble = Ramble where it.stops <= 4
 
 pub fn Ramble.text(self) -> Text {
   var rng = random.new(@seed), here = @start.point(), hour = 0, scale = rng.below(8)
