@@ -65,11 +65,11 @@ test "she is in view, and so is a card within a quarter turn of her" (hers: Spot
   check_view_at_posting(hers, senders)
 }
 
-test "that holds across a pole, and with the card on the opposite side of the world" {
+test "she is in view when the card is across a pole, or on the opposite side of the world" {
   check_view_at_posting(Spot { north: 60, east: 0 }, Spot { north: each(35, -60), east: 180 })
 }
 
-test "from the opposite side of the world, it follows the card once only the card is moving" {
+test "from the opposite side of the world, the globe follows the card once only that is moving" {
   story = Story(trip_of(date_line.replace("-33.87 151.21", "36.85 -5.24")))
   routes = Routes(story)
   now = story.trip.postcard.posted.instant + 1

@@ -1,4 +1,4 @@
-// Checks the ticket's rules for close-ups, frame by frame, from the story's own times and places.
+// Checks NOTES.md's rules for close-ups, frame by frame, from the story's own times and places.
 import ./footage { Footage }
 import ./samples { Plan, Ramble, Spot, Tour }
 import ./scene
@@ -158,19 +158,23 @@ test "close-ups keep every rule, on legs of any size and at any length" (
   Footage(ramble.text(), limit, spare.map(seconds => Int(seconds) / 8)).check()
 }
 
-test "so they do at the closest, in the shortest film" (ramble: Ramble) {
+test "close-ups keep every rule at the closest, in the shortest film" (ramble: Ramble) {
   set_time_limit(120s)
   Footage(ramble.text(), 30, 0).check()
 }
 
-test "and with poles, opposites, returns and ties" (plan: Plan, limit: Limit, spare: u8?) {
+test "close-ups keep every rule with poles, opposites, returns and ties" (
+  plan: Plan,
+  limit: Limit,
+  spare: u8?,
+) {
   set_time_limit(120s)
   Footage(plan.text(), limit, spare.map(seconds => Int(seconds) / 8)).check()
 }
 
 type SmallTour = Tour where it.stops <= 12 and it.reach <= 70
 
-test "and with a journey that ends in a close-up, or only just doesn't" (
+test "close-ups keep every rule on a journey that ends in one, or only just doesn't" (
   tour: SmallTour,
   limit: Limit,
 ) {
@@ -182,7 +186,7 @@ test "a card that's posted far away, soon after she has gone, doesn't spoil her 
   Footage(Ramble { start: Spot { north: 0, east: 179 }, stops: 2, seed: 372 }.text(), 30, 6).check()
 }
 
-test "after a close-up, the whole globe takes a turn of just 180 degrees the way that it always did" {
+test "after a close-up, a turn of just 180 degrees goes the same way as it does with --zoom 1" {
   Footage(Ramble { start: Spot { north: 0, east: 179 }, stops: 6, seed: 5640 }.text(), 30, 5)
     .check()
 }
@@ -208,24 +212,24 @@ const hasty_start = """
     arrive 2027-02-01 00:00 +00:00
   """
 
-test "it closes in, holds and pulls back in time, though a long leg starts just after four seconds" {
+test "the map closes in, holds and pulls back in time for a long leg just after four seconds" {
   set_time_limit(120s)
   far = each("-40.4 176.3", "0 -78.5", "4 -3.7", "20 -3.7", "33 -3.7", "90 0")
   text = hasty_start.replace("FAR", far).replace("DAY", each("01", "02", "09", "30"))
   Footage(text, 30, each(0..8)).check()
 }
 
-test "the opening turn doesn't hold that back" {
+test "the opening turn doesn't hold back the close-up of a first hop" {
   Footage(Ramble { start: Spot { north: 0, east: 179 }, stops: 4, seed: 575832 }.text(), 30, 1)
     .check()
 }
 
-test "nor does a swing round a pole for the long leg" {
+test "a swing round a pole for a long leg doesn't hold back the close-up of the hop before" {
   Footage(Ramble { start: Spot { north: 89, east: 179 }, stops: 5, seed: 207057 }.text(), 30, 1)
     .check()
 }
 
-test "nor does a long leg right over the pole" {
+test "a long leg right over the pole doesn't hold back the close-up of the hop before" {
   text = hasty_start.replace("40.4 -3.7", "60 10").replace("39.9 -4", "60 10")
   Footage(text.replace("FAR", "48 -170").replace("DAY", each("02", "09", "30")), 30, each(0..8))
     .check()
@@ -237,7 +241,7 @@ test "when there's no hurry, the whole globe shows for the first half second" {
   expect opening.times(51) >= F64(opening.limit) / 2
 }
 
-test "there's time too if the card is posted far away just four seconds after her first hop starts" {
+test "her first hop is shown close, though the card is posted far away four seconds later" {
   set_time_limit(120s)
   text = hasty_start
     .replace("39.9 -4", each("-40.4 176.3", "0 -78.5", "4 -3.7", "33 -3.7"))
@@ -250,13 +254,13 @@ test "there's time too if the card is posted far away just four seconds after he
 
 const examples = embed "../examples/"
 
-test "the examples keep every rule, with no jump at longitude 180 between the Samoas" {
+test "the examples' close-ups keep every rule, with no jump at longitude 180 between the Samoas" {
   set_time_limit(120s)
   (_, text) = each(examples)
   Footage(text.utf8_lossy(), each(1, 2, 20, 30), each(none, 0, 40)).check()
 }
 
-test "so does a film of an hour, in which a hop of one minute takes thousands of frames" {
+test "close-ups keep every rule in an hour's film, where a minute's hop takes thousands of frames" {
   set_time_limit(120s)
   Footage(hasty_start.replace("FAR", "39 -3").replace("01-DAY 02:00", "01-31 23:59"), 30, 3588)
     .check()

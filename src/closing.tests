@@ -58,7 +58,10 @@ test "the globe lingers, turns smoothly and stands still, at any length" (tour: 
   Ending(tour.text(), spare).check()
 }
 
-test "so it does with poles, opposites, returns and ties" (plan: Plan, spare: u8?) {
+test "the globe lingers, turns and stands still with poles, opposites, returns and ties" (
+  plan: Plan,
+  spare: u8?,
+) {
   set_time_limit(120s)
   Ending(plan.text(), spare).check()
 }
@@ -76,7 +79,7 @@ test "towns within 70 degrees of some point end up no farther from the center" (
   check_is_centered(tour)
 }
 
-test "that holds at just 70 degrees, round a pole and across the date line" {
+test "towns just 70 degrees from some point are centered, round a pole and across the date line" {
   set_time_limit(120s)
   middle = Spot { north: each(90, -90, 65, 0), east: 180 }
   check_is_centered(Tour {
@@ -105,7 +108,7 @@ test "if the journey doesn't fit, the globe turns to show more, but never loses 
   expect towns_seen_at_end(["0 175", "5 180", "0 -175", "-5 180", "0 0"]) == 1
 }
 
-test "it stays as it is if any turn would lose a town" {
+test "the globe doesn't turn for the closing view if any turn would lose a town" {
   expect towns_seen_at_end(["0 89.9", "89.9 0", "0 -89.9", "-89.9 0", "0 0"]) == 5
 }
 

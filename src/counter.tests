@@ -4,13 +4,13 @@ test "opening hours are two times of day" {
   expect parse_hours("12:00 12:01") == OpeningHours { first: 720, last: 721 }
 }
 
-test "there are just two, and the first is earlier" {
+test "opening hours have just two times, and the first is earlier" {
   expect parse_hours(each("", "09:00", "09:00-17:00", "09:00 to 17:00")) is none
   expect parse_hours(each("09:00 12:00 14:00 17:00", "09:00 17:00 +02:00")) is none
   expect parse_hours(each("17:00 09:00", "09:00 09:00")) is none
 }
 
-test "each is written as HH:MM, up to 23:59" {
+test "each time of opening hours is written as HH:MM, up to 23:59" {
   wrong = each("24:00", "09:60", "9:00", "09:0", "0900", "09.00", "09:00:00", "+9:00", "9:00Z")
   expect parse_hours(each("00:00 {wrong}", "{wrong} 23:59")) is none
 }

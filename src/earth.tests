@@ -31,7 +31,7 @@ test "from every side, land is land and no continent shows through the sea" (ove
 
 type Magnification = Int where 2 <= it <= 30
 
-test "so it is in a close-up, on a coast, far inland or out at sea" (
+test "in a close-up, just the land is filled, on a coast, far inland or out at sea" (
   over: Spot,
   corner: u16?,
   times: Magnification,

@@ -20,7 +20,10 @@ test "for a second after a name changes it can only go, however the map moves" (
   Film(ramble.text(), limit: limit).check_names_are_steady()
 }
 
-test "so it is among crowded towns" (tour: CrowdedTour, limit: Limit) {
+test "among crowded towns, a name can only go for a second after it changes" (
+  tour: CrowdedTour,
+  limit: Limit,
+) {
   set_time_limit(120s)
   Film(tour.text(), limit: limit).check_names_are_steady()
 }

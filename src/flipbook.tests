@@ -23,7 +23,7 @@ test "in a long film, one path draws each frame" {
   expect drawn.size == 3 and drawn.filter(path => path != "M0 0") == ["M{frame * 4} 4"]
 }
 
-test "so it does if the frames are so large that a path has to end early" {
+test "one path draws each frame, even if the frames are so large that a path has to end early" {
   scribble = List.filled_by(200_000, i => vec2(F64(i % 2) * 1e6, 0))  // This takes 2 MB.
   svg = Flipbook { frames: 6 }.lines("a", frame => [[vec2(F64(frame), 1.0)], scribble])
   expect svg.text().lines().all(path => path.size < 10_000_000)

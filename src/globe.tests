@@ -39,7 +39,7 @@ test "the card lies in Rome overnight, and is in her hand from when the counter 
   }
 }
 
-test "it stays there if she leaves before then" {
+test "the card stays in Rome if she leaves before the counter opens" {
   scene = scene_of(rome.replace("05-10 09:00", "05-06 20:00") + each("", then_naples))
   expect scene.story.events[3].what == :leaves(0)
   check_lies_in_rome(scene, until: 4)
@@ -78,7 +78,7 @@ test "the card's hop is seen, though she is on the move and far away" {
   for frame in scene.reel.cues[4]..=scene.reel.cues[5] { expect card(scene, frame).size == 1 }
 }
 
-test "so is hers, while the card is on the move and far away" {
+test "her hop is seen, though the card is on the move and far away" {
   slow_mail = long_voyage.replace("2027-03-10", "2027-03-06").replace("1d", "20d")
   scene = Scene(Story(trip_of(slow_mail)), 60)
   expect scene.story.events[4..6].map(event => event.what) == [:leaves(1), :arrives(2)]
@@ -115,12 +115,14 @@ test "every hop, hers or the card's, is in view for at least half a second" (pla
   check_hops_are_seen(plan.text())
 }
 
-test "that holds as the map closes in and pulls back" (ramble: Ramble) {
+test "every hop is in view for half a second, as the map closes in and pulls back" (
+  ramble: Ramble,
+) {
   set_time_limit(120s)
   check_hops_are_seen(ramble.text())
 }
 
-test "that holds on opposite sides of the world, however the two overlap in time" {
+test "hops on opposite sides of the world are each seen, however they overlap in time" {
   set_time_limit(120s)
   first = Visit { town: :madrid, travel: 0, stay: 0, mail: each(0, 1) }
   second = Visit { ..first, town: :weber }

@@ -62,7 +62,7 @@ test "the grid and the date line turn with the towns, and stop at the rim" {
   Film(grand_tour()).check_grid(83)
 }
 
-test "in a close-up, they and the land have the towns' scale" {
+test "in a close-up, the grid, the date line and the land have the towns' scale" {
   set_time_limit(120s)
   middle =
     each(Spot { north: 60, east: 30 }, Spot { north: 65, east: -169 }, Spot { north: 30, east: 32 })

@@ -14,7 +14,7 @@ test "a card that waited is stamped with the day she got it, not the day it land
   expect svg.contains(">10 Mar 2027 · 1 forwarding<")
 }
 
-test "one that waited for the counter isn't stamped until that opens" {
+test "a card that waited for the counter isn't stamped until that opens" {
   svg = postmark_of(rome)
   expect svg.contains(">7 May 2027 · never forwarded<")
   expect svg.contains("keyTimes='0.00000;0.45455' values='none;inline'")  // That's 5 seconds of 11.

@@ -64,18 +64,18 @@ type Across = Int where 15 <= it <= 665
 type Down = Int where 15 <= it <= 619
 
 // The name needs 43 pixels by 18, and the dot's own space isn't free.
-test "it finds the only free space, wherever that is" (x: Across, y: Down) {
+test "a leader finds the only free space, wherever that is" (x: Across, y: Down) {
   set_time_limit(120s)
   hole = Plot { left: 0, right: 46, top: 0, bottom: 22 }.moved(vec2(F64(x), F64(y)))
   if hole.overlaps(Plot { left: 294.5, right: 305.5, top: 294.5, bottom: 305.5 }) { return }
   expect place_oslo(all_but(hole)).size == 1
 }
 
-test "that may be too near the dot for a full leader" {
+test "a name takes the only free space, even if that's too near the dot for a full leader" {
   expect place_oslo(all_but(Plot { left: 235, right: 281, top: 282, bottom: 304 })).size == 1
 }
 
-test "it's left out if the map has no free space, and doesn't stray onto the calendar or the ruler" {
+test "with no free space on the map, a name doesn't stray onto the calendar or the ruler" {
   calendar = Plot { left: 690, right: 1280, top: 0, bottom: 720 }
   ruler = Plot { left: 0, right: 1280, top: 630, bottom: 720 }
   expect place_oslo(all_but(each(calendar, ruler))).is_empty()

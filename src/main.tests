@@ -324,7 +324,7 @@ fn check_is_kept(contents: [u8], arguments: Str, input: Str = "") {
   expect read_file_bytes("out") == contents
 }
 
-test "another itinerary isn't replaced, nor one that's edited on its way in" with scenarios {
+test "--out doesn't replace another itinerary, or one that's edited on its way in" with scenarios {
   with_tool(() => {
     check_is_kept(porto, "trip")
     check_is_kept(porto, "", input: porto.replace("3d", "4d"))

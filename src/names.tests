@@ -13,7 +13,7 @@ test "a name goes right, left, below and then above, and the later ones are left
   ]
 }
 
-test "one that can't be centered on its dot starts or ends there" {
+test "a name that can't be centered on its dot starts or ends there" {
   wall = Plot { left: 310, right: 400, top: 200, bottom: 400 }
   post = Plot { left: 270, right: 271, top: 299, bottom: 301 }
   expect pictures([town("Oslo", 300, 300)], [wall, post]) == ["<text class='town end' x='4' y='23'"]

@@ -113,10 +113,10 @@ test "the calendar, the journal, the postmark and the ruler keep one time" (plan
   check_film(plan.text())
 }
 
-test "they do so for a card that waits overnight, is on time or is unclaimed" {
+test "the panels keep one time for a card that waits overnight, is on time or is unclaimed" {
   check_film(date_line.replace("4d", "3d").replace("5d", each("1h", "5d", "20d")))
 }
 
-test "they do so at both ends of the calendar, and before 1970" {
+test "the panels keep one time at both ends of the calendar, and before 1970" {
   check_film(date_line.replace("2027-03", each("0000-01", "1969-12", "9999-12")))
 }

@@ -17,7 +17,7 @@ test "every trail, marker and town is where the story puts it, and no other is d
   for frame in Int(start) % 53..film.book.frames by 53 { check_frame(film, frame) }
 }
 
-test "so it is in close-ups, with legs of every size" (
+test "in close-ups with legs of every size, each frame has just what the story puts there" (
   ramble: ShortRamble,
   limit: Limit,
   start: u8,
@@ -27,7 +27,7 @@ test "so it is in close-ups, with legs of every size" (
   for frame in Int(start) % 29..film.book.frames by 29 { check_frame(film, frame) }
 }
 
-test "that holds at each event, and in the frames on either side of it" {
+test "at each event and on either side of it, a frame has just what the story puts there" {
   film = Film(date_line.replace("4d", "3d").replace("5d", each("1h", "5d", "20d")))
   for cue in film.footage.reel.cues {
     for frame in cue - 1..=cue + 1 { check_frame(film, frame) }
@@ -43,7 +43,9 @@ test "until the closing view, each trail has just its latest 16 legs and their t
 // These have just too many legs for a trail to show before the closing view.
 type LongTour = Tour where 17 <= it.stops <= 20
 
-test "so has that of any long trip, wherever the card catches her" (tour: LongTour) {
+test "a long trip's last frame has both whole trails, wherever the card catches her" (
+  tour: LongTour,
+) {
   set_time_limit(120s)
   film = Film(tour.text())
   check_frame(film, film.footage.last_frame())

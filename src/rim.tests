@@ -60,7 +60,7 @@ test "a loop that's all outside fills the whole map or none of it" {
   expect crop_loop(square.map(corner => corner + vec2(4.0, 0.0))) is none
 }
 
-test "one that goes twice round the map fills none of it" {
+test "a loop that goes twice round the map fills none of it" {
   corners = [(0, -12), (7, 0), (0, 8), (-7, 0), (0, -9), (10, 5), (-8, 5), (0, -12)]
   expect crop_loop(flats(corners.map(((x, y)) => Corner { x, y }))) is none
 }

@@ -21,7 +21,7 @@ test "a name that has moved keeps its side for just a second" {
   expect changes(frame => frame == 30) == [(0, :right), (30, :left), (55, :right)]
 }
 
-test "one that can't keep its side goes, and stays away for just a second" {
+test "a name that can't keep its side goes, and stays away for just a second" {
   expect changes(frame => frame == 24) == [(0, :right), (24, none), (49, :right)]
 }
 

@@ -215,7 +215,7 @@ const on_to_naples = """
     leave 2027-05-09 19:00 +02:00
   """
 
-test "one that waited in Rome is still late in Naples, if it lands after she has left" {
+test "a card that waited in Rome is still late in Naples, if it lands after she has left" {
   expect log_of(on_to_naples) == """
     2027-05-01 10:00 UTC  She reaches Rome: local time Sat 1 May 12:00 (UTC+02:00)
     2027-05-02 09:00 UTC  The card is posted in London: local time Sun 2 May 10:00 (UTC+01:00)

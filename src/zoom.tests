@@ -23,13 +23,13 @@ test "no step changes the magnification by more than a tenth" (level: Level, lim
   expect 1 <= magnification_of(level, limit) / before < 1.1
 }
 
-test "it closes in only as far as it can stay for three seconds" {
+test "the map closes in only as far as it can stay for three seconds" {
   expect glide(steps([(0, 1), (50, 75), (0, 1)]), 77).max() == 0
   expect glide(steps([(0, 1), (50, 76), (0, 1)]), 78).max() == 50
   expect glide(steps([(0, 1), (50, 30), (90, 30), (50, 30), (0, 1)]), 92).max() == 50
 }
 
-test "in the closing view it may pull back at once" {
+test "in the closing view the map may pull back at once" {
   expect glide(steps([(0, 1), (50, 2), (0, 1)]), 3) == [0, 50, 50, 0]
 }
 
@@ -43,7 +43,7 @@ test "a plan reaches any floors that can be reached" (stretches: Stretches, ever
   }
 }
 
-test "with no floors, it never changes speed with a jolt" (stretches: Stretches) {
+test "a plan with no floors never changes speed with a jolt" (stretches: Stretches) {
   ceilings = spread(stretches)
   levels = plan(List.filled(ceilings.size, 0), ceilings, ceilings.size)
   for frame in 2..levels.size {

@@ -61,7 +61,7 @@ check_scale_bar("italy.txt", "--zoom", "30", "--seconds", "25")
 check_scale_bar("samoa.txt")
 check_scale_bar("spain.txt")
 
-# These were the sizes before there were close-ups.
+# Close-ups mustn't make a film larger. These limits are about the films' sizes on the whole globe.
 assert len(film_of("italy.txt")) <= 5_831_828
 assert len(film_of("overland.txt")) <= 36_060_360
 assert b" km<" not in film_of("italy.txt", "--zoom", "1")
