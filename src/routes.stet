@@ -103,7 +103,7 @@ fn card_route(story: Story) -> Route {
 }
 
 // Returns how many waypoints have been reached.
-pub fn Route.reached(self, now: Instant) -> Size {
+fn Route.reached(self, now: Instant) -> Size {
   claim result <= @waypoints.size
   claim every i, waypoint in @waypoints { (i < result) == (waypoint.arrive <= now) }
 
@@ -132,6 +132,11 @@ pub fn Route.whereabouts(self, now: Instant) -> Whereabouts {
   has_left = @waypoints[reached - 1].leave is some(leave) and leave < now
   if not has_left { return :resting(reached - 1) }
   if reached < @waypoints.size { :heading_to(reached) } else { :gone }
+}
+
+// Counts the waypoints that have been reached, and the one that is being headed for.
+pub fn Route.waypoints_in_play(self, now: Instant) -> Size {
+  if @whereabouts(now) is :heading_to(i) { i + 1 } else { @reached(now) }
 }
 
 // Returns the arc that ends at waypoint i.

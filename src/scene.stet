@@ -120,6 +120,15 @@ pub fn Scene.has_reached(self, frame: Int, stage: Stage) -> Bool {
   @reel.start_of(stage) <= frame < @book.frames
 }
 
+// Every frame holds its own copy of a trail, so an unlimited one would make the file's size grow
+// with the square of the trip's. The closing view can have them all, since its length is fixed.
+const trail_legs = 16
+
+// Returns how many legs each trail may show, with their towns.
+pub fn Scene.max_legs(self, frame: Int) -> Size {
+  if @has_reached(frame, :closing_view) { @story.trip.stops.size } else { trail_legs }
+}
+
 // Returns how many of the story's events have happened by this frame.
 pub fn Scene.events_told(self, frame: Int) -> Size {
   claim result <= @story.events.size
