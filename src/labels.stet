@@ -47,8 +47,12 @@ pub fn Side.near_edge(self) -> Pixel {
 // Two places may be called the same, and one place may be called something else on another visit.
 pub data Name { text: Text, place: Place }
 
-// Its name may only go on these sides.
-pub data Town { name: Name, at: Pixel, sides: List<Side> = Side.all }
+pub data Town {
+  name: Name,
+  at: Pixel,
+  sides: List<Side> = Side.all,  // Its name may only go on these.
+  is_needed: Bool = false,       // Its name has to be shown, even if that takes a leader.
+}
 
 // The picture is drawn around the town's dot. A name that's away from the dot has a leader, which
 // is a line from there to `leader_end`.

@@ -23,38 +23,46 @@ data Spot { end: Pixel, side: Side, plot: Plot }
 
 // Returns none only if the map has no free space.
 pub fn label(town: Town, words: Lettering, obstacles: [Plot], labels: [Label]) -> Label? {
-  find_spot(town.at, words.width(), obstacles, labels)?.label(town, words)
+  find_spot(town, words.width(), obstacles, labels)?.label(town, words)
 }
 
 // Looks in wider and wider rings round the dot.
-fn find_spot(dot: Pixel, width: F64, obstacles: [Plot], labels: [Label]) -> Spot? {
-  claim if result is some(spot) { is_free(spot.plot, obstacles, labels) }
+fn find_spot(town: Town, width: F64, obstacles: [Plot], labels: [Label]) -> Spot? {
+  claim if result is some(spot) {
+    is_free(spot.plot, obstacles, labels) and town.sides.has(spot.side)
+  }
 
+  sides = town.sides.filter(side => side is :right | :left | :below | :above)
   var free = List<Spot>()
   for length in min_leader..max_leader by 2 {
-    invariant every spot in free { is_free(spot.plot, obstacles, labels) }
+    invariant every spot in free {
+      is_free(spot.plot, obstacles, labels) and sides.has(spot.side)
+    }
 
     if free.first() is some(nearest) and F64(length - max_detour) > nearest.end.length() { break }
     free.append(
-      ring_of_spots(dot, width, length).filter(spot => is_free(spot.plot, obstacles, labels))
+      ring_of_spots(town.at, width, sides, length)
+        .filter(spot => is_free(spot.plot, obstacles, labels))
     )
   }
 
   // A leader that runs under a marker is hard to follow, and one over a dot seems to start there.
   free.min_by(spot => {
-    hidden = obstacles.sum(obstacle => obstacle.share_of_line(dot, dot + spot.end))
+    hidden = obstacles.sum(obstacle => obstacle.share_of_line(town.at, town.at + spot.end))
     length = spot.end.length()
     (length < plain_leader, spot.is_askew(), length * (1 + 4 * hidden))
   })
 }
 
 // The spots are about two pixels apart. Each name leads away from the dot, clear of its own leader.
-fn ring_of_spots(dot: Pixel, width: F64, length: Int) -> List<Spot> {
+fn ring_of_spots(dot: Pixel, width: F64, sides: [Side], length: Int) -> List<Spot> {
+  claim every spot in result { sides.has(spot.side) }
+
   var spots = List<Spot>()
   for step in 0..3 * length {
     angle = tau * F64(step) / F64(3 * length)
     end = vec2((F64(length) * angle.cos()).round(), (F64(length) * angle.sin()).round())
-    for side in [Side.right, :left, :below, :above] {
+    for side in sides {
       if side.x * end.x + side.y * end.y <= 0 { continue }
       spots.push(Spot { end, side, plot: side.plot(width).moved(dot + end - side.near_edge()) })
     }

@@ -1,10 +1,10 @@
 import ./names { place }
-import ./samples { place_at, town }
+import ./samples { town }
 
 const oslo = town("Oslo", 300, 300)
 
 fn place_oslo(obstacles: [Plot]) -> List<Label> {
-  place([oslo], obstacles, needed: oslo.name.place)
+  place([Town { ..oslo, is_needed: true }], obstacles)
 }
 
 // This blocks every side of a name in Oslo.
@@ -12,11 +12,18 @@ const crowd = Plot { left: 270, right: 330, top: 275, bottom: 320 }
 
 test "a name that must be shown has a leader only if it has no free side, and it's a short one" {
   expect place_oslo([]).map(label => label.leader_end) == [none]
-  expect place([oslo], [crowd], needed: each(none, place_at(1))).is_empty()
+  expect place([oslo], [crowd]).is_empty()
   expect place_oslo([crowd]).map(label => copy label.picture.text()) == [
     "<text class='town middle' x='0' y='38' font-size='15'>Oslo</text>"
       + "<line class='leader' x1='0' y1='4' x2='0' y2='24'/>",
   ]
+}
+
+test "a town that's needed chooses first wherever it's listed, and no other gets a leader" {
+  needed = Town { ..town("Moss", 300, 300, east: 1), is_needed: true }
+  expect place([oslo, needed], []).map(label => (copy label.name.text, label.side))
+    == [("Moss", :right), ("Oslo", :left)]
+  expect place([oslo, needed], [crowd]).map(label => label.name) == [needed.name]
 }
 
 test "a leader keeps clear of another dot" {

@@ -2,7 +2,6 @@
 import ./labels { Label, Side, Town, half_height, is_free }
 import ./leaders
 import ./lettering
-import ./places { Place }
 import ./plots { Plot }
 
 const font_size = 15.0
@@ -21,18 +20,16 @@ pub spec fn is_tidy(labels: [Label], towns: [Town], obstacles: [Plot]) -> Bool {
     }
 }
 
-// Earlier towns choose first. A name that has no free side is left out, except that the one at the
-// `needed` place gets a leader.
-pub fn place(towns: [Town], obstacles: [Plot], needed: Place? = none) -> List<Label> {
+// A town that's needed chooses first, and gets a leader if it has no free side. The others choose
+// in order, and are left out if they have none.
+pub fn place(towns: [Town], obstacles: [Plot]) -> List<Label> {
   claim is_tidy(result, towns, obstacles)
-  claim if needed is none {
-    every label in result {
-      any town in towns { label.name == town.name and town.sides.has(label.side) }
-    }
+  claim every label in result {
+    any town in towns { label.name == town.name and town.sides.has(label.side) }
   }
 
   var labels = List<Label>()
-  for town in towns {
+  for town in towns.sorted_by(town => not town.is_needed) {
     words = lettering.fit(town.name.text, font_size, max_width)
     width = words.width()
     free = town.sides.filter(side => is_free(side.plot(width).moved(town.at), obstacles, labels))
@@ -41,8 +38,7 @@ pub fn place(towns: [Town], obstacles: [Plot], needed: Place? = none) -> List<La
       picture = words.at(side.class, side.x, side.y + 5)
       plot = side.plot(width).moved(town.at)
       labels.push(Label { name: town.name, side, picture, at: town.at, plot })
-    } else if town.name.place == needed
-        and leaders.label(town, words, obstacles, labels) is some(label) {
+    } else if town.is_needed and leaders.label(town, words, obstacles, labels) is some(label) {
       labels.push(label)
     }
   }

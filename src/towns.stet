@@ -4,7 +4,6 @@ import ./clock { Instant }
 import ./flipbook { Sprite }
 import ./labels { Name, Town }
 import ./markers { card, traveler }
-import ./names
 import ./plots { Plot }
 import ./round_map { is_pinned, pinned, to_pixel }
 import ./routes { Route, Waypoint }
@@ -139,22 +138,20 @@ fn obstacles(scene: Scene, frame: Int) -> List<Plot> {
   plots
 }
 
-// Takes each frame in turn, except that the last two seconds choose their names afresh.
+// Takes each frame in turn. The last two seconds choose afresh, and have to name her last stop.
 fn town_names(scene: Scene, frame: Int, edit history: History) -> List<Sprite> {
   require 0 <= frame < scene.book.frames
   claim every sprite in result { is_on_a_town(sprite, scene, frame) }
 
+  is_ending = scene.has_reached(frame, :last_two_seconds)
+  if is_ending { history = History() }
+  last_stop = scene.story.trip.stops.last()?.place
   in_view = towns(scene, frame).filter_map(town => Town {
     name: Name { text: town.name, place: town.place },
     at: to_pixel(try scene.views[frame].locate(town.point)),
+    is_needed: is_ending and town.place == last_stop,
   })
 
-  placed = if scene.has_reached(frame, :last_two_seconds) {
-    // By now her last stop is the first of the towns, so all the others give way to it.
-    names.place(in_view, obstacles(scene, frame), needed: scene.story.trip.stops.last()?.place)
-  } else {
-    history.place(frame, in_view, obstacles(scene, frame))
-  }
-
+  placed = history.place(frame, in_view, obstacles(scene, frame))
   placed.map(label => Sprite { picture: label.picture, at: label.at })
 }
