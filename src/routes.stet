@@ -9,6 +9,7 @@ pub data Waypoint { name: Text, place: Place, point: Point, arrive: Instant, lea
 
 pub type Route { pub readonly waypoints: List<Waypoint> }
   claim @waypoints.size > 0
+  claim every waypoint in @waypoints { identical(waypoint.point, waypoint.place.point()) }
   // Each waypoint but the last is left, before any later one is reached.
   claim every later in 0..@waypoints.size {
     every earlier in 0..later { @waypoints[earlier].leads_to(@waypoints[later]) }
@@ -19,7 +20,7 @@ spec fn Waypoint.leads_to(self, later: Waypoint) -> Bool {
 }
 
 spec fn Waypoint.stands_for(self, name: Str, place: Place) -> Bool {
-  @name == name and identical(@point, place.point())
+  @name == name and @place == place and identical(@point, place.point())
 }
 
 // It has each of her stops, from when she arrives until she leaves.

@@ -19,13 +19,8 @@ pub fn draw(scene: Scene) -> Html {
   ])
 }
 
-// The prover doesn't know that no point is a NaN, which isn't equal to itself.
-spec fn is_same_place(a: Waypoint, b: Waypoint) -> Bool {
-  a.point == b.point or identical(a.point, b.point)
-}
-
 spec fn lists(found: [Waypoint], visit: Waypoint) -> Bool {
-  any town in found { is_same_place(town, visit) }
+  any town in found { town.place == visit.place }
 }
 
 spec fn lists_latest(found: [Waypoint], route: Route, now: Instant, count: Int) -> Bool {
@@ -64,7 +59,7 @@ fn towns(scene: Scene, frame: Int) -> List<Waypoint> {
 
 fn add_town(edit found: List<Waypoint>, route: Route, now: Instant, age: Int) {
   town = route.waypoints.get(route.waypoints_in_play(now) - 1 - age) else return
-  if not found.any(other => other.point == town.point) { found.push(town) }
+  if not found.any(other => other.place == town.place) { found.push(town) }
 }
 
 spec fn is_on_a_town(sprite: Sprite, scene: Scene, frame: Int) -> Bool {
@@ -84,12 +79,9 @@ fn dots(scene: Scene, frame: Int) -> List<Sprite> {
   claim every sprite in result { is_on_a_town(sprite, scene, frame) }
 
   // In the last two seconds, each town on the near side has one. Visits to one place share it.
-  spec visits = scene.routes.her.waypoints + scene.routes.card.waypoints
   claim if scene.has_reached(frame, :last_two_seconds) {
-    every visit in visits {
-      any town in visits {
-        is_same_place(town, visit) and has_dot(result, scene, frame, town)
-      }
+    every visit in scene.routes.her.waypoints + scene.routes.card.waypoints {
+      has_dot(result, scene, frame, visit)
     }
   }
 
