@@ -42,41 +42,14 @@ fn draw(take story: Story, seconds: Seconds?, limit: Limit) -> Text {
   film.draw(scene)
 }
 
-// A regular file counts if it's marked as UTF-16, or if its first word is a heading. A film can be
-// huge, and all on one line, so this reads no farther than it has to.
-fn counts_as_itinerary(path: Path) -> Bool {
-  found = io.stat(path) else return false
-  if found.kind != :file or found.size == 0 { return false }
-  var file = io.reader(path)
-  _ = file.fill(2)
-  if file.buffered() is [0xff, 0xfe, ..] | [0xfe, 0xff, ..] { return true }
-  skip_to_first_word(edit file)
-  _ = file.fill(reading.longest_heading + 1)
-  file.buffered().words().first() is some(word) and reading.is_heading(word)
-}
-
-// Passes over just what `reading.read_itinerary` does.
-fn skip_to_first_word(edit file: io.Reader) {
-  mark = reading.byte_order_mark
-  for _ in 0..reading.max_byte_order_marks {
-    _ = file.fill(mark.size)
-    if file.buffered().starts_with(mark) { file.skip(mark.size) }
-  }
-
-  var is_in_comment = false
-  while file.fill(1) > 0 {
-    byte = file.buffered()[0]
-    is_in_comment = if is_in_comment { byte != '\n' } else { byte == '#' }
-    if not is_in_comment and not byte.is_space() { return }
-    file.skip(1)
-  }
-}
-
-// The input may be a named pipe or a device, which doesn't count by what it holds.
+// Only a regular file counts by what it holds, but the input may also be a named pipe or a device.
 fn would_replace_itinerary(options: Options) -> Bool {
   out = options.out?.path() else return false
   if options.itinerary is some(named) and io.is_same_file(named.path(), out) { return true }
-  counts_as_itinerary(out)
+  found = io.stat(out) else return false
+  if found.kind != :file or found.size == 0 { return false }
+  var file = io.reader(out)
+  reading.counts_as_itinerary(() => file.next())
 }
 
 fn check_output(options: Options) {

@@ -1,4 +1,5 @@
-// Reads an itinerary file, which README.md describes.
+// Reads an itinerary file, which README.md describes, and tells one from other files.
+import streams { Buffer }
 import ./clock
 import ./counter { OpeningHours }
 import ./itinerary { Itinerary, Postcard, Stop, Time }
@@ -9,12 +10,7 @@ pub data Mistake { line: Int?, message: Text }
 
 const default_title = "Postcard Chasing a Traveler"
 
-pub const byte_order_mark = "\u{feff}"
-pub const max_byte_order_marks = 2  // `read_blocks` drops one, and `lines` drops another.
-
-pub fn is_heading(word: [u8]) -> Bool { word is "title" | "postcard" | "stop" }
-
-pub const longest_heading = "postcard".size
+const headings: List<Text> = ["title", "postcard", "stop"]
 
 // A line of the file: a keyword, and the rest.
 data Line { number: Int, keyword: Text, value: Text }
@@ -50,13 +46,9 @@ pub fn read_itinerary(text: Str) -> Itinerary {
 
 fn read_blocks(text: Str) -> List<Block> {
   var blocks = List<Block>()
-  for index, written in text.trim_prefix(byte_order_mark).lines() {
-    [keyword, ..] = written.words().list() else continue
-    if keyword.starts_with("#") { continue }
-    value = written.trim().trim_prefix(keyword).words().list().join(" ")
-    line = Line { number: index + 1, keyword, value }
-    if is_heading(keyword) {
-      if value.is_empty() { fail line.mistake("`{keyword}` needs a name after it") }
+  for line in take read_lines(text) {
+    if headings.has(line.keyword) {
+      if line.value.is_empty() { fail line.mistake("`{line.keyword}` needs a name after it") }
       blocks.push(Block { heading: line, details: [] })
     } else {
       edit block = blocks.last() else fail line.mistake("expected `title`, `postcard` or `stop`")
@@ -65,6 +57,59 @@ fn read_blocks(text: Str) -> List<Block> {
   }
 
   blocks
+}
+
+// Leaves out blank lines and comments.
+fn read_lines(text: Str) -> List<Line> {
+  var input = Buffer.new(), lines = List<Line>(), number = 1
+  input.push(text)
+  skip_byte_order_marks(edit input, () => none)
+  loop {
+    number += skip_to_word(edit input, () => none)
+    written = text[input.position()..].cut('\n').0
+    words = written.words().list()
+    keyword = words.first() else return lines
+    lines.push(Line { number, keyword, value: words[1..].join(" ") })
+    input.skip(written.size)
+  }
+}
+
+// A file counts if it's marked as UTF-16, or if its first word is a heading. A film can be huge,
+// and all on one line, so this takes no more pieces from `source` than it has to.
+pub fn counts_as_itinerary<E>(source: fn() -> List<u8>? fails E) -> Bool {
+  var input = Buffer.new()
+  _ = input.fill(2, source)
+  if input.buffered() is [0xff, 0xfe, ..] | [0xfe, 0xff, ..] { return true }
+  skip_byte_order_marks(edit input, source)
+  _ = skip_to_word(edit input, source)
+  headings.any(heading => {
+    _ = input.fill(heading.size + 1, source)  // The next byte shows whether the word ends there.
+    input.buffered().words().first() == heading.bytes
+  })
+}
+
+const byte_order_mark = "\u{feff}"
+const max_byte_order_marks = 2  // An editor may add one to a file that has one already.
+
+fn skip_byte_order_marks<E>(edit input: Buffer, source: fn() -> List<u8>? fails E) {
+  for _ in 0..max_byte_order_marks {
+    _ = input.fill(byte_order_mark.size, source)
+    if input.buffered().starts_with(byte_order_mark) { input.skip(byte_order_mark.size) }
+  }
+}
+
+// Passes over white space and comment lines, and returns how many lines have ended.
+fn skip_to_word<E>(edit input: Buffer, source: fn() -> List<u8>? fails E) -> Int {
+  var lines_ended = 0, is_in_comment = false
+  while input.fill(1, source) > 0 {
+    byte = input.buffered()[0]
+    is_in_comment = if is_in_comment { byte != '\n' } else { byte == '#' }
+    if not is_in_comment and not byte.is_space() { break }
+    if byte == '\n' { lines_ended += 1 }
+    input.skip(if is_in_comment { input.buffered().find_or_end('\n') } else { 1 })
+  }
+
+  lines_ended
 }
 
 fn read_postcard(block: Block) -> Postcard {

@@ -22,6 +22,14 @@ test "a file from Windows, with tabs, reads the same" {
     == read_itinerary(date_line)
 }
 
+test "a file is told by its first word however it's cut into pieces, and the rest isn't read" {
+  (word, counts) = each(("postcard", true), ("stop", true), ("postcards", false), ("<svg", false))
+  text = "\u{feff}\u{feff} # stop\r\n\n{word} " + "and so on ".repeat(9)
+  var pieces = text.bytes.chunks(each(1..=5)).map(piece => copy piece).reversed()
+  expect counts_as_itinerary(() => pieces.pop()) == counts
+  expect pieces.sum(piece => piece.size) >= 80
+}
+
 test "the title and the last leave can be left out" {
   expect read_itinerary(date_line.replace("title", "#")).title == default_title
   expect read_itinerary(date_line.replace("leave  2027-03-20", "#")).stops[1].leave is none
