@@ -32,8 +32,8 @@ pub fn read_itinerary(text: Str) -> Itinerary {
       }
       "postcard" if postcard is none => postcard = read_postcard(block)
       "stop" => {
-        stops.push(read_stop(block, stops.last()))
-        add_mention(edit mentions.get_or_insert(block.heading.value, []), block)
+        edit namesakes = mentions.get_or_insert(block.heading.value, [])
+        stops.push(read_stop(block, stops.last(), edit namesakes))
       }
       else => fail block.heading.mistake("there can be only one `{block.heading.keyword}`")
     }
@@ -121,47 +121,49 @@ fn read_postcard(block: Block) -> Postcard {
   }
 }
 
-fn read_stop(block: Block, previous: Stop?) -> Stop {
+// Takes the earlier stops of the same name, and adds this one to them.
+fn read_stop(block: Block, previous: Stop?, edit namesakes: List<Mention>) -> Stop {
   block.allow_only(["at", "mail", "open", "arrive", "leave"])
   name = block.heading.value
-  place = block.required("at").coordinates().place()
+  at_line = block.required("at")
+  coordinates = at_line.coordinates()
   mail = block.required("mail").delay()
   open = block.optional("open")?.hours()
-  arrive_line = block.required("arrive")
-  arrive = arrive_line.time()
-  if previous is some(before) {
-    left = before.leave
-      else fail block.heading.mistake("she never leaves {before.name}: it needs a `leave` line")
-    if arrive.instant <= left.instant {
-      fail arrive_line.mistake(
-        "she must arrive after she leaves {before.name}, but {in_utc(left, arrive)}"
-      )
-    }
-  }
+  arrive = read_arrival(block, previous)
+  leave = read_departure(block, arrive)
 
-  leave_line = block.optional("leave")
-    else return Stop { name, place, mail, arrive, leave: none, open }
-  leave = leave_line.time()
-  if leave.instant < arrive.instant {
-    fail leave_line.mistake("she can't leave before she arrives, but {in_utc(leave, arrive)}")
-  }
-
-  Stop { name, place, mail, arrive, leave, open }
-}
-
-// Takes the earlier stops of the same name. If one is nearly in this place, the card could seem to
-// miss her in the town that she's in.
-fn add_mention(edit namesakes: List<Mention>, stop: Block) {
-  at = stop.required("at")
-  coordinates = at.coordinates()
+  // If a namesake is nearly in this place, the card could seem to miss her in the town she's in.
   if namesakes.first_where(other => other.coordinates.nearly_match(coordinates)) is some(other) {
-    fail at.mistake(
-      "{stop.heading.value} was at {other.written} before,"
-        + " so use the same coordinates or different names"
+    fail at_line.mistake(
+      "{name} was at {other.written} before, so use the same coordinates or different names"
     )
   }
 
-  namesakes.push_unique(Mention { coordinates, written: at.value })
+  namesakes.push_unique(Mention { coordinates, written: at_line.value })
+  Stop { name, place: coordinates.place(), mail, arrive, leave, open }
+}
+
+fn read_arrival(stop: Block, previous: Stop?) -> Time {
+  line = stop.required("arrive")
+  arrive = line.time()
+  before = previous else return arrive
+  left = before.leave
+    else fail stop.heading.mistake("she never leaves {before.name}: it needs a `leave` line")
+  if arrive.instant <= left.instant {
+    fail line.mistake("she must arrive after she leaves {before.name}, but {in_utc(left, arrive)}")
+  }
+
+  arrive
+}
+
+fn read_departure(stop: Block, arrive: Time) -> Time? {
+  line = try stop.optional("leave")
+  leave = line.time()
+  if leave.instant < arrive.instant {
+    fail line.mistake("she can't leave before she arrives, but {in_utc(leave, arrive)}")
+  }
+
+  leave
 }
 
 // Local times that look right can be out of order, so a message about order shows the true ones.
