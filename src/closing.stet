@@ -4,9 +4,9 @@ import ./closeup { Shot, closest, marker_room }
 import ./itinerary { Itinerary }
 import ./pacing { Reel, Stage }
 import ./sphere { Point }
-import ./zoom { Limit }
+import ./zoom { Limit, max_level }
 
-const turn_frames = Stage.end_of_glide.delay - Stage.closing_view.delay
+const glide_frames = Stage.end_of_glide.delay - Stage.closing_view.delay
 
 // A point's height is the cosine of its angle from the view's center, so it's 0 at the rim.
 const min_town_height = 0.08716   // Past 85 degrees, a town can't be told from the rim.
@@ -19,9 +19,9 @@ const centering_steps = 2500
 // swept past while it's still magnified.
 const levels_per_wait = 130
 
-// Takes the shot for each frame of the film, and replaces those of the closing view. `whole_globe`
-// has the aims that the film would have with no close-ups.
-pub fn add_turn(
+// Takes the shot for each frame of the film, and replaces those of the closing view, which both
+// turn and zoom. `whole_globe` has the aims that the film would have with no close-ups.
+pub fn add_glide(
   shots: [Shot],
   whole_globe: [Aim],
   trip: Itinerary,
@@ -44,14 +44,14 @@ pub fn add_turn(
 
 fn on_the_way(from: Shot, to: Shot, frames: Int) -> Shot {
   wait = max(from.level - to.level, 0) / levels_per_wait
-  turned = eased(max(frames - wait, 0), turn_frames - wait)
-  level = F64(from.level) + F64(to.level - from.level) * eased(frames, turn_frames)
+  turned = eased(max(frames - wait, 0), glide_frames - wait)
+  level = F64(from.level) + F64(to.level - from.level) * eased(frames, glide_frames)
   Shot {
     aim: Aim {
       north: from.aim.north + (to.aim.north - from.aim.north) * turned,
       east: from.aim.east + (to.aim.east - from.aim.east) * turned,
     },
-    level: level.round().to_int(0, 3402) else panic("it's between two levels"),
+    level: level.round().to_int(0, max_level) else panic("it's between two levels"),
   }
 }
 
@@ -74,17 +74,16 @@ fn final_shot(trip: Itinerary, from: Aim, unturned: Aim, limit: Limit) -> Shot {
 // As a share of the map's radius, this keeps a dot 9 pixels clear of the rim.
 const dot_room = 0.95
 
-// A view that holds the towns holds the legs between them. This looks for its center as
-// `sphere.middle_of` does, but with more room at her last stop, where the markers are.
+// A view that holds the towns holds the legs between them. Her last stop needs more room than
+// the others, since the markers are there.
 fn closest_shot(towns: [Point], last_stop: Point, from: Aim, limit: Limit) -> Shot {
-  var sum = last_stop
-  for _ in 0..centering_steps {
-    farthest = towns.min_by(town => town.dot(sum)) else panic("a trip has a town")
-    is_tighter = closest(sum, [last_stop], marker_room) < closest(sum, [farthest], dot_room)
-    sum += if is_tighter { last_stop } else { farthest }
-  }
+  middle = sphere.home_in(last_stop, centering_steps, guess => {
+    farthest = sphere.farthest_from(guess, towns)
+    is_tighter = closest(guess, [last_stop], marker_room) < closest(guess, [farthest], dot_room)
+    if is_tighter { last_stop } else { farthest }
+  })
 
-  aim = Aim { north: sphere.degrees_north(sum), east: from.nearest_east(sum) }
+  aim = Aim { north: sphere.degrees_north(middle), east: from.nearest_east(middle) }
   most =
     min(closest(aim.center(), towns, dot_room), closest(aim.center(), [last_stop], marker_room))
   Shot { aim, level: zoom.level_of(most, limit) }

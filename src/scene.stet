@@ -108,7 +108,7 @@ pub fn shoot(story: Story, routes: Routes, reel: Reel, limit: Limit) -> List<Sho
   script = Script(story.events, routes, reel, limit)
   targets = camera.targets(story.events, routes, reel)
   shots = script.restrain(
-    closing.add_turn(script.shots(targets), camera.follow(targets), story.trip, reel, limit)
+    closing.add_glide(script.shots(targets), camera.follow(targets), story.trip, reel, limit)
   )
   List.filled_by(reel.instants.size, frame => shots[min(frame, reel.start_of(:standstill))])
 }

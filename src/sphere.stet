@@ -21,15 +21,21 @@ pub fn degrees_between(a: Point, b: Point) -> F64 {
 }
 
 // Returns the direction of the center of the smallest circle round the points, if they fit in a
-// hemisphere. Each step leans a little more toward the farthest point, as Bădoiu and Clarkson's
-// method does. For a circle of radius r, it ends at most tan r / √steps radians out.
+// hemisphere. For a circle of radius r, it ends at most tan r / √steps radians out.
 pub fn middle_of(points: [Point], steps: Int) -> Point {
-  var sum = points[0]
-  for _ in 0..steps {
-    sum += points.min_by(other => other.dot(sum)) else panic("there's a point")
-  }
+  home_in(points[0], steps, guess => farthest_from(guess, points))
+}
 
+// Each step leans a little more toward the point that fits the latest guess worst, as Bădoiu and
+// Clarkson's method does. The guesses and the result are directions, and grow longer each time.
+pub fn home_in(start: Point, steps: Int, worst_fit: fn(Point) -> Point) -> Point {
+  var sum = start
+  for _ in 0..steps { sum += worst_fit(sum) }
   sum
+}
+
+pub fn farthest_from(direction: Point, points: [Point]) -> Point {
+  points.min_by(point => point.dot(direction)) else panic("there's a point")
 }
 
 pub type Arc { start: Point, heading: Vec3<F64>, pub readonly degrees: F64 }

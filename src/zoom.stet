@@ -8,12 +8,18 @@ pub const default_limit = 20
 
 // A magnification's natural logarithm, in thousandths, so 0 is the whole globe. Whole numbers let a
 // level that's held stay exactly the same.
-pub type Level = Int where 0 <= it <= 3402
+pub type Level = Int where 0 <= it <= max_level
+
+// This is the level of the greatest Limit, since ln 30 is 3.4012 and a limit's level is rounded up.
+pub const max_level = 3402
 
 // Rounds down, but the limit itself gets a level that reaches it.
 pub fn level_of(magnification: F64, limit: Limit) -> Level {
   exact = 1000 * min(magnification, F64(limit)).ln()
-  (if magnification < F64(limit) { exact.floor() } else { exact.ceil() }).to_int_clamped(0, 3402)
+  (if magnification < F64(limit) { exact.floor() } else { exact.ceil() }).to_int_clamped(
+    0,
+    max_level,
+  )
 }
 
 pub fn magnification_of(level: Level, limit: Limit) -> F64 {

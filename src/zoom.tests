@@ -18,6 +18,10 @@ test "levels run from the whole globe to just the limit" (limit: Limit) {
   expect 0.998 < magnification_of(level_of(7.5, limit), limit) / min(7.5, F64(limit)) <= 1
 }
 
+test "the greatest level is the first that reaches 30 times" {
+  expect magnification_of(max_level - 1, 30) < magnification_of(max_level, 30) == 30
+}
+
 test "no step changes the magnification by more than a tenth" (level: Level, limit: Limit) {
   before = magnification_of(max(level - max_step, 0), limit)
   expect 1 <= magnification_of(level, limit) / before < 1.1
