@@ -73,7 +73,6 @@ table rank(what: Happening) -> Int {
 }
 
 pub fn timeline(trip: Itinerary, chase: Chase) -> List<Event> {
-  claim every i in 1..result.size { result[i - 1].at <= result[i].at }
   claim is_in_order(result)
   claim tells_the_truth(result, trip, chase)
 
