@@ -152,6 +152,12 @@ pub proof fn both_have_arrived(scene: Scene, frame: Int) {
   }
 
   story = scene.story
+  if max(scene.reel.start_of(:last_event), 0) <= frame < scene.book.frames {
+    prove every i, event in story.events {
+      scene.reel.cues[i] <= frame and event.at <= scene.now(frame)
+    }
+  }
+
   hers = story.trip.stops.size - 1
   prove story.events.has(Event { at: story.trip.stops[hers].arrive.instant, what: :arrives(hers) })
 
