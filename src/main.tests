@@ -31,6 +31,20 @@ test "the log is printed or saved" with scenarios {
   })
 }
 
+const readme: [u8] = embed "../README.md"
+
+test "the README's itinerary makes a film, and gives the log that's shown there" with scenarios {
+  with_tool(() => {
+    [_, itinerary, _, _, _, log, ..] = readme.utf8_lossy()
+        .split_text("```\n")
+        .map(part => copy part)
+      else panic("it shows an itinerary, some commands and a log")
+    write_file("trip.txt", itinerary)
+    expect run_command("trip.txt -o trip.svg") == CommandResult {}
+    expect run_command("trip.txt --log") == CommandResult { stdout: log }
+  })
+}
+
 test "the film is printed or saved, and is as long as was asked" with scenarios {
   with_tool(() => {
     printed = run_command("trip --seconds 13")
