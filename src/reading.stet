@@ -102,11 +102,17 @@ fn skip_byte_order_marks<E>(edit input: Buffer, source: fn() -> List<u8>? fails 
 fn skip_to_word<E>(edit input: Buffer, source: fn() -> List<u8>? fails E) -> Int {
   var lines_ended = 0, is_in_comment = false
   while input.fill(1, source) > 0 {
-    byte = input.buffered()[0]
-    is_in_comment = if is_in_comment { byte != '\n' } else { byte == '#' }
-    if not is_in_comment and not byte.is_space() { break }
-    if byte == '\n' { lines_ended += 1 }
-    input.skip(if is_in_comment { input.buffered().find_or_end('\n') } else { 1 })
+    rest = input.buffered()
+    if is_in_comment or rest[0] == '#' {
+      end = rest.find_or_end('\n')
+      is_in_comment = end == rest.size
+      input.skip(end)
+    } else {
+      blanks = rest.find_where(byte => not byte.is_space()) else rest.size
+      if blanks == 0 { break }
+      lines_ended += rest[..blanks].count(byte => byte == '\n')
+      input.skip(blanks)
+    }
   }
 
   lines_ended
